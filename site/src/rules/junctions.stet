@@ -1,0 +1,171 @@
+// What gets built where roads meet. The choice is given nothing but the kind and the direction of
+// each road, so it can't depend on where the junction is, or on what else is on the mat.
+import ./roads { Road, RoadKind }
+
+// Whole degrees, clockwise from east.
+pub type Bearing = Int where 0 <= it < 360
+
+// One road leaving a junction. A road that goes right through makes two arms.
+pub data Arm { kind: RoadKind, bearing: Bearing }
+
+pub type JunctionKind = dead_end | bend | crossing | roundabout | bridge
+
+// Roads that meet at less than this many degrees are too close for a plain crossing.
+pub const sharp_angle = 45
+
+pub fn kind_of(arms: [Arm]) -> JunctionKind {
+  // A bridge never cuts a road off, since each arm carries on at the far side.
+  claim if result == :bridge {
+    arms.size == 4 and every arm in arms { carries_on(arms, arm) }
+  }
+
+  // Nobody has to drive across a highway, or round a hairpin, at a plain crossing.
+  claim if result == :crossing {
+    every arm in arms { arm.kind != :highway and not is_crowded(arms, arm) }
+  }
+
+  if arms.size <= 1 { return :dead_end }
+  if arms.size == 2 { return :bend }
+  choose(is_risky(arms), both_go_through(arms), is_busy(arms))
+}
+
+fn is_risky(arms: [Arm]) -> Bool {
+  arms.any(arm => arm.kind == :highway or is_crowded(arms, arm))
+}
+
+fn both_go_through(arms: [Arm]) -> Bool {
+  arms.size == 4 and arms.all(arm => carries_on(arms, arm))
+}
+
+fn is_busy(arms: [Arm]) -> Bool {
+  arms.size >= 5 or arms.count(arm => arm.kind == :avenue) >= 3
+}
+
+table choose(risky: Bool, through: Bool, busy: Bool) -> JunctionKind {
+  true  | true  | _     => :bridge
+  true  | false | _     => :roundabout
+  false | _     | true  => :roundabout
+  false | _     | false => :crossing
+}
+
+// The angle from one arm round to another.
+pub fn clockwise(from: Arm, to: Arm) -> Bearing {
+  if to.bearing >= from.bearing {
+    to.bearing - from.bearing
+  } else {
+    to.bearing - from.bearing + 360
+  }
+}
+
+pub fn angle_between(a: Arm, b: Arm) -> Int { min(clockwise(a, b), clockwise(b, a)) }
+
+// The count includes the arm itself.
+fn is_crowded(arms: [Arm], arm: Arm) -> Bool {
+  arms.count(other => angle_between(arm, other) < sharp_angle) > 1
+}
+
+fn carries_on(arms: [Arm], arm: Arm) -> Bool { arms.any(other => is_straight_on(arms, arm, other)) }
+
+// Whether two of four arms are one road going through: they're of one kind, and `to` is the second
+// arm round from `from`.
+pub fn is_straight_on(arms: [Arm], from: Arm, to: Arm) -> Bool {
+  from.kind == to.kind and arms.count(other => clockwise(from, other) < clockwise(from, to)) == 2
+}
+
+// The arm that a road makes at its start. It looks two points ahead, to see past a wobble.
+pub fn arm_of(road: Road) -> Arm {
+  heading = road.points[min(2, road.points.size - 1)].vector() - road.start().vector()
+  degrees = heading.angle().to_degrees().round().to_int_clamped(-180, 180)
+  Arm { kind: road.kind, bearing: degrees.floor_mod(360) }
+}
+
+// It doesn't matter which road was drawn first.
+pub proof fn order_is_ignored(arms: [Arm], shuffled: [Arm]) {
+  require is_permutation(arms, shuffled)
+
+  claim kind_of(arms) == kind_of(shuffled)
+
+  prove every from: Arm {
+    every to: Arm {
+      is_straight_on(arms, from, to) == is_straight_on(shuffled, from, to)
+    }
+  }
+
+  prove every arm: Arm { is_crowded(arms, arm) == is_crowded(shuffled, arm) }
+  prove every arm: Arm { carries_on(arms, arm) == carries_on(shuffled, arm) }
+  prove is_risky(arms) == is_risky(shuffled)
+  prove both_go_through(arms) == both_go_through(shuffled)
+  prove is_busy(arms) == is_busy(shuffled)
+}
+
+// Only the angles between the roads matter, and not which way the whole junction faces.
+pub proof fn facing_is_ignored(arms: [Arm], turned: [Arm]) {
+  require arms.size == turned.size
+  require every i in 0..arms.size { arms[i].kind == turned[i].kind }
+  require every i in 0..arms.size {
+    every j in 0..arms.size {
+      clockwise(arms[i], arms[j]) == clockwise(turned[i], turned[j])
+    }
+  }
+
+  claim kind_of(arms) == kind_of(turned)
+
+  prove every i in 0..arms.size { is_crowded(arms, arms[i]) == is_crowded(turned, turned[i]) } by {
+    looks_alike(arms, turned, arms[i], turned[i], arms[i], turned[i])
+  }
+
+  prove every i in 0..arms.size {
+    every j in 0..arms.size {
+      is_straight_on(arms, arms[i], arms[j]) == is_straight_on(turned, turned[i], turned[j])
+    }
+  } by {
+    looks_alike(arms, turned, arms[i], turned[i], arms[j], turned[j])
+  }
+
+  counts_match(arms, turned, arm => arm.kind == :avenue, arm => arm.kind == :avenue)
+  prove every i in 0..arms.size { carries_on(arms, arms[i]) == carries_on(turned, turned[i]) }
+  prove is_risky(arms) == is_risky(turned)
+  prove both_go_through(arms) == both_go_through(turned)
+  prove is_busy(arms) == is_busy(turned)
+}
+
+// Two junctions that look the same from one arm of each give the same answers about that arm.
+proof fn looks_alike(
+  these: [Arm],
+  those: [Arm],
+  here: Arm,
+  there: Arm,
+  to_this: Arm,
+  to_that: Arm,
+) {
+  require these.size == those.size, here.kind == there.kind, to_this.kind == to_that.kind
+  require every i in 0..these.size { clockwise(here, these[i]) == clockwise(there, those[i]) }
+  require clockwise(here, to_this) == clockwise(there, to_that)
+
+  claim is_crowded(these, here) == is_crowded(those, there)
+  claim is_straight_on(these, here, to_this) == is_straight_on(those, there, to_that)
+
+  counts_match(
+    these,
+    those,
+    arm => angle_between(here, arm) < sharp_angle,
+    arm => angle_between(there, arm) < sharp_angle,
+  )
+  counts_match(
+    these,
+    those,
+    arm => clockwise(here, arm) < clockwise(here, to_this),
+    arm => clockwise(there, arm) < clockwise(there, to_that),
+  )
+}
+
+proof fn counts_match(these: [Arm], those: [Arm], f: fn(Arm) -> Bool, g: fn(Arm) -> Bool) {
+  require these.size == those.size
+  require every i in 0..these.size { f(these[i]) == g(those[i]) }
+
+  claim these.count(f) == those.count(g)
+
+  if these.size > 0 {
+    counts_match(these[..these.size - 1], those[..those.size - 1], f, g)
+  }
+}

@@ -1,0 +1,41 @@
+// Roads are all that a town saves. Its junctions, lots and traffic are worked out from them.
+import json { Json }
+import ./mat { Point }
+import ./vector { Vector }
+
+pub type HalfWidth = Int where 1 <= it <= 200
+
+// A speed is in the mat's units a second.
+pub table RoadKind | label: Str | half_width: HalfWidth | speed: F64 {
+  lane             | "Lane"     | 90                    | 480.0
+  avenue           | "Avenue"   | 135                   | 850.0
+  highway          | "Highway"  | 190                   | 1600.0
+}
+
+pub RoadKind is Json
+
+// The width of the sidewalk on each side of a road.
+pub const sidewalk = 40
+
+// One stretch of road, given by its center line. Roads meet only where their ends share a point.
+pub data Road { kind: RoadKind, points: List<Point> } where points.size >= 2
+pub Road is Json
+
+// The road along a line, or none if the line goes nowhere.
+pub fn Road.along(kind: RoadKind, line: [Vector]) -> Road? {
+  var points = List<Point>()
+  for place in line {
+    point = Point.near(place)
+    if points.last() != point { points.push(point) }
+  }
+
+  if points.size < 2 { return none }
+  Road { kind, points }
+}
+
+pub fn Road.start(self) -> Point { @points[0] }
+pub fn Road.end(self) -> Point { @points[@points.size - 1] }
+pub fn Road.line(self) -> List<Vector> { @points.map(point => point.vector()) }
+pub fn Road.reversed(self) -> Road { Road { kind: @kind, points: @points.reversed() } }
+
+expect Road.along(:lane, [Vector(-9.0, 0.0), Vector(0.2, 0.0)]) is none
