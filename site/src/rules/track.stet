@@ -1,0 +1,93 @@
+// A line that's been measured, so that a place on it can be found by its distance from the start.
+import ./vector { Vector }
+
+pub type Track { pub readonly points: List<Vector>, distances: List<F64> }
+
+// A place, and the direction that something there faces.
+pub data Pose { place: Vector, heading: Vector }
+
+pub fn Pose.beside(self, rightward: F64) -> Vector { @place + @heading.turned_right() * rightward }
+
+pub fn Track.new(take points: List<Vector>) -> Track {
+  require points.size >= 2
+
+  var distances: List<F64> = [0.0]
+  for i in 1..points.size {
+    distances.push(distances[i - 1] + points[i - 1].distance_to(points[i]))
+  }
+
+  Track { points, distances }
+}
+
+pub fn Track.length(self) -> F64 { @distances[@distances.size - 1] }
+pub fn Track.start(self) -> Pose { @pose_at(0.0) }
+pub fn Track.end(self) -> Pose { @pose_at(@length()) }
+
+// A distance that's beyond an end gives that end.
+pub fn Track.place_at(self, distance: F64) -> Vector {
+  next = @distances.partition_point(it => it <= distance).clamp(1, @points.size - 1)
+  span = @distances[next] - @distances[next - 1]
+  share = if span == 0.0 { 0.0 } else { (distance - @distances[next - 1]) / span }
+  @points[next - 1].toward(@points[next], share.clamp(0.0, 1.0))
+}
+
+// The heading is taken over a short stretch, so that it turns smoothly at the line's corners.
+pub fn Track.pose_at(self, distance: F64) -> Pose {
+  heading = @place_at(distance + 30.0) - @place_at(distance - 30.0)
+  Pose { place: @place_at(distance), heading: heading.unit() }
+}
+
+pub fn Track.between(self, from: F64, to: F64) -> Track {
+  var points: List<Vector> = [@place_at(from)]
+  for i, point in @points {
+    if from < @distances[i] < to { points.push(point) }
+  }
+
+  points.push(@place_at(to))
+  Track(points)
+}
+
+pub fn Track.shifted(self, rightward: F64) -> Track {
+  Track(@distances.map(distance => @pose_at(distance).beside(rightward)))
+}
+
+// Places at equal distances, about `spacing` apart, including both ends.
+pub fn Track.spaced(self, spacing: F64) -> List<Vector> {
+  steps = (@length() / spacing).round().to_int_clamped(1, 100_000)
+  List.filled_by(steps + 1, i => @place_at(@length() * F64(i) / F64(steps)))
+}
+
+// Where a track comes closest to a place: how far along it that is, and how far off the place is.
+pub data Approach { along: F64, gap: F64 }
+
+pub fn Track.approach(self, place: Vector) -> Approach {
+  var best = Approach { along: 0.0, gap: F64.infinity() }
+  for i in 1..@points.size {
+    nearest = place.nearest_on_segment(@points[i - 1], @points[i])
+    gap = nearest.distance_to(place)
+    if gap < best.gap {
+      best = Approach { along: @distances[i - 1] + @points[i - 1].distance_to(nearest), gap }
+    }
+  }
+
+  best
+}
+
+// A curve that sets off toward `corner`, and arrives as if it came from there.
+pub fn curve(from: Vector, corner: Vector, to: Vector) -> List<Vector> {
+  List.filled_by(9, i => {
+    share = F64(i) / 8.0
+    from.toward(corner, share).toward(corner.toward(to, share), share)
+  })
+}
+
+test "places are found by their distance along a track" {
+  track = Track([Vector(0.0, 0.0), Vector(300.0, 0.0), Vector(300.0, 400.0)])
+  expect track.length() == 700.0
+  expect track.pose_at(500.0) == Pose { place: Vector(300.0, 200.0), heading: Vector(0.0, 1.0) }
+  expect track.place_at(9999.0) == Vector(300.0, 400.0)
+  expect track.between(150.0, 400.0).length() == 250.0
+  expect track.shifted(10.0).points[0] == Vector(0.0, 10.0)
+  expect track.spaced(100.0).size == 8
+  expect track.approach(Vector(350.0, 100.0)) == Approach { along: 400.0, gap: 50.0 }
+}
