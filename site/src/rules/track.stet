@@ -47,8 +47,10 @@ pub fn Track.between(self, from: F64, to: F64) -> Track {
   Track(points)
 }
 
+pub fn Track.poses(self) -> List<Pose> { @distances.map(distance => @pose_at(distance)) }
+
 pub fn Track.shifted(self, rightward: F64) -> Track {
-  Track(@distances.map(distance => @pose_at(distance).beside(rightward)))
+  Track(@poses().map(pose => pose.beside(rightward)))
 }
 
 // Places at equal distances, about `spacing` apart, including both ends.
