@@ -1,0 +1,92 @@
+// Lays a new line among the roads, with a shared point wherever it meets one.
+import ./mat { Point }
+import ./roads { Road, RoadKind }
+import ./splicing
+import ./strokes
+import ./survey { Hit }
+import ./track { Track }
+import ./vector { Vector }
+
+// A road that's led into a junction starts to swerve this far before it.
+const swerve = 1300.0
+
+// Swerving can lead to new hits, so a limit is what guarantees that laying ends.
+const most_pieces = 300
+
+// The line mustn't come back to itself. Its parts that lie along a road are left out.
+pub fn pave(edit roads: List<Road>, line: Track, kind: RoadKind) {
+  for run in open_runs(line.points, survey.alongside(roads, line, kind)) {
+    if Road.along(kind, run) is some(piece) { lay(edit roads, piece) }
+  }
+}
+
+fn open_runs(line: [Vector], is_covered: [Bool]) -> List<List<Vector>> {
+  var runs = List<List<Vector>>(), start = 0
+  for end in 0..=line.size {
+    if end < line.size and not is_covered[end] { continue }
+    if F64(end - start - 1) * strokes.spacing >= strokes.shortest { runs.push(line[start..end]) }
+    start = end + 1
+  }
+
+  runs
+}
+
+data Piece { road: Road, may_swerve: Bool }
+
+fn lay(edit roads: List<Road>, take road: Road) {
+  var waiting: List<Piece> = [Piece { road, may_swerve: true }]
+  for _ in 0..most_pieces {
+    piece = waiting.pop() else return
+    if survey.first_hit(roads, piece.road) is some(hit) {
+      waiting.append(cut_at(edit roads, piece, hit).reversed())
+    } else if is_worth_building(roads, piece.road) {
+      roads.push(piece.road)
+    }
+  }
+}
+
+pub fn is_worth_building(roads: [Road], road: Road) -> Bool {
+  survey.share_alongside(roads, road) < 0.6 and not survey.crosses_itself(road)
+}
+
+// Makes a junction for a hit, and returns what's left of the piece on each side of it.
+fn cut_at(edit roads: List<Road>, piece: Piece, hit: Hit) -> List<Piece> {
+  point = if piece.may_swerve {
+    splicing.meeting_point(roads, roads[hit.road], hit.place)
+  } else {
+    Point.near(hit.place)
+  }
+
+  splicing.split(edit roads, hit.road, point)
+
+  line = piece.road.line()
+  before = led_to(line[..hit.before] + [hit.place], point.vector())
+  after = led_to(line[hit.before..].reversed() + [hit.place], point.vector()).reversed()
+
+  // A piece that was led to its own end could be led there again and again.
+  may_swerve = not piece.road.ends_at(point)
+  [before, after]
+    .filter_map(part => Road.along(piece.road.kind, part))
+    .map(road => Piece { road, may_swerve })
+}
+
+// Bends the end of a line over to a target, and keeps its start where it is. Nothing is left of a
+// short line that would only return to its start.
+fn led_to(take line: List<Vector>, target: Vector) -> List<Vector> {
+  path = Track(line)
+  is_detour = path.start().place == target and path.length() < swerve
+  if path.length() == 0.0 or is_detour { return [] }
+
+  shift = target - path.end().place
+  places = path.spaced(strokes.spacing)
+  bent = List.filled_by(places.size, i => {
+    to_go = path.length() * F64(places.size - 1 - i) / F64(places.size - 1)
+    places[i] + shift * eased(1.0 - to_go / min(swerve, path.length()))
+  })
+
+  Track(bent).spaced(strokes.spacing)
+}
+
+fn eased(share: F64) -> F64 {
+  if share <= 0.0 { 0.0 } else { share * share * (3.0 - 2.0 * share) }
+}
