@@ -1,5 +1,6 @@
 // Small towns for the tests to share.
 import ./mat { Point }
+import ./pen
 import ./roads { Road, RoadKind }
 import ./track { Track }
 import ./vector { Vector }
@@ -27,4 +28,29 @@ pub fn crossroads(across: RoadKind, down: RoadKind) -> List<Road> {
     road(down, [(4000, 1000), (4000, 4000)]),
     road(down, [(4000, 7000), (4000, 4000)]),
   ]
+}
+
+type Wobble = Int where -300 <= it <= 300
+type Column = Int where 0 <= it <= 7
+type Row = Int where 0 <= it <= 5
+
+// Corners lie near a coarse grid, so that strokes often overlap, graze and just miss each other.
+pub data Corner { column: Column, row: Row, across: Wobble, down: Wobble }
+
+pub data Scribble { kind: RoadKind, from: Corner, to: Corner, more: List<Corner> }
+  where more.size <= 4
+
+pub type Scribbles = List<Scribble> where it.size <= 10
+
+pub fn scribbled(scribbles: [Scribble]) -> List<Road> {
+  var roads = List<Road>()
+  for scribble in scribbles {
+    corners = ([scribble.from, scribble.to] + scribble.more).map(
+      corner => (corner.column * 1100 + corner.across, corner.row * 1100 + corner.down)
+    )
+    drawn = pen.draw(roads, through(corners), scribble.kind) catch _ { continue }
+    roads = drawn.roads
+  }
+
+  roads
 }

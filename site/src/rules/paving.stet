@@ -45,7 +45,7 @@ fn lay(edit roads: List<Road>, take road: Road) {
   }
 }
 
-pub fn is_worth_building(roads: [Road], road: Road) -> Bool {
+fn is_worth_building(roads: [Road], road: Road) -> Bool {
   survey.share_alongside(roads, road) < 0.6 and not survey.crosses_itself(road)
 }
 
@@ -60,8 +60,8 @@ fn cut_at(edit roads: List<Road>, piece: Piece, hit: Hit) -> List<Piece> {
   splicing.split(edit roads, hit.road, point)
 
   line = piece.road.line()
-  before = led_to(line[..hit.before] + [hit.place], point.vector())
-  after = led_to(line[hit.before..].reversed() + [hit.place], point.vector()).reversed()
+  before = led_to(roads, line[..hit.before] + [hit.place], point.vector())
+  after = led_to(roads, line[hit.before..].reversed() + [hit.place], point.vector()).reversed()
 
   // A piece that was led to its own end could be led there again and again.
   may_swerve = not piece.road.ends_at(point)
@@ -70,18 +70,20 @@ fn cut_at(edit roads: List<Road>, piece: Piece, hit: Hit) -> List<Piece> {
     .map(road => Piece { road, may_swerve })
 }
 
-// Bends the end of a line over to a target, and keeps its start where it is. Nothing is left of a
-// short line that would only return to its start.
-fn led_to(take line: List<Vector>, target: Vector) -> List<Vector> {
+// Bends the end of a line over to a target. Its start stays put if it's joined to a road. Nothing
+// is left of a short line that would only return to its start.
+fn led_to(roads: [Road], take line: List<Vector>, target: Vector) -> List<Vector> {
   path = Track(line)
   is_detour = path.start().place == target and path.length() < swerve
   if path.length() == 0.0 or is_detour { return [] }
 
+  is_joined = survey.ends_at(roads, Point.near(path.start().place)) > 0
+  bend_length = if is_joined { min(swerve, path.length()) } else { swerve }
   shift = target - path.end().place
   places = path.spaced(strokes.spacing)
   bent = List.filled_by(places.size, i => {
     to_go = path.length() * F64(places.size - 1 - i) / F64(places.size - 1)
-    places[i] + shift * eased(1.0 - to_go / min(swerve, path.length()))
+    places[i] + shift * eased(1.0 - to_go / bend_length)
   })
 
   Track(bent).spaced(strokes.spacing)

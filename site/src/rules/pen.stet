@@ -1,13 +1,17 @@
-// What a stroke of the pen does to a town's roads.
+// What a stroke of the pen, or of the eraser, does to a town's roads.
 import ./paving
 import ./roads { Road, RoadKind }
 import ./splicing
 import ./strokes
+import ./survey
+import ./tidying
+import ./track { Track }
 import ./vector { Vector }
 
 pub type Refusal = too_short | already_there
 
-pub data Drawn { roads: List<Road> }
+// The roads after a stroke, and how many ends and stretches were mended on the way.
+pub data Drawn { roads: List<Road>, trimmed: Int, joined: Int, repaved: Int }
 
 pub fn draw(before: [Road], stroke: [Vector], kind: RoadKind) -> Drawn {
   line = strokes.smoothed(stroke, kind) else fail Refusal.too_short
@@ -17,6 +21,54 @@ pub fn draw(before: [Road], stroke: [Vector], kind: RoadKind) -> Drawn {
     splicing.merge_all(edit roads)
   }
 
-  if roads == before { fail Refusal.already_there }
-  Drawn { roads }
+  only_traces = roads == before
+  trimmed = tidying.trim_overshoots(edit roads, line)
+  splicing.merge_all(edit roads)
+  joined = tidying.join_near_misses(edit roads, line)
+
+  // A join close to another road's end leaves a stub of that road.
+  tidying.trim_overshoots(edit roads, line)
+  repaved = repave(edit roads, line, kind, may_narrow: only_traces)
+  splicing.merge_all(edit roads)
+
+  if repaved == 0 and (length_of(roads) - length_of(before)).abs() < 10.0 {
+    fail if only_traces { Refusal.already_there } else { Refusal.too_short }
+  }
+
+  Drawn { roads, trimmed, joined, repaved }
+}
+
+fn length_of(roads: [Road]) -> F64 { roads.sum(road => Track(road.line()).length()) }
+
+// Gives the pen's kind to each stretch that the stroke traces, and returns how many changed. A lane
+// that merely shares some of its way with a highway mustn't narrow it.
+fn repave(edit roads: List<Road>, line: Track, kind: RoadKind, may_narrow: Bool) -> Int {
+  stroke = Road.along(kind, line.points) else return 0
+  var repaved = 0
+  for edit road in roads {
+    is_change = if may_narrow { road.kind != kind } else { road.kind.half_width < kind.half_width }
+    if is_change and survey.share_alongside([stroke], road) > 0.6 {
+      road.kind = kind
+      repaved += 1
+    }
+  }
+
+  repaved
+}
+
+// The number of the stretch that's under a place.
+pub fn road_at(roads: [Road], place: Vector) -> Size? {
+  gaps = roads.map(road => Track(road.line()).approach(place).gap - F64(road.kind.half_width))
+  nearest = try gaps.min()
+  if nearest > 80.0 { none } else { gaps.find(nearest) }
+}
+
+pub fn erase(before: [Road], numbers: Set<Size>) -> List<Road> {
+  var roads = List<Road>()
+  for number, road in before {
+    if not numbers.has(number) { roads.push(road) }
+  }
+
+  splicing.merge_all(edit roads)
+  roads
 }

@@ -1,4 +1,4 @@
-import ./helpers { through }
+import ./helpers { Scribbles, scribbled, through }
 import ./junctions { JunctionKind }
 import ./network { Network }
 
@@ -57,4 +57,100 @@ test "a dot, or a road that's drawn twice, is refused" {
     through([(1200, 4060), (8800, 3950)]),
     :lane,
   ) fails Refusal.already_there
+}
+
+test "an overshoot is trimmed, and a road that clearly goes on is kept" {
+  var roads = high_street()
+  expect add(edit roads, :lane, [(3000, 1000), (3000, 4400)]).trimmed == 1
+  expect add(edit roads, :lane, [(6000, 1000), (6000, 4700)]).trimmed == 0
+  expect found(roads, :crossing) == [(3000, 4000, 3), (6000, 4000, 4)]
+}
+
+test "a near miss is joined, and a road that clearly stops short is a dead end" {
+  var roads = high_street()
+  expect add(edit roads, :lane, [(3000, 1000), (3000, 3600)]).joined == 1
+  expect add(edit roads, :lane, [(6000, 1000), (6000, 3300)]).joined == 0
+  expect found(roads, :crossing) == [(3000, 4000, 3)]
+}
+
+test "an older road's end is mended when a new road passes it" {
+  var roads = high_street()
+  x = each(8700, 9350)
+  add(edit roads, :lane, [(x, 1000), (x, 7000)])
+  expect found(roads, :crossing) == [(x, 4000, 3)] and roads.size == 3
+}
+
+test "a stroke that carries on from a road's end makes one road with it" {
+  var roads = high_street()
+  add(edit roads, :lane, [(each(8400, 9000, 9300), each(4000, 4080)), (12_000, 4100)])
+  expect roads.size == 1
+  expect found(roads, :dead_end) == [(1000, 4000, 1), (12_000, 4100, 1)]
+}
+
+test "a loop is closed, whether it falls short or runs over" {
+  var roads = List<Road>()
+  end = (each(3650, 4000, 4700), each(2000, 2090))
+  add(edit roads, each(RoadKind.all), [
+    (4000, 2000),
+    (6000, 2000),
+    (6000, 5000),
+    (2000, 5000),
+    (2000, 2000),
+    end,
+  ])
+  expect found(roads, :dead_end) == [] and roads.size == 1
+}
+
+test "four careless strokes make a block with clean corners" {
+  var roads = List<Road>()
+  add(edit roads, :lane, [(1700, 2000), (5300, 2000)])
+  add(edit roads, :lane, [(5000, 1700), (5000, 4800)])
+  add(edit roads, :lane, [(5200, 5000), (2250, 5000)])
+  add(edit roads, :lane, [(2000, 5300), (2000, 2300)])
+  expect found(roads, :dead_end) == [] and found(roads, :crossing) == []
+}
+
+test "a tick across a road is too short to be anything" {
+  expect draw(high_street(), through([(3000, 3700), (3000, 4300)]), :lane) fails Refusal.too_short
+}
+
+test "tracing a stretch with another pen repaves just that stretch" {
+  var roads = high_street(:avenue)
+  add(edit roads, :avenue, [(5000, 1000), (5000, 7000)])
+  kind = each(RoadKind.lane, RoadKind.highway)
+  expect add(edit roads, kind, [(1100, 4050), (4900, 3950)]).repaved == 1
+  expect roads.size == 4 and roads.count(road => road.kind == kind) == 1
+}
+
+test "a lane that shares part of a highway doesn't narrow it" {
+  var roads = high_street(:highway)
+  add(edit roads, :lane, [(3000, 1000), (3000, 4000), (7000, 4000), (7000, 7000)])
+  expect found(roads, :roundabout).size == 2 and roads.count(road => road.kind == :highway) == 3
+}
+
+test "erasing a side street takes its junction away too" {
+  var roads = high_street()
+  add(edit roads, :lane, [(3000, 1000), (3000, 4000)])
+  expect road_at(roads, Vector(3400.0, 2000.0)) is none
+  side_street = road_at(roads, Vector(3050.0, 2000.0)) else panic("no road was found")
+  left = erase(roads, Set.of([side_street]))
+  expect left.size == 1 and found(left, :dead_end) == [(1000, 4000, 1), (9000, 4000, 1)]
+}
+
+// This is worked out afresh, so as not to share a mistake with the survey.
+fn cut_each_other(a: Vector, b: Vector, c: Vector, d: Vector) -> Bool {
+  (b - a).cross(c - a) * (b - a).cross(d - a) < 0.0
+    and (d - c).cross(a - c) * (d - c).cross(b - c) < 0.0
+}
+
+test "however they're scribbled, roads only cross where they share an end" (scribbles: Scribbles) {
+  var steps = List<(Vector, Vector)>()
+  for road in scribbled(scribbles) {
+    line = road.line()
+    for i in 1..line.size { steps.push((line[i - 1], line[i])) }
+  }
+
+  for i, (a, b) in steps {
+    expect not steps[..i].any(((c, d)) => cut_each_other(a, b, c, d))
+  }
 }
