@@ -19,21 +19,23 @@ pub type Junction {
   pub readonly arms: List<Arm>,
   pub readonly exits: List<Size>,
   pub readonly kind: JunctionKind,
+  pub readonly radius: Radius,
 }
   claim @kind == junctions.kind_of(@arms)
 
 fn Junction.new(point: Point, exits: [Size], ways: [Way]) -> Junction {
   in_order = exits.sorted_by(exit => ways[exit].first_arm.bearing)
   arms = in_order.map(exit => ways[exit].first_arm)
-  Junction { point, kind: junctions.kind_of(arms), arms, exits: in_order }
+  kind = junctions.kind_of(arms)
+  Junction { point, kind, radius: radius_of(kind, arms), arms, exits: in_order }
 }
 
 // How far a junction's own asphalt reaches from its middle.
 pub type Radius = Int where 0 <= it <= 400
 
-pub fn Junction.radius(self) -> Radius {
-  widest = @arms.map(arm => arm.kind.half_width).max() else 0
-  match @kind {
+fn radius_of(kind: JunctionKind, arms: [Arm]) -> Radius {
+  widest = arms.map(arm => arm.kind.half_width).max() else 0
+  match kind {
     :roundabout => widest + 150
     :dead_end => widest + 30
     :bend | :crossing | :bridge => widest

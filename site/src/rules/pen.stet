@@ -43,11 +43,11 @@ fn length_of(roads: [Road]) -> F64 { roads.sum(road => Track(road.line()).length
 // Gives the pen's kind to each stretch that the stroke traces, and returns how many changed. A lane
 // that merely shares some of its way with a highway mustn't narrow it.
 fn repave(edit roads: List<Road>, line: Track, kind: RoadKind, may_narrow: Bool) -> Int {
-  stroke = Road.along(kind, line.points) else return 0
+  stroke = [Road.along(kind, line.points) else return 0]
   var repaved = 0
   for edit road in roads {
     is_change = if may_narrow { road.kind != kind } else { road.kind.half_width < kind.half_width }
-    if is_change and survey.share_alongside([stroke], road) > 0.6 {
+    if is_change and survey.share_alongside(stroke, road) > 0.6 {
       road.kind = kind
       repaved += 1
     }

@@ -1,0 +1,147 @@
+// The ground that roads cover, and exact tests of how a shape lies against it.
+import ./mat { Bounds, Point }
+import ./network { Junction, Network, Radius }
+import ./roads { Road }
+import ./vector { Vector }
+
+// All the ground within `radius` of a segment. A junction's patch is a disc, whose ends are equal.
+pub data Patch { from: Point, to: Point, radius: Radius }
+
+pub fn patch_of(road: Road, end: Size) -> Patch {
+  require 1 <= end < road.points.size
+
+  Patch { from: road.points[end - 1], to: road.points[end], radius: road.kind.half_width }
+}
+
+pub fn disc_of(junction: Junction) -> Patch {
+  Patch { from: junction.point, to: junction.point, radius: junction.radius }
+}
+
+pub fn patches(network: Network) -> List<Patch> {
+  var all = network.junctions.map(disc_of)
+  for road in network.roads {
+    for end in 1..road.points.size { all.push(patch_of(road, end)) }
+  }
+
+  all
+}
+
+// How far a place is from the patch's edge.
+pub fn Patch.gap_to(self, place: Vector) -> F64 {
+  place.distance_to(place.nearest_on_segment(@from.vector(), @to.vector())) - F64(@radius)
+}
+
+type Step = Int where -mat.width <= it <= mat.width
+pub data Direction { x: Step, y: Step }
+
+fn direction(from: Point, to: Point) -> Direction {
+  Direction { x: to.x - from.x, y: to.y - from.y }
+}
+
+fn across(from: Point, to: Point) -> Direction { Direction { x: from.y - to.y, y: to.x - from.x } }
+
+// Whether `point` is at least `distance` past `origin`, measured in the direction `way`. Both sides
+// are squared, so that no root has to be rounded.
+fn is_past(point: Point, origin: Point, way: Direction, distance: Radius) -> Bool {
+  reach = (point.x - origin.x) * way.x + (point.y - origin.y) * way.y
+  reach > 0 and reach * reach >= distance * distance * (way.x * way.x + way.y * way.y)
+}
+
+fn separates(way: Direction, corners: [Point], patch: Patch) -> Bool {
+  corners.all(
+    corner => is_past(corner, patch.from, way, patch.radius)
+      and is_past(corner, patch.to, way, patch.radius)
+  )
+}
+
+// A straight fence could be put up with the whole patch on one side, and the shape on the other.
+pub spec fn is_off(corners: [Point], patch: Patch) -> Bool {
+  any way: Direction { separates(way, corners, patch) }
+}
+
+pub spec fn is_off_road(corners: [Point], road: Road) -> Bool {
+  every end in 1..road.points.size { is_off(corners, patch_of(road, end)) }
+}
+
+// Looks for that fence along the patch, along each side of the shape, and past each corner.
+pub fn clears(corners: [Point], patch: Patch) -> Bool {
+  claim if result { is_off(corners, patch) }
+
+  if separates(across(patch.from, patch.to), corners, patch) { return true }
+  if separates(across(patch.to, patch.from), corners, patch) { return true }
+  for i, corner in corners {
+    next = corners[(i + 1) % corners.size]
+    if separates(across(corner, next), corners, patch) { return true }
+    if separates(direction(patch.from, corner), corners, patch) { return true }
+    if separates(direction(patch.to, corner), corners, patch) { return true }
+  }
+
+  false
+}
+
+// The same for a whole road, which is quick where the road is far away.
+pub fn clears_road(corners: [Point], road: Road, road_bounds: Bounds) -> Bool {
+  proved require every point in road.points { road_bounds.has(point) }
+  claim if result { is_off_road(corners, road) }
+
+  bounds = Bounds.around(corners)
+  if bounds.is_apart_from(road_bounds, road.kind.half_width) {
+    prove every end in 1..road.points.size { is_off(corners, patch_of(road, end)) } by {
+      apart_is_off(corners, bounds, patch_of(road, end), road_bounds)
+    }
+
+    return true
+  }
+
+  for end in 1..road.points.size {
+    invariant every done in 1..end { is_off(corners, patch_of(road, done)) }
+
+    patch = patch_of(road, end)
+    patch_bounds = Bounds.around([patch.from, patch.to])
+    if bounds.is_apart_from(patch_bounds, patch.radius) {
+      proof apart_is_off(corners, bounds, patch, patch_bounds)
+    } else if not clears(corners, patch) {
+      return false
+    }
+  }
+
+  true
+}
+
+proof fn apart_is_off(corners: [Point], bounds: Bounds, patch: Patch, patch_bounds: Bounds) {
+  require every corner in corners { bounds.has(corner) }
+  require patch_bounds.has(patch.from), patch_bounds.has(patch.to)
+  require bounds.is_apart_from(patch_bounds, patch.radius)
+
+  claim is_off(corners, patch)
+
+  if bounds.left - patch_bounds.right > patch.radius {
+    prove separates(Direction { x: 1, y: 0 }, corners, patch)
+  } else if patch_bounds.left - bounds.right > patch.radius {
+    prove separates(Direction { x: -1, y: 0 }, corners, patch)
+  } else if bounds.top - patch_bounds.bottom > patch.radius {
+    prove separates(Direction { x: 0, y: 1 }, corners, patch)
+  } else {
+    prove separates(Direction { x: 0, y: -1 }, corners, patch)
+  }
+}
+
+// Whether a shape reaches the sidewalk that runs along a road.
+pub fn touches(corners: [Point], road: Road) -> Bool {
+  for end in 1..road.points.size {
+    if corners.any(corner => is_by_the_curb(corner, patch_of(road, end))) { return true }
+  }
+
+  false
+}
+
+fn is_by_the_curb(point: Point, patch: Patch) -> Bool {
+  reach = patch.radius + roads.sidewalk
+  (span, offset) = (direction(patch.from, patch.to), direction(patch.from, point))
+  if offset.x * offset.x + offset.y * offset.y <= reach * reach { return true }
+
+  length_squared = span.x * span.x + span.y * span.y
+  aside = span.x * offset.y - span.y * offset.x
+  0 < span.x * offset.x + span.y * offset.y <= length_squared
+    and aside * aside <= reach * reach * length_squared
+}

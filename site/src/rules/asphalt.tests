@@ -1,0 +1,25 @@
+import ./helpers { road }
+
+fn square(left: Int, top: Int) -> List<Point> {
+  [(0, 0), (300, 0), (300, 300), (0, 300)].map(((x, y)) => Point { x: left + x, y: top + y })
+}
+
+fn is_clear(corners: [Point], street: Road) -> Bool {
+  clears_road(corners, street, Bounds.around(street.points))
+}
+
+test "a shape clears a lane from its curb outward, and touches it as far as the sidewalk goes" {
+  lane = road(:lane, [(1000, 2000), (5000, 2000)])
+  expect not is_clear(square(2000, 2089), lane) and is_clear(square(2000, 2090), lane)
+  expect touches(square(2050, 2130), lane) and not touches(square(2050, 2131), lane)
+}
+
+test "a shape that straddles a road isn't clear, though all of its corners are" {
+  expect not is_clear(square(2000, 1850), road(:lane, [(1000, 2000), (5000, 2000)]))
+}
+
+test "a shape clears a disc that its corner just misses" {
+  middle = Point { x: 1000, y: 1000 }
+  expect clears(square(1120, 1160), Patch { from: middle, to: middle, radius: 200 })
+  expect not clears(square(1120, 1160), Patch { from: middle, to: middle, radius: 201 })
+}
