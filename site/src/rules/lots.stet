@@ -1,0 +1,140 @@
+// Divides blocks into house lots. These are only proposals, which town.stet checks before it
+// builds.
+//
+// Houses are spaced along each street. Each one's lot is then the ground that's nearer to it than
+// to any other house, which gives square fences along a street and mitered ones at a corner.
+import ./asphalt { Patch }
+import ./blocks { Block }
+import ./ground { Ground }
+import ./mat { Point }
+import ./network { Network, Way }
+import ./roads
+import ./shapes
+import ./track { Pose }
+import ./vector { Vector }
+
+// A place at the right-hand curb of a way.
+pub data Address { way: Size, along: F64 }
+
+// The house's heading is the way that its front door faces.
+pub data Lot { address: Address, house: Pose, corners: List<Point> }
+
+// A house fits in a circle of this radius.
+pub const house_radius = 150.0
+
+// From the curb to the middle of a house, and from there to the back fence.
+pub const setback = 225.0
+const back_yard = 400.0
+
+const frontage = 380.0
+const least_spacing = 2.0 * house_radius + 20.0
+const least_gap_to_road = house_radius + F64(roads.sidewalk) + 10.0
+
+// A lot stops this short of the curb, so that rounding its corners can't put it on the road.
+const curb_gap = 8.0
+
+// How finely a street is searched for room.
+const step = 40.0
+
+pub fn propose(network: Network, blocks: [Block], ground: Ground) -> List<Lot> {
+  var addresses = List<Address>(), houses = List<Pose>()
+  for number, way in network.ways {
+    if way.kind == :highway { continue }
+    for along in open_spots(way, ground, houses) {
+      house = house_at(way, along, ground, houses) else continue
+      if not blocks.any(block => block.has(house.place)) { continue }
+      addresses.push(Address { way: number, along })
+      houses.push(house)
+    }
+  }
+
+  List.filled_by(houses.size, i => Lot {
+    address: addresses[i],
+    house: houses[i],
+    corners: fenced(houses[i], houses, ground),
+  })
+}
+
+// The house that could stand this far along a way. A sharp corner has no frontage for one.
+fn house_at(way: Way, along: F64, ground: Ground, houses: [Pose]) -> Pose? {
+  chord = way.track.place_at(along - 120.0).distance_to(way.track.place_at(along + 120.0))
+  if chord < 232.0 { return none }
+
+  street = way.track.pose_at(along)
+  place = street.beside(F64(way.kind.half_width) + setback)
+  house = Pose { place, heading: -street.heading.turned_right() }
+  if has_room(house, ground, houses) { house } else { none }
+}
+
+// Where two roads squeeze together, there may be room for a house but not for its driveway.
+fn has_room(house: Pose, ground: Ground, houses: [Pose]) -> Bool {
+  ground.has_room(house.place, least_gap_to_road)
+    and ground.has_room(driveway_of(house), 2.0 * curb_gap)
+    and houses.all(other => other.place.distance_to(house.place) >= least_spacing)
+}
+
+// Spreads houses evenly over each part of a street that has room for them.
+fn open_spots(way: Way, ground: Ground, houses: [Pose]) -> List<F64> {
+  steps = (way.track.length() / step).to_int_clamped(0, 100_000)
+  var spots = List<F64>(), start = 0
+  for end in 0..=steps {
+    if end < steps and house_at(way, F64(end) * step, ground, houses) is not none { continue }
+    if start < end { spots.append(spread(F64(start) * step, F64(end - 1) * step)) }
+    start = end + 1
+  }
+
+  spots
+}
+
+fn spread(from: F64, to: F64) -> List<F64> {
+  gaps = ((to - from) / frontage + 0.1).to_int_clamped(0, 100_000)
+  if gaps == 0 { return [(from + to) / 2.0] }
+  List.filled_by(gaps + 1, i => from + (to - from) * F64(i) / F64(gaps))
+}
+
+fn fenced(house: Pose, houses: [Pose], ground: Ground) -> List<Point> {
+  var shape = widest_lot(house)
+  for other in houses {
+    away = house.place - other.place
+    if 0.0 < away.length() < 3.0 * back_yard {
+      shape = shapes.clipped(shape, house.place.toward(other.place, 0.5), away)
+    }
+  }
+
+  var corners = shape.map(Point.near)
+  for patch in ground.near(house.place) {
+    // A lot that only just clears a road might not, once a later cut has been rounded.
+    if asphalt.clears(corners, Patch { ..patch, radius: patch.radius + 4 }) { continue }
+    shape = cut_back(shape, house, patch)
+    corners = shape.map(Point.near)
+  }
+
+  corners
+}
+
+// The gate is a corner too, so that a lot on the outside of a curve still reaches the sidewalk.
+fn widest_lot(house: Pose) -> List<Vector> {
+  gate = house.place + house.heading * (setback - curb_gap)
+  back = house.place - house.heading * back_yard
+  side = house.heading.turned_right() * frontage * 0.9
+  [gate - side, gate, gate + side, back + side, back - side]
+}
+
+// The cut follows the road's edge if that spares the house and its driveway. Otherwise it faces the
+// house.
+fn cut_back(shape: [Vector], house: Pose, patch: Patch) -> List<Vector> {
+  (from, to) = (patch.from.vector(), patch.to.vector())
+  nearest = house.place.nearest_on_segment(from, to)
+  facing = (house.place - nearest).unit()
+  rightward = (to - from).unit().turned_right()
+  square = rightward * rightward.dot(facing).sign()
+
+  edge = F64(patch.radius) + curb_gap
+  spares_house = square.dot(house.place - nearest) > edge + house_radius
+  spares_driveway = square.dot(driveway_of(house) - nearest) > edge
+  inward = if spares_house and spares_driveway { square } else { facing }
+  shapes.clipped(shape, nearest + inward * edge, inward)
+}
+
+// Where a driveway crosses the sidewalk.
+fn driveway_of(house: Pose) -> Vector { house.place + house.heading * (setback - 25.0) }

@@ -1,0 +1,68 @@
+// A town is its roads, and the blocks and lots that follow from them.
+import ./asphalt
+import ./blocks { Block }
+import ./ground { Ground }
+import ./lots { Lot }
+import ./mat { Bounds }
+import ./network { Network, road_of }
+import ./roads { Road }
+
+pub type Town {
+  pub readonly network: Network,
+  pub readonly blocks: List<Block>,
+  pub readonly lots: List<Lot>,
+}
+  // Every lot touches a street.
+  claim every lot in @lots { touches_its_street(lot, @network) }
+  // No lot overlaps a road, a roundabout or a turning circle.
+  claim every lot in @lots {
+    every road in @network.roads { asphalt.is_off_road(lot.corners, road) }
+  }
+  claim every lot in @lots {
+    every junction in @network.junctions { asphalt.is_off(lot.corners, asphalt.disc_of(junction)) }
+  }
+
+pub fn Town.new(take roads: List<Road>) -> Town {
+  claim result.network.roads == old roads
+
+  network = Network(roads)
+  enclosed = blocks.enclosed_by(network)
+  bounds = network.roads.map(road => Bounds.around(road.points))
+  var built = List<Lot>()
+  for lot in lots.propose(network, enclosed, Ground(network)) {
+    if touches_its_street(lot, network) and is_clear(lot, network, bounds) { built.push(lot) }
+  }
+
+  Town { network, blocks: enclosed, lots: built }
+}
+
+// A highway isn't a street, since nobody can pull out onto one.
+fn touches_its_street(lot: Lot, network: Network) -> Bool {
+  street = network.roads.get(road_of(lot.address.way)) else return false
+  street.kind != :highway and asphalt.touches(lot.corners, street)
+}
+
+fn is_clear(lot: Lot, network: Network, bounds: [Bounds]) -> Bool {
+  proved require bounds.size == network.roads.size
+  proved require every i, road in network.roads {
+    every point in road.points { bounds[i].has(point) }
+  }
+
+  claim if result {
+    every road in network.roads { asphalt.is_off_road(lot.corners, road) }
+  }
+
+  claim if result {
+    every junction in network.junctions { asphalt.is_off(lot.corners, asphalt.disc_of(junction)) }
+  }
+
+  for i, road in network.roads {
+    if not asphalt.clears_road(lot.corners, road, bounds[i]) { return false }
+  }
+
+  for junction in network.junctions {
+    if not asphalt.clears(lot.corners, asphalt.disc_of(junction)) { return false }
+  }
+
+  true
+}
