@@ -1,5 +1,4 @@
 // Small towns for the tests to share.
-import ./mat { Point }
 import ./pen
 import ./roads { Road, RoadKind }
 import ./track { Track }

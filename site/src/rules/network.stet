@@ -90,6 +90,36 @@ pub fn Network.count(self, kind: JunctionKind) -> Int {
   @junctions.count(junction => junction.kind == kind)
 }
 
+// How far along a way it gets clear of the junction that it starts at, and of the other roads
+// there.
+pub fn Network.mouth(self, way: Size) -> F64 {
+  junction = @junctions[@ways[way].from]
+  var reach = F64(junction.radius)
+  for exit in junction.exits {
+    if exit != way {
+      reach = max(reach, overlap(@ways[way].first_arm, @ways[exit].first_arm))
+    }
+  }
+
+  min(reach, @ways[way].track.length() * 0.45)
+}
+
+// How far along one arm its edge is still on another.
+fn overlap(own: Arm, other: Arm) -> F64 {
+  angle = F64(junctions.angle_between(own, other).clamp(20, 90)).to_radians()
+  (F64(other.kind.half_width) + F64(own.kind.half_width) * angle.cos()) / angle.sin()
+}
+
+// How much of a way's start is the deck of a bridge. It's none for a way that starts on the ground.
+pub fn Network.deck_length(self, way: Size) -> F64? {
+  junction = @junctions[@ways[way].from]
+  if junction.is_raised(try junction.exits.find(way)) {
+    min(@mouth(way) + 150.0, @ways[way].track.length() * 0.55)
+  } else {
+    none
+  }
+}
+
 // Whether a car at the end of one way may go on to another.
 pub fn Network.allows(self, from: Size, onto: Size) -> Bool {
   // It never jumps to a road that starts somewhere else.

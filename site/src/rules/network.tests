@@ -37,3 +37,9 @@ test "a car turns back at a dead end, and keeps going round a ring" {
   ring = road(:lane, [(1000, 1000), (3000, 1000), (3000, 3000), (1000, 1000)])
   expect turns(Network([ring]), 0) == [0]
 }
+
+test "a deck reaches past the road below it" {
+  network = Network(crossroads(:highway, :avenue))
+  expect network.mouth(5).is_near(190.0, 0.001)
+  expect network.deck_length(1) == 340.0 and network.deck_length(5) is none
+}

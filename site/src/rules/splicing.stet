@@ -8,7 +8,9 @@ import ./vector { Vector }
 
 // A road that comes this close to a junction is led into it, and doesn't get one of its own.
 const junction_pull = 520.0
-const dead_end_pull = 200.0
+
+// A dead end pulls less, and so does the unseen point where a ring closes.
+const end_pull = 200.0
 
 // Two roads that meet at this many degrees or more are one road.
 const nearly_straight = 140
@@ -16,7 +18,8 @@ const nearly_straight = 140
 // The point at which to meet a road, for something that reaches it at `place`.
 pub fn meeting_point(roads: [Road], road: Road, place: Vector) -> Point {
   in_reach = [road.start(), road.end()].filter(end => {
-    pull = if survey.ends_at(roads, end) == 1 { dead_end_pull } else { junction_pull }
+    is_junction = survey.ends_at(roads, end) > if road.start() == road.end() { 2 } else { 1 }
+    pull = if is_junction { junction_pull } else { end_pull }
     end.vector().distance_to(place) < pull
   })
 

@@ -1,0 +1,24 @@
+.grass { fill: #9dd072 }
+.stitches { fill: none; stroke: #f4fbe3; stroke-width: 18; stroke-dasharray: 110 90; stroke-linecap: round }
+.block { fill: #84c262 }
+
+.lot { stroke: #fbf7e4; stroke-width: 13; stroke-linejoin: round }
+.lawn-0 { fill: #bfe28f }
+.lawn-1 { fill: #b0db82 }
+.lawn-2 { fill: #cfe79a }
+
+.paint-0 { --roof: #dc4f3d; --wall: #fff4dc }
+.paint-1 { --roof: #3c76c4; --wall: #ffffff }
+.paint-2 { --roof: #ec8a2c; --wall: #fff8e8 }
+.paint-3 { --roof: #8659a8; --wall: #ffe2e4 }
+.paint-4 { --roof: #a3503a; --wall: #ffdf7e }
+
+@media screen and (prefers-reduced-motion: no-preference) {
+  .house use { animation: move-in 0.45s cubic-bezier(0.3, 1.6, 0.6, 1) backwards }
+  .paint-1 use { animation-delay: 70ms }
+  .paint-2 use { animation-delay: 140ms }
+  .paint-3 use { animation-delay: 210ms }
+  .paint-4 use { animation-delay: 280ms }
+}
+
+@keyframes move-in { from { scale: 0 } }

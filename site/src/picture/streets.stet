@@ -1,0 +1,103 @@
+// Draws roads a layer at a time, so that their asphalt runs together where they meet.
+import ../rules/network { Junction, Network, way_back }
+import ../rules/roads { RoadKind, sidewalk }
+import ../rules/track { Track }
+import ./paths
+
+pub view Streets(network: Network) {
+  <g class="sidewalks"><Surface network={network} margin={sidewalk}/></g>
+  <g class="asphalt"><Surface network={network} margin={0}/></g>
+  for number, road in network.roads key number {
+    if marked_part(network, 2 * number) is some(part) { <Markings line={part} kind={road.kind}/> }
+  }
+  for junction in network.junctions key junction.point {
+    if junction.kind == :roundabout { <Island junction={junction}/> }
+    if junction.kind == :crossing { <path class="zebra" d={zebras(network, junction)}/> }
+  }
+}
+
+view Surface(network: Network, margin: Int) {
+  for number, road in network.roads key number {
+    <path d={paths.line(road.line())} stroke-width={2 * (road.kind.half_width + margin)}/>
+  }
+  for junction in network.junctions key junction.point {
+    <circle cx={junction.point.x} cy={junction.point.y} r={paved_radius(junction) + margin}/>
+  }
+}
+
+// An avenue that ends at a lane mustn't bulge out of the lane's far side.
+fn paved_radius(junction: Junction) -> Int {
+  if junction.kind != :crossing { return junction.radius }
+  junction.arms.map(arm => arm.kind.half_width).sorted()[junction.arms.size - 2]
+}
+
+view Markings(line: Track, kind: RoadKind) {
+  <path class="marking {kind.name}-line" d={paths.line(line.points)}/>
+  if kind == :highway {
+    edge = F64(kind.half_width - 28)
+    <path
+      class="marking"
+      d={paths.line(line.shifted(edge).points) + paths.line(line.shifted(-edge).points)}
+    />
+  }
+}
+
+view Island(junction: Junction) {
+  <g class="roundabout" transform="translate({junction.point.x} {junction.point.y})">
+    <circle class="island" r={junction.radius - 160}/>
+    <circle class="flowers" r={(junction.radius - 160) / 2} pathLength="7"/>
+  </g>
+}
+
+// These are drawn apart from the streets, so that cars can pass between the two.
+pub view Bridges(network: Network) {
+  for junction in network.junctions key junction.point {
+    if deck(network, junction) is some((line, kind)) {
+      (center, width) = (paths.line(line.points), 2 * kind.half_width)
+      <g class="bridge">
+        <path class="bridge-shadow" d={center} stroke-width={width + 190}/>
+        <path class="parapet" d={center} stroke-width={width + 130}/>
+        <path class="posts" d={center} stroke-width={width + 130}/>
+        <path class="deck" d={center} stroke-width={width}/>
+        <Markings line={line} kind={kind}/>
+      </g>
+    }
+  }
+}
+
+fn deck(network: Network, junction: Junction) -> (Track, RoadKind)? {
+  [one, other] =
+    junction.exits.filter(exit => network.deck_length(exit) is not none) else return none
+  back = network.ways[one].track.between(0.0, try network.deck_length(one))
+  on = network.ways[other].track.between(0.0, try network.deck_length(other))
+  (Track(back.points.reversed() + on.points[1..]), network.ways[one].kind)
+}
+
+fn marked_part(network: Network, way: Size) -> Track? {
+  center = network.ways[way].track
+  (from, to) = (unmarked(network, way), center.length() - unmarked(network, way_back(way)))
+  if to - from < 100.0 { none } else { center.between(from, to) }
+}
+
+// How much of a way's start has no lines painted on it.
+fn unmarked(network: Network, way: Size) -> F64 {
+  match network.junctions[network.ways[way].from].kind {
+    :bridge | :bend => 0.0
+    :crossing => network.mouth(way) + 190.0
+    :roundabout | :dead_end => network.mouth(way) + 30.0
+  }
+}
+
+// Each is one thick dashed line across the road.
+fn zebras(network: Network, junction: Junction) -> Text {
+  var stripes = ""
+  for exit in junction.exits {
+    way = network.ways[exit]
+    along = network.mouth(exit) + 85.0
+    if along > way.track.length() * 0.4 { continue }
+    (middle, reach) = (way.track.pose_at(along), F64(way.kind.half_width - 12))
+    stripes += paths.line([middle.beside(-reach), middle.beside(reach)])
+  }
+
+  stripes
+}

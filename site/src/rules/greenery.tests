@@ -1,0 +1,13 @@
+import ./asphalt
+import ./sample
+
+test "trees and ponds keep off the roads and the houses" {
+  town = Town(sample.villages)
+  (plants, patches) = (plant(town), asphalt.patches(town.network))
+  expect plants.trees.size > 50 and not plants.ponds.is_empty()
+  for (point, radius) in plants.trees.map(it => (it.point, 130.0))
+      + plants.ponds.map(it => (it, 290.0)) {
+    expect patches.all(patch => patch.gap_to(point.vector()) > radius)
+    expect town.lots.all(lot => lot.house.place.distance_to(point.vector()) > radius + 150.0)
+  }
+}
