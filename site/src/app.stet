@@ -1,19 +1,37 @@
-import ./picture/scenery { Scenery }
+import icons { Icon }
 import ./picture/stickers { Stickers }
-import ./picture/streets { Bridges }
-import ./rules/greenery
-import ./rules/mat
-import ./rules/sample
-import ./rules/town { Town }
-
-live shown = Town(sample.villages)
+import ./plan
+import ./stage { Stage }
+import ./toolbox { Census, Pens }
 
 view Page() {
-  <main>
+  <main class="playroom light">
     <Stickers/>
-    <svg viewBox="0 0 {mat.width} {mat.height}" role="img" aria-label="Play mat">
-      <Scenery town={@shown} plants={greenery.plant(@shown)}/>
-      <Bridges network={@shown.network}/>
-    </svg>
+    <Toolbar/>
+    <Stage/>
+    <p class="notice" id="notice" role="status">{plan.notice}</p>
+    <aside>
+      <Pens/>
+      <section><h2>"Your town"</h2><Census/></section>
+    </aside>
   </main>
+}
+
+view Toolbar() {
+  <header class="toolbar">
+    <h1>"The Road Pen"</h1>
+    <button class="ghost" disabled={not plan.can_undo} on.click={plan.step_back()}>
+      <Icon name={icons.undo_2}/><span>"Undo"</span>
+    </button>
+    <button class="ghost" disabled={not plan.can_redo} on.click={plan.step_forward()}>
+      <Icon name={icons.redo_2}/><span>"Redo"</span>
+    </button>
+    <button class="ghost" on.click={if plan.is_blank { plan.show_sample() } else { plan.clear() }}>
+      if plan.is_blank {
+        <Icon name={icons.house}/><span>"Sample town"</span>
+      } else {
+        <Icon name={icons.file}/><span>"Blank mat"</span>
+      }
+    </button>
+  </header>
 }

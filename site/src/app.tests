@@ -1,6 +1,120 @@
-import test_tabs { css, open_tab }
+import test_tabs { css, open_blank_tab, open_tab }
+import ./helpers {
+  are_near, begin_stroke, blank_mat, census, mat_target, notice, numbers_in, road_count, stroke,
+}
 
-test "the sample town is drawn with its bridge and its roundabouts" with test_tabs {
+with test_tabs
+
+const floor = css(".stage")
+const across = [(2000, 4000), (12_000, 4000)]
+const down = [(5000, 1000), (5000, 8000)]
+
+test "the sample town is drawn, and counted" {
   tab = open_tab("/")
   expect (tab.count(css(".bridge")), tab.count(css(".roundabout"))) == (1, 2)
+  expect census(tab) == "{tab.count(css(".house"))} 11 2 1"
+  expect tab.count(css(".lot")) == tab.count(css(".house")) and tab.is_disabled("Undo")
+}
+
+test "a stroke becomes a road of the pen's width, just where it was drawn" {
+  tab = blank_mat()
+  expect tab.is_visible("Scribble a road here")
+  stroke(tab, "Avenue", across)
+  road = numbers_in(tab, ".asphalt path", "d")
+  expect are_near(road[..2] + road[road.size - 2..], [2000, 4000, 12_000, 4000])
+  expect tab.attribute(css(".asphalt path"), "stroke-width") == "270"
+  expect notice(tab) == "New avenue. Close a loop of lanes or avenues, and houses move in."
+  expect not tab.is_visible("Scribble a road here")
+}
+
+test "each kind of junction is built, reported and explained" {
+  tab = blank_mat()
+  stroke(tab, "Avenue", across)
+  stroke(tab, "Lane", [(3500, 1000), (3500, 4350)])
+  expect notice(tab).starts_with("New lane, adding 1 crossing. 1 overshoot trimmed.")
+  stroke(tab, "Avenue", [(7000, 1000), (7000, 3650)])
+  expect notice(tab).starts_with("New avenue, adding 1 roundabout. 1 near miss joined.")
+  stroke(tab, "Highway", [(10_000, 1000), (10_000, 8000)])
+  expect census(tab) == "0 1 1 1"
+  expect are_near(numbers_in(tab, ".roundabout", "transform"), [7000, 4000])
+  expect are_near(numbers_in(tab, ".deck", "d")[..2], [10_000, 4340])
+
+  stroke(tab, "Lane", [(7000, 4000)])
+  expect notice(tab) == "A roundabout, because avenues meet here." and census(tab) == "0 1 1 1"
+}
+
+test "houses move into a loop, and leave when it's rubbed out" {
+  tab = blank_mat()
+  stroke(tab, "Lane", [(3000, 2000), (6000, 2000), (6000, 5000), (3000, 5000), (3000, 2300)])
+  houses = tab.count(css(".house"))
+  expect 16 <= houses <= 24
+    and notice(tab) == "New lane, adding {houses} houses. 1 near miss joined."
+  stroke(tab, "Eraser", [(7000, 3000), (5000, 3000)])
+  expect census(tab) == "0 0 0 0" and notice(tab) == "Rubbed out 1 stretch of road."
+}
+
+test "a refused stroke says why, and isn't a step to undo" {
+  tab = blank_mat()
+  stroke(tab, "Lane", across)
+  stroke(tab, "Lane", across)
+  expect notice(tab) == "There's a road there already."
+  stroke(tab, "Lane", [(2000, 2000), (2200, 2000)])
+  expect notice(tab) == "That's too short for a road. Try a longer stroke."
+  tab.click("Undo")
+  expect road_count(tab) == 0
+}
+
+test "undo brings back a town that was cleared, and a reload keeps what's showing" {
+  tab = blank_mat()
+  stroke(tab, "Lane", across)
+  tab.click("Undo")
+  tab.click("Undo")
+  expect census(tab).ends_with(" 11 2 1")
+  tab.click("Redo")
+  tab.click("Redo")
+  tab.reload()
+  expect road_count(tab) == 1
+}
+
+test "another tab's change ends a sweep of the eraser, and can't be undone from here" {
+  tab = blank_mat()
+  stroke(tab, "Lane", across)
+  tab.click("Eraser")
+  begin_stroke(tab, down)
+  expect tab.count(css(".rubbed")) == 1
+  tab.store(
+    :local,
+    "town",
+    `{"roads":[{"kind":"lane","points":[{"x":900,"y":900},{"x":2000,"y":950}]}]}`,
+  )
+  tab.pointer_up()
+  expect road_count(tab) == 1 and tab.is_disabled("Undo")
+}
+
+test "a second finger turns a stroke into a pinch, and a canceled touch draws nothing" {
+  tab = open_blank_tab()
+  tab.add_touch_screen()
+  tab.visit("/")
+  tab.click("Blank mat")
+  tab.finger_down(floor, 100.0, 100.0)
+  tab.finger_move(floor, 300.0, 200.0)
+  expect tab.count(css(".wet-road")) == 1
+  tab.cancel_touch()
+
+  tab.finger_down(floor, 100.0, 100.0)
+  tab.finger_move(floor, 300.0, 200.0)
+  tab.finger_down(floor, 400.0, 200.0, finger: 2)
+  tab.finger_move(floor, 500.0, 200.0, finger: 2)
+  tab.finger_up(finger: 2)
+  tab.finger_up()
+  expect road_count(tab) == 0 and tab.count(css(".wet-road")) == 0
+  expect are_near(numbers_in(tab, "#mat", "viewBox")[2..], [7200, 4800])
+}
+
+test "after zooming in, a road still lands under the pen" {
+  tab = blank_mat()
+  tab.click("Zoom in")
+  expect numbers_in(tab, "#mat", "viewBox") == [3600.0, 2400.0, 7200.0, 4800.0]
+  stroke(tab, "Lane", [(5200, 3800), (9200, 3800)])
+  expect are_near(numbers_in(tab, ".asphalt path", "d")[..2], [5200, 3800])
 }

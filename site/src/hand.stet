@@ -1,0 +1,106 @@
+// The tool that's in hand, and the gesture that it's in the middle of.
+import extra/gestures
+import ./camera
+import ./plan
+import ./rules/news
+import ./rules/pen
+import ./rules/roads { RoadKind }
+import ./rules/track { Track }
+import ./rules/vector { Vector }
+
+pub table Tool | label: Str | paves: RoadKind? {
+  lane         | "Lane"     | :lane
+  avenue       | "Avenue"   | :avenue
+  highway      | "Highway"  | :highway
+  eraser       | "Eraser"   | none
+  mover        | "Move"     | none
+}
+
+pub var tool = Tool.lane
+
+// Where the tool has been since it was put down. It's empty while the tool is lifted.
+pub var trail = List<Vector>()
+
+// The numbers of the roads that will go when the eraser is lifted.
+pub var rubbed = Set<Size>()
+
+var pointers = gestures.Pointers.new()
+
+pub fn pick(choice: Tool) {
+  abandon()
+  @tool = choice
+}
+
+pub fn abandon() {
+  @trail.clear()
+  @rubbed.clear()
+}
+
+// The roads are numbered afresh at every change, such as an undo or another tab's stroke.
+task abandon_if_overtaken {
+  restart on plan.built.network.roads
+
+  abandon()
+}
+
+fn reach(place: Vector) {
+  if @tool == :eraser { rub(@trail.last() else place, place) }
+  @trail.push(place)
+}
+
+// A quick sweep can jump right over a road between two events.
+fn rub(from: Vector, to: Vector) {
+  for place in Track([from, to]).spaced(150.0) {
+    if pen.road_at(plan.built.network.roads, place) is some(number) { @rubbed.add(number) }
+  }
+}
+
+fn finish() {
+  if @tool.paves is some(kind) { plan.draw(@trail, kind) }
+  if not @rubbed.is_empty() { plan.erase(@rubbed) }
+  abandon()
+}
+
+fn explain(place: Vector) {
+  abandon()
+  nearby = plan.built.network.junctions.filter(
+    it => it.point.vector().distance_to(place) < F64(it.radius + 150)
+  )
+  match nearby.min_by(it => it.point.vector().distance_to(place)) {
+    some(junction) => plan.announce(news.of_junction(junction))
+    none => plan.announce("Drag a pen to draw a road, or tap a junction to learn why it's there.")
+  }
+}
+
+// A second finger turns a stroke into a pinch, and the middle button always moves the mat.
+pub fn press(event: PointerEvent) {
+  if event.button > 1 { return }
+  @pointers.press(event)
+  abandon()
+  if @pointers.count() == 1 and event.button == 0 and @tool != :mover {
+    reach(camera.place_under(event))
+  }
+}
+
+pub fn move(event: PointerEvent) {
+  motion = @pointers.move(event) else return
+  if @trail.is_empty() {
+    camera.follow(motion, camera.frame_of(event))
+  } else {
+    reach(camera.place_under(event))
+  }
+}
+
+pub fn lift(event: PointerEvent) {
+  is_tap = @pointers.lift(event)
+  if is_tap and @rubbed.is_empty() {
+    explain(camera.place_under(event))
+  } else if not @trail.is_empty() {
+    finish()
+  }
+}
+
+pub fn cancel(event: PointerEvent) {
+  @pointers.cancel(event)
+  abandon()
+}

@@ -1,0 +1,42 @@
+// Steps and questions for the page tests, in the mat's own units.
+import test_tabs { BrowserTab, css, open_tab }
+
+pub const mat_target = css("#mat")
+
+pub fn blank_mat() -> BrowserTab {
+  tab = open_tab("/")
+  tab.click("Blank mat")
+  tab
+}
+
+// Leaves the pointer down at the last corner.
+pub fn begin_stroke(tab: BrowserTab, corners: [(Int, Int)]) {
+  for i, (x, y) in corners {
+    tab.point_at(mat_target, F64(x), F64(y))
+    if i == 0 { tab.pointer_down() }
+  }
+}
+
+pub fn stroke(tab: BrowserTab, tool: Str, corners: [(Int, Int)]) {
+  tab.click(tool)
+  begin_stroke(tab, corners)
+  tab.pointer_up()
+}
+
+pub fn notice(tab: BrowserTab) -> Text { tab.texts(css("#notice"))[0] }
+pub fn road_count(tab: BrowserTab) -> Int { tab.count(css(".stage .asphalt path")) }
+
+// The numbers of houses, crossings, roundabouts and bridges.
+pub fn census(tab: BrowserTab) -> Text { tab.texts(css("#census dd")).join(" ") }
+
+// The numbers in an attribute such as a path or a transform.
+pub fn numbers_in(tab: BrowserTab, selector: Str, name: Str) -> List<F64> {
+  var text = tab.attribute(css(selector), name) else panic("the attribute is missing")
+  for mark in ["M", "L", "(", ")"] { text = text.replace(mark, " ") }
+  text.split(' ').list().filter_map(word => word.to_float())
+}
+
+// A pixel is about 15 units wide.
+pub fn are_near(found: [F64], wanted: [Int]) -> Bool {
+  found.size == wanted.size and every i in 0..found.size { found[i].is_near(F64(wanted[i]), 20.0) }
+}

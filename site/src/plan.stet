@@ -1,0 +1,86 @@
+// The roads that have been drawn, which the browser keeps, and every way of changing them.
+import json { Json }
+import storage
+import extra/undo
+import ./rules/greenery
+import ./rules/news
+import ./rules/pen
+import ./rules/roads { Road, RoadKind }
+import ./rules/sample
+import ./rules/town { Town }
+import ./rules/vector { Vector }
+
+data Plan { roads: List<Road> }
+Plan is Json
+
+const sample_hint = "It's a long way round between these villages. Draw them a shortcut!"
+const blank_hint = "Pick a pen, and drag across the mat to draw a road."
+
+var history = undo.History<Plan>.new(max_steps: 200)
+var latest_news: Text? = none
+
+live saved =
+  storage.slot("town", Plan { roads: sample.villages }, on.outside_change: forget_history())
+
+pub live built = Town(@saved.value.roads)
+pub live plants = greenery.plant(@built)
+pub live is_blank = @saved.value.roads.is_empty()
+pub live can_undo = @history.can_undo()
+pub live can_redo = @history.can_redo()
+
+pub live notice = @latest_news
+  else if @saved.value.roads == sample.villages { sample_hint } else { blank_hint }
+
+// Otherwise Undo would wipe out what was drawn in the other tab.
+fn forget_history() {
+  @history.clear()
+  announce("The town was changed in another tab.")
+}
+
+pub fn announce(text: Str) { @latest_news = text }
+
+fn change_to(take new_roads: List<Road>) {
+  if new_roads == @saved.value.roads { return }
+  @history.record(@saved.value)
+  @saved.set(Plan { roads: new_roads })
+}
+
+pub fn draw(stroke: [Vector], kind: RoadKind) {
+  drawn = pen.draw(@saved.value.roads, stroke, kind) catch refusal {
+    announce(news.of_refusal(refusal))
+    return
+  }
+
+  before = copy @built
+  change_to(drawn.roads)
+  announce(news.of_stroke(kind, drawn, before, @built))
+}
+
+pub fn erase(numbers: Set<Size>) {
+  change_to(pen.erase(@saved.value.roads, numbers))
+  announce("Rubbed out {numbers.size.with_noun("stretch", "stretches")} of road.")
+}
+
+pub fn clear() {
+  change_to([])
+  announce("A blank mat. Undo brings the old town back.")
+}
+
+pub fn show_sample() {
+  change_to(sample.villages)
+  @latest_news = none
+}
+
+pub fn step_back() {
+  var plan = copy @saved.value
+  if not @history.undo(edit plan) { return }
+  @saved.set(plan)
+  announce("Undone.")
+}
+
+pub fn step_forward() {
+  var plan = copy @saved.value
+  if not @history.redo(edit plan) { return }
+  @saved.set(plan)
+  announce("Redone.")
+}

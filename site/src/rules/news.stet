@@ -1,0 +1,74 @@
+// The sentences that tell someone what their stroke did, and why a junction is what it is.
+import ./junctions { JunctionKind }
+import ./network { Junction }
+import ./pen { Drawn, Refusal }
+import ./roads { RoadKind }
+import ./town { Town }
+
+pub table of_refusal(refusal: Refusal) -> Str {
+  :too_short     => "That's too short for a road. Try a longer stroke."
+  :already_there => "There's a road there already."
+}
+
+pub fn of_stroke(kind: RoadKind, drawn: Drawn, before: Town, after: Town) -> Text {
+  gained = counted([
+    (after.network.count(:crossing) - before.network.count(:crossing), "crossing", "crossings"),
+    (
+      after.network.count(:roundabout) - before.network.count(:roundabout),
+      "roundabout",
+      "roundabouts",
+    ),
+    (after.network.count(:bridge) - before.network.count(:bridge), "bridge", "bridges"),
+    (after.lots.size - before.lots.size, "house", "houses"),
+  ])
+
+  mended = counted([
+    (drawn.trimmed, "overshoot trimmed", "overshoots trimmed"),
+    (drawn.joined, "near miss joined", "near misses joined"),
+    (drawn.repaved, "stretch repaved", "stretches repaved"),
+  ])
+
+  var sentences = if gained.is_empty() {
+    "New {kind.name}."
+  } else {
+    "New {kind.name}, adding {gained}."
+  }
+
+  if not mended.is_empty() { sentences += " {mended}." }
+  if after.lots.is_empty() {
+    sentences += " Close a loop of lanes or avenues, and houses move in."
+  }
+
+  sentences
+}
+
+// A list such as "2 crossings, 1 bridge and 9 houses", which leaves out what there's none of.
+fn counted(things: [(Int, Str, Str)]) -> Text {
+  var phrases = List<Text>()
+  for (count, one, many) in things {
+    if count > 0 { phrases.push(count.with_noun(one, many)) }
+  }
+
+  last = phrases.pop() else return ""
+  if phrases.is_empty() { last } else { phrases.join(", ") + " and " + last }
+}
+
+pub fn of_junction(junction: Junction) -> Str {
+  has_highway = junction.arms.any(arm => arm.kind == :highway)
+  avenues = junction.arms.count(arm => arm.kind == :avenue)
+  match junction.kind {
+    :dead_end => "A dead end, with room to turn round."
+    :bend => "A bend, where one road runs on into another."
+    :crossing => "A crossing, because these roads are quiet and meet at wide angles."
+    :bridge if has_highway =>
+      "A bridge, because a road goes right across a highway. Cars can't turn here."
+    :bridge => "A bridge, because two roads cross at a sharp angle. Cars can't turn here."
+    :roundabout if has_highway => "A roundabout, because a road joins a highway here."
+    :roundabout if junction.arms.size >= 5 => "A roundabout, because five or more roads meet here."
+    :roundabout if avenues >= 3 => "A roundabout, because avenues meet here."
+    :roundabout => "A roundabout, because a road joins at a sharp angle."
+  }
+}
+
+expect counted([(2, "cat", "cats"), (-1, "ox", "oxen"), (1, "dog", "dogs"), (3, "hen", "hens")])
+  == "2 cats, 1 dog and 3 hens"
