@@ -38,7 +38,7 @@ fn on_the_mat(place: Vector) -> Vector {
   )
 }
 
-fn relaxed(line: [Vector]) -> List<Vector> {
+pub fn relaxed(line: [Vector]) -> List<Vector> {
   List.filled_by(line.size, i => {
     if i == 0 or i == line.size - 1 {
       line[i]

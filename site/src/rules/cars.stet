@@ -1,0 +1,79 @@
+// One toy car, and how it moves along its route.
+import ./junctions
+import ./lots { Address }
+import ./network { Network, way_back }
+import ./routes { is_route }
+import ./steering { Steering }
+import ./track { Pose }
+
+pub data Car {
+  key id: Int,
+  way: Size,
+  along: F64,             // Past the way's stop line, this goes on counting through the turn.
+  legs: List<Size> = [],  // The ways that it has still to drive after this one.
+  goal: Address,
+  speed: F64 = 0.0,
+  rest: F64? = none,       // While it's parked, the seconds until it sets off.
+  waited: F64 = 0.0,       // The seconds that it has spent at this junction.
+  pulled_over: F64 = 0.0,  // From 0 on the road to 1 at the curb.
+}
+
+// Nothing else takes a car from one way to another.
+pub fn Car.drive(edit self, distance: F64, network: Network, lines: Steering) {
+  proved require is_route(network, @way, @legs)
+
+  claim is_route(network, @way, @legs)
+  claim is_fair_move(network, old @way, @way)
+
+  @along += distance
+  next = @legs.first() else return
+  overrun = @along - @turn_end(lines)
+  if overrun < 0.0 { return }
+
+  @way = next
+  _ = @legs.remove(0)
+  @along = min(lines.spans[next].entry + overrun, lines.spans[next].stop_line)
+  @waited = 0.0
+}
+
+// A car stays on its way, or takes one that starts where that ends. If there's a bridge there, it's
+// the same road going straight on.
+pub spec fn is_fair_move(network: Network, from: Size, to: Size) -> Bool {
+  if from == to { return true }
+  left = network.ways.get(from) else return false
+  taken = network.ways.get(to) else return false
+  junction = network.junctions.get(left.to) else return false
+  taken.from == left.to
+    and (junction.kind != :bridge
+      or junctions.is_straight_on(junction.arms, left.last_arm, taken.first_arm))
+}
+
+// The value of `along` at which the car reaches its next way.
+pub fn Car.turn_end(self, lines: Steering) -> F64 {
+  stop_line = lines.spans[@way].stop_line
+  if @legs.first() is some(next) {
+    stop_line + lines.through(@way, next).length()
+  } else {
+    stop_line
+  }
+}
+
+pub fn Car.is_parked(self) -> Bool { @rest is not none }
+pub fn Car.is_turning(self, lines: Steering) -> Bool { @along > lines.spans[@way].stop_line }
+
+pub fn Car.pose(self, network: Network, lines: Steering) -> Pose {
+  if @is_turning(lines) and @legs.first() is some(next) {
+    return lines.through(@way, next).pose_at(@along - lines.spans[@way].stop_line)
+  }
+
+  way = network.ways[@way]
+  pose = steering.driving_pose(way, @along)
+  Pose { ..pose, place: pose.beside(@pulled_over * (F64(way.kind.half_width) / 2.0 + 35.0)) }
+}
+
+// Whether any of the car is on the deck of a bridge.
+pub fn Car.is_raised(self, network: Network) -> Bool {
+  to_go = network.ways[@way].track.length() - @along
+  (network.deck_length(@way) is some(behind) and @along < behind + 100.0)
+    or (network.deck_length(way_back(@way)) is some(ahead) and to_go < ahead + 100.0)
+}
