@@ -1,7 +1,7 @@
 // One toy car, and how it moves along its route.
 import ./junctions
 import ./lots { Address }
-import ./network { Network, way_back }
+import ./network { Network, road_of, way_back }
 import ./routes { is_route }
 import ./steering { Steering }
 import ./track { Pose }
@@ -13,6 +13,7 @@ pub data Car {
   legs: List<Size> = [],  // The ways that it has still to drive after this one.
   goal: Address,
   speed: F64 = 0.0,
+  is_queuing: Bool = false,
   rest: F64? = none,       // While it's parked, the seconds until it sets off.
   waited: F64 = 0.0,       // The seconds that it has spent at this junction.
   pulled_over: F64 = 0.0,  // From 0 on the road to 1 at the curb.
@@ -58,6 +59,12 @@ pub fn Car.turn_end(self, lines: Steering) -> F64 {
   }
 }
 
+// The roads that the rest of its trip uses, counting the one that it's on.
+pub fn Car.roads_ahead(self) -> Set<Size> {
+  if @is_parked() { Set<Size>() } else { Set.of(@legs.map(road_of) + [road_of(@way)]) }
+}
+
+pub fn Car.address(self) -> Address { Address { way: @way, along: @along } }
 pub fn Car.is_parked(self) -> Bool { @rest is not none }
 pub fn Car.is_turning(self, lines: Steering) -> Bool { @along > lines.spans[@way].stop_line }
 

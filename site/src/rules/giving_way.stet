@@ -1,0 +1,71 @@
+// How far each car may go before it has to stop for another.
+import ./cars { Car }
+import ./network { Network }
+import ./steering { Steering }
+
+// From the middle of one car to the middle of the next, in a queue.
+pub const headway = 195.0
+
+// After this many seconds at a crossing, it's a car's turn, and cars from other roads hold back.
+const fair_wait = 1.2
+
+// After this many it pushes in, so that a ring of full roads can't lock for good.
+const patience = 6.0
+
+pub fn room_ahead(fleet: [Car], network: Network, lines: Steering) -> List<F64> {
+  // Sorting the cars by the junction that they're heading for saves comparing every pair.
+  var bound_for = List.filled(network.junctions.size, List<Size>())
+  for number, car in fleet {
+    if not car.is_parked() { bound_for[network.ways[car.way].to].push(number) }
+  }
+
+  fleet.map(car => {
+    var room = F64.infinity()
+    for rival in bound_for[network.ways[car.way].to] {
+      room = min(room, room_left_by(fleet[rival], car, network, lines))
+    }
+
+    if car.legs.first() is some(next) and car.waited < patience {
+      to_next = car.turn_end(lines) - car.along - lines.spans[next].entry
+      for ahead in bound_for[network.ways[next].to] {
+        if fleet[ahead].way == next { room = min(room, to_next + fleet[ahead].along - headway) }
+      }
+    }
+
+    max(room, 0.0)
+  })
+}
+
+// Both cars are heading for the same junction.
+fn room_left_by(other: Car, car: Car, network: Network, lines: Steering) -> F64 {
+  if other.way == car.way {
+    is_ahead = other.along > car.along or (other.along == car.along and other.id < car.id)
+    return if is_ahead { other.along - car.along - headway } else { F64.infinity() }
+  }
+
+  to_line = lines.spans[car.way].stop_line - car.along
+  must_stop =
+    0.0 <= to_line < 500.0 and car.waited < patience and goes_first(other, car, network, lines)
+  if must_stop { to_line - 1.0 } else { F64.infinity() }
+}
+
+fn goes_first(other: Car, car: Car, network: Network, lines: Steering) -> Bool {
+  way = network.ways[car.way]
+  match network.junctions[way.to].kind {
+    :crossing => {
+      has_waited_longer = other.waited > max(car.waited, fair_wait)
+      (other.is_turning(lines) or has_waited_longer) and paths_meet(other, car, lines)
+    }
+    :roundabout => {
+      entrance = steering.driving_pose(way, lines.spans[car.way].stop_line + 140.0).place
+      other.is_turning(lines) and other.pose(network, lines).place.distance_to(entrance) < 260.0
+    }
+    :bridge | :bend | :dead_end => false
+  }
+}
+
+fn paths_meet(one: Car, other: Car, lines: Steering) -> Bool {
+  own = lines.through(one.way, one.legs.first() else return false)
+  theirs = lines.through(other.way, other.legs.first() else return false)
+  own.points.any(place => theirs.points.any(it => it.distance_to(place) < 75.0))
+}

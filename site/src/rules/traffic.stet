@@ -1,0 +1,178 @@
+// All of a town's cars, each driving from one stop to the next by its quickest route.
+import random { Rng }
+import ./cars { Car, is_fair_move }
+import ./giving_way
+import ./lots { Address }
+import ./routes { Router, is_route }
+import ./steering { Steering }
+import ./town { Town }
+import ./track { Pose }
+import ./trips
+
+const acceleration = 1100.0
+const turning_speed = 520.0
+const most_cars = 180
+
+pub type Traffic {
+  pub readonly router: Router,
+  lines: Steering,
+  stops: List<Address>,
+  pub readonly fleet: List<Car> = [],
+  rng: Rng = random.new(1),
+  next_id: Int = 0,
+}
+  claim every car in @fleet { is_route(@router.network, car.way, car.legs) }
+
+pub fn Traffic.new(town: Town) -> Traffic {
+  router = Router(town.network)
+  lines = Steering(router)
+  Traffic { stops: trips.stops(town, lines), router, lines }
+}
+
+pub fn Traffic.pose_of(self, car: Car) -> Pose { car.pose(@router.network, @lines) }
+
+// Adds or removes cars, until there's one for each `spacing` of road.
+pub fn Traffic.fill(edit self, spacing: F64) {
+  length = @router.network.ways.sum(way => way.track.length()) / 2.0
+  wanted = (length / spacing).ceil().to_int_clamped(0, most_cars)
+  if @fleet.size > wanted { @fleet.truncate(wanted) }
+  while @fleet.size < wanted {
+    way = @emptiest_way()
+    span = @lines.spans[way]
+    along = span.entry + (span.stop_line - span.entry) * @rng.float()
+    @fleet.push(Car {
+      id: @next_id,
+      way,
+      along,
+      goal: Address { way, along },
+      rest: @rng.float() / 2.0,
+    })
+
+    @next_id += 1
+  }
+}
+
+fn Traffic.emptiest_way(self) -> Size {
+  var counts = List.filled(@lines.spans.size, 1.0)
+  for car in @fleet { counts[car.way] += 1.0 }
+  room = List.filled_by(counts.size, way => @router.network.ways[way].track.length() / counts[way])
+  room.find_where(it => it == room.max()) else panic("there are no roads")
+}
+
+pub fn Traffic.advance(edit self, seconds: F64) {
+  // Cars change roads only at junctions, and never where one road bridges another.
+  claim @fleet.size == old @fleet.size
+    and every i, car in @fleet { is_fair_move(@router.network, (old @fleet)[i].way, car.way) }
+
+  rooms = giving_way.room_ahead(@fleet, @router.network, @lines)
+  for i in 0..@fleet.size {
+    if @fleet[i].rest is some(rest) and rest <= 0.0 and @may_pull_out(@fleet[i]) {
+      goal = trips.next_goal(@fleet[i].address(), @stops, @router, edit @rng)
+      @fleet[i] = @sent_to(@fleet[i], goal)
+    } else {
+      step(edit @fleet[i], seconds, rooms[i], @router, @lines)
+    }
+  }
+}
+
+fn Traffic.may_pull_out(self, car: Car) -> Bool {
+  @fleet.all(
+    other => other.is_parked()
+      or other.way != car.way
+      or (other.along - car.along).abs() > giving_way.headway
+  )
+}
+
+// The car with its quickest route to a goal. If there's none, it parks to think again.
+fn Traffic.sent_to(self, car: Car, goal: Address) -> Car {
+  claim result.way == car.way and is_route(@router.network, result.way, result.legs)
+
+  if goal.way == car.way and goal.along > car.along {
+    return Car { ..car, goal, legs: [], rest: none }
+  }
+
+  match @router.quickest(trips.costs(@router.network, @fleet), car.way, goal.way) {
+    some(legs) => Car { ..car, goal, legs, rest: none }
+    none => Car { ..car, goal: car.address(), legs: [], rest: 0.5 }
+  }
+}
+
+fn step(edit car: Car, seconds: F64, room: F64, router: Router, lines: Steering) {
+  proved require is_route(router.network, car.way, car.legs)
+
+  claim is_route(router.network, car.way, car.legs)
+  claim is_fair_move(router.network, old car.way, car.way)
+
+  if car.rest is some(rest) {
+    (car.rest, car.speed, car.is_queuing) = (rest - seconds, 0.0, false)
+    car.pulled_over = min(car.pulled_over + 4.0 * seconds, 1.0)
+    return
+  }
+
+  to_goal = if car.legs.is_empty() { max(car.goal.along - car.along, 0.0) } else { F64.infinity() }
+  free = min(room, to_goal)
+  braking = 90.0 + 5.0 * free
+  car.speed = min(car.speed + acceleration * seconds, min(top_speed(car, router, lines), braking))
+  car.is_queuing = room < 20.0
+  car.pulled_over = max(car.pulled_over - 3.0 * seconds, 0.0)
+  if car.is_queuing and car.along > lines.spans[car.way].stop_line - giving_way.headway {
+    car.waited += seconds
+  }
+
+  if to_goal < 1.0 { (car.rest, car.waited) = (1.0 + F64(car.id % 4) / 2.0, 0.0) }
+  car.drive(min(car.speed * seconds, free), router.network, lines)
+}
+
+// A car slows down for a turn, and some drivers are a little slower than others.
+fn top_speed(car: Car, router: Router, lines: Steering) -> F64 {
+  way = router.network.ways[car.way]
+  cruising = way.kind.speed * (1.0 - F64(car.id % 5) * 0.03)
+  if router.network.junctions[way.to].kind == :bridge { return cruising }
+  min(cruising, turning_speed + 2.0 * max(lines.spans[car.way].stop_line - car.along, 0.0))
+}
+
+// The same cars in a town whose roads have changed. Each carries on from where it is, by the route
+// that's now quickest, unless its road has gone.
+pub fn Traffic.moved_to(self, town: Town) -> Traffic {
+  var moved = Traffic { ..Traffic(town), rng: @rng, next_id: @next_id }
+  for car in @fleet {
+    here = moved.address_like(trips.on_the_straight(car.address(), @lines), @router) else continue
+    goal = moved.address_like(car.goal, @router) else here
+    placed = Car { ..car, way: here.way, along: here.along, legs: [], goal }
+    moved.fleet.push(if car.is_parked() { placed } else { moved.sent_to(placed, goal) })
+  }
+
+  moved
+}
+
+// The address that's in the same place as one in another network, and faces the same way.
+fn Traffic.address_like(self, address: Address, other: Router) -> Address? {
+  pose = other.network.ways[address.way].track.pose_at(address.along)
+  var best: Address? = none, least_gap = 60.0
+  for way in 0..@router.network.ways.size by 2 {
+    center = @router.network.ways[way].track
+    nearest = center.approach(pose.place)
+    if nearest.gap >= least_gap { continue }
+    agreement = center.pose_at(nearest.along).heading.dot(pose.heading)
+    if agreement.abs() < 0.95 { continue }
+
+    least_gap = nearest.gap
+    best = if agreement > 0.0 {
+      Address { way, along: nearest.along }
+    } else {
+      Address { way: way + 1, along: center.length() - nearest.along }
+    }
+  }
+
+  trips.on_the_straight(try best, @lines)
+}
+
+// For each road, how many cars are driving on it or have it ahead of them.
+pub fn Traffic.demand(self) -> List<Int> {
+  var counts = List.filled(@router.network.roads.size, 0)
+  for car in @fleet {
+    for road in car.roads_ahead() { counts[road] += 1 }
+  }
+
+  counts
+}

@@ -1,0 +1,112 @@
+import ./helpers { Scribbles, crossroads, road, scribbled, through }
+import ./pen
+import ./sample
+import ./vector { Vector }
+
+fn filled(town: Town, spacing: F64) -> Traffic {
+  var traffic = Traffic(town)
+  traffic.fill(spacing)
+  traffic
+}
+
+fn run(edit traffic: Traffic, seconds: Int) {
+  for _ in 0..20 * seconds { traffic.advance(0.05) }
+}
+
+fn places(traffic: Traffic) -> List<Vector> { traffic.fleet.map(car => traffic.pose_of(car).place) }
+
+// The number of cars that ever go from the east-west road to the north-south one, or back.
+fn cars_that_turn(town: Town) -> Int {
+  var traffic = filled(town, 1000.0), across = Set<Int>(), down = Set<Int>()
+  for _ in 0..200 {
+    run(edit traffic, 1)
+    for i, place in places(traffic) {
+      if (place.x - 4000.0).abs() > 500.0 { across.add(i) }
+      if (place.y - 4000.0).abs() > 500.0 { down.add(i) }
+    }
+  }
+
+  traffic.fleet.count(car => across.has(car.id) and down.has(car.id))
+}
+
+test "every car turns at a crossing sooner or later, and none ever does at a bridge" {
+  expect cars_that_turn(Town(crossroads(:avenue, :lane))) == 12
+  expect cars_that_turn(Town(crossroads(:highway, :lane))) == 0
+  expect cars_that_turn(Town(crossroads(:highway, :highway))) == 0
+}
+
+test "the number of cars follows the length of the roads" {
+  expect filled(Town([]), 1000.0).fleet.is_empty()
+  var traffic = filled(Town(crossroads(:lane, :lane)), 1000.0)
+  expect traffic.fleet.size == 12
+  traffic.fill(5000.0)
+  expect traffic.fleet.size == 3
+}
+
+test "a way costs its driving time, its junction and its queue" {
+  network = Town(crossroads(:lane, :highway)).network
+  queuing = Car {
+    id: 0,
+    way: 0,
+    along: 0.0,
+    goal: Address { way: 0, along: 0.0 },
+    is_queuing: true,
+  }
+
+  expect trips.costs(network, [queuing]) == [6950, 7250, 6250, 7250, 1875, 2875, 1875, 2875]
+}
+
+test "cars stay where they are when a shortcut opens, and most then crowd onto it" {
+  var before = filled(Town(sample.villages), 1800.0)
+  run(edit before, 2)
+  roads = pen.draw(sample.villages, through([(5300, 2600), (9200, 3100)]), :avenue).roads
+  after = before.moved_to(Town(roads))
+  expect after.fleet.map(car => car.id) == before.fleet.map(car => car.id)
+  for i, place in places(after) { expect place.distance_to(places(before)[i]) < 500.0 }
+
+  shortcut = pen.road_at(roads, Vector(7250.0, 2850.0)) else panic("there's no shortcut")
+  expect after.demand()[shortcut] > after.fleet.size / 2
+}
+
+test "when a bridge's upper road is erased, its cars don't drop onto the road below" {
+  var traffic = filled(Town(crossroads(:highway, :lane)), 500.0)
+  lane = Town(crossroads(:highway, :lane)[2..])
+  for _ in 0..100 {
+    traffic.advance(0.05)
+    expect traffic.moved_to(lane).fleet.size == 12
+  }
+}
+
+test "cars drive laps of a ring that has nowhere to stop" {
+  ring = road(:highway, [(2000, 1000), (4000, 1000), (4000, 3000), (1000, 1000), (2000, 1000)])
+  var traffic = filled(Town([ring]), 9000.0)
+  run(edit traffic, 2)
+  expect traffic.fleet[0].speed > 400.0
+}
+
+test "even at rush hour, every car gets somewhere" {
+  var traffic = filled(Town(sample.villages), 800.0), arrived = Set<Int>()
+  run(edit traffic, 5)
+  for _ in 0..240 {
+    run(edit traffic, 1)
+    for car in traffic.fleet {
+      if car.is_parked() { arrived.add(car.id) }
+    }
+  }
+
+  expect arrived.size == traffic.fleet.size
+}
+
+test "in any town, cars keep to the roads and never jump" (scribbles: Scribbles) {
+  town = Town(scribbled(scribbles))
+  var traffic = filled(town, 3000.0)
+  for _ in 0..120 {
+    before = places(traffic)
+    traffic.advance(0.05)
+    for i, place in places(traffic) { expect place.distance_to(before[i]) < 300.0 }
+  }
+
+  for place in places(traffic) {
+    expect town.network.ways.any(way => way.track.approach(place).gap < 340.0)
+  }
+}

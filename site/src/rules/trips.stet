@@ -1,0 +1,64 @@
+// Where cars go, and what they expect each road to cost them.
+import random { Rng }
+import ./cars { Car }
+import ./junctions { JunctionKind }
+import ./lots { Address }
+import ./network { Network }
+import ./routes { Cost, Router }
+import ./steering { Steering }
+import ./town { Town }
+import ./vector { Vector }
+
+// Cars call at every house, and at every dead end.
+pub fn stops(town: Town, lines: Steering) -> List<Address> {
+  var all = town.lots.map(lot => on_the_straight(lot.address, lines))
+  for way, span in lines.spans {
+    end = town.network.junctions[town.network.ways[way].to]
+    if end.kind == :dead_end { all.push(Address { way, along: span.stop_line }) }
+  }
+
+  all
+}
+
+// The nearest address on the same way that isn't in a junction.
+pub fn on_the_straight(address: Address, lines: Steering) -> Address {
+  span = lines.spans[address.way]
+  Address { ..address, along: address.along.clamp(span.entry, span.stop_line) }
+}
+
+pub fn place_of(address: Address, network: Network) -> Vector {
+  steering.driving_pose(network.ways[address.way], address.along).place
+}
+
+// The furthest of a few stops, since long trips are the ones that a shortcut tempts. On a ring with
+// no stops, a car drives laps.
+pub fn next_goal(from: Address, all: [Address], router: Router, edit rng: Rng) -> Address {
+  can_reach = router.reachable(from.way)
+  here = place_of(from, router.network)
+  choices = rng.sample(all.filter(stop => can_reach[stop.way]), 3)
+  choices.max_by(stop => place_of(stop, router.network).distance_to(here)) else from
+}
+
+table seconds_lost_at(kind: JunctionKind) -> F64 {
+  :bridge     => 0.0
+  :bend       => 0.2
+  :roundabout => 0.6
+  :crossing   => 0.7
+  :dead_end   => 1.0
+}
+
+const seconds_lost_per_queuing_car = 0.7
+
+// The time that each way takes just now, with its queue and the junction at its end.
+pub fn costs(network: Network, fleet: [Car]) -> List<Cost> {
+  var seconds = network.ways.map(
+    way => way.track.length() / way.kind.speed + seconds_lost_at(network.junctions[way.to].kind)
+  )
+  for car in fleet {
+    if car.is_queuing { seconds[car.way] += seconds_lost_per_queuing_car }
+  }
+
+  seconds.map(to_cost)
+}
+
+fn to_cost(seconds: F64) -> Cost { (seconds * 1000.0).round().to_int_clamped(1, 1_000_000_000) }
