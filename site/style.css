@@ -53,10 +53,13 @@ aside {
 }
 
 aside section { display: grid; align-content: start; gap: 0.5rem }
+aside .segmented { display: flex; width: auto }
+aside .segmented button { flex: auto }
 aside h2 { margin: 0; font-size: 1rem; font-weight: 700 }
 
 .figures { display: grid; grid-template-columns: 1fr 1fr; gap: 0.4rem; margin: 0 }
 .figures div { display: flex; flex-direction: column-reverse; padding: 0.35rem 0.6rem; border-radius: 10px; background: #f6edd7 }
+.figures .takers { grid-column: span 2; background: #ffe48a }
 .figures dt { color: #665744; font-size: 0.78rem }
 .figures dd { margin: 0; font-size: 1.25rem; font-weight: 700; line-height: 1.2; font-variant-numeric: tabular-nums }
 

@@ -3,6 +3,7 @@ import ./picture/stickers { Stickers }
 import ./plan
 import ./stage { Stage }
 import ./toolbox { Census, Pens }
+import ./traffic_panel { TrafficPanel }
 
 view Page() {
   <main class="playroom light">
@@ -12,6 +13,7 @@ view Page() {
     <p class="notice" id="notice" role="status">{plan.notice}</p>
     <aside>
       <Pens/>
+      <TrafficPanel/>
       <section><h2>"Your town"</h2><Census/></section>
     </aside>
   </main>

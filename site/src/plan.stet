@@ -19,6 +19,9 @@ const blank_hint = "Pick a pen, and drag across the mat to draw a road."
 var history = undo.History<Plan>.new(max_steps: 200)
 var latest_news: Text? = none
 
+// The numbers of the roads that the last change added, if it was a stroke.
+pub var newest = Set<Size>()
+
 live saved =
   storage.slot("town", Plan { roads: sample.villages }, on.outside_change: forget_history())
 
@@ -34,15 +37,21 @@ pub live notice = @latest_news
 // Otherwise Undo would wipe out what was drawn in the other tab.
 fn forget_history() {
   @history.clear()
+  @newest.clear()
   announce("The town was changed in another tab.")
 }
 
 pub fn announce(text: Str) { @latest_news = text }
 
+fn save(plan: Plan) {
+  @saved.set(plan)
+  @newest.clear()
+}
+
 fn change_to(take new_roads: List<Road>) {
   if new_roads == @saved.value.roads { return }
   @history.record(@saved.value)
-  @saved.set(Plan { roads: new_roads })
+  save(Plan { roads: new_roads })
 }
 
 pub fn draw(stroke: [Vector], kind: RoadKind) {
@@ -53,6 +62,7 @@ pub fn draw(stroke: [Vector], kind: RoadKind) {
 
   before = copy @built
   change_to(drawn.roads)
+  @newest = pen.added(before.network.roads, drawn.roads)
   announce(news.of_stroke(kind, drawn, before, @built))
 }
 
@@ -74,13 +84,13 @@ pub fn show_sample() {
 pub fn step_back() {
   var plan = copy @saved.value
   if not @history.undo(edit plan) { return }
-  @saved.set(plan)
+  save(plan)
   announce("Undone.")
 }
 
 pub fn step_forward() {
   var plan = copy @saved.value
   if not @history.redo(edit plan) { return }
-  @saved.set(plan)
+  save(plan)
   announce("Redone.")
 }

@@ -3,7 +3,9 @@ import page
 import extra/gestures { Motion }
 import extra/zoomable/buttons
 import ./camera
+import ./driving
 import ./hand
+import ./picture/motors { Cars, Demand }
 import ./picture/paths
 import ./picture/scenery { Scenery }
 import ./picture/streets { Bridges }
@@ -33,7 +35,16 @@ pub view Stage() {
         camera.frame_of(event),
       )}
     >
+      if driving.shows_routes {
+        <Demand
+          all={driving.flow.router.network.roads}
+          counts={driving.demand}
+          car_count={driving.flow.fleet.size}
+        />
+      }
+      <Cars flow={driving.flow} raised={false}/>
       <Bridges network={plan.built.network}/>
+      <Cars flow={driving.flow} raised={true}/>
       <Gesture/>
     </svg>
     if plan.is_blank and hand.trail.is_empty() { <p class="invitation">"Scribble a road here"</p> }

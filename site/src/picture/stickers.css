@@ -10,3 +10,7 @@
 .apples { stroke: #f0563f; stroke-width: 24; stroke-linecap: round }
 .water { fill: #66bfe8; stroke: #e9e0b8; stroke-width: 36 }
 .ripples { fill: none; stroke: white; stroke-width: 14; stroke-linecap: round }
+
+.bodywork { fill: var(--paint); stroke: #232933; stroke-width: 7 }
+.cargo { fill: white }
+.glass { fill: #233247 }

@@ -3,7 +3,7 @@
 // As on a real play mat, a house is seen from the front, lying with its door toward the street.
 pub view Stickers() {
   <svg class="stickers" aria-hidden="true">
-    <defs><Houses/><Plants/></defs>
+    <defs><Houses/><Plants/><Vehicles/></defs>
   </svg>
 }
 
@@ -61,6 +61,19 @@ view Plants() {
     <path class="ripples" d="M-260 -60q30 -30 60 0t60 0M60 130q30 -30 60 0t60 0"/>
     <path d="M168 -108l44 10l-44 18Z" fill="#ec6a2c"/>
     <path d="M20 -80q50 30 100 8a34 34 0 1 1 40 6q10 70 -60 70t-80 -84Z" fill="#ffe066"/>
+  </g>
+}
+
+// Each faces right.
+view Vehicles() {
+  <g id="car">
+    <rect class="bodywork" x="-76" y="-38" width="152" height="76" rx="28"/>
+    <path class="glass" d="M14 -24L38 -29Q48 0 38 29L14 24ZM-36 -23L-53 -26V26L-36 23Z"/>
+  </g>
+  <g id="van">
+    <rect class="bodywork" x="-80" y="-37" width="162" height="74" rx="20"/>
+    <rect class="bodywork cargo" x="-84" y="-40" width="108" height="80" rx="8"/>
+    <path class="glass" d="M44 -25L64 -28V28L44 25Z"/>
   </g>
 }
 

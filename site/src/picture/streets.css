@@ -12,7 +12,7 @@ path { fill: none; stroke-linejoin: round }
 .zebra { stroke: #fffdf5; stroke-width: 85; stroke-dasharray: 22.3 }
 
 .island { fill: #7fc15b; stroke: #efe6d2; stroke-width: 22 }
-.flowers { fill: none; stroke: #ff7d9b; stroke-width: 32; stroke-linecap: round; stroke-dasharray: 0 1 }
+.flowers { fill: none; stroke: #fff1a8; stroke-linecap: round; stroke-dasharray: 0 1 }
 
 .bridge-shadow { stroke: #14281440; translate: 20px 35px }
 .parapet { stroke: #d9503a }

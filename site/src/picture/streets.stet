@@ -43,9 +43,11 @@ view Markings(line: Track, kind: RoadKind) {
 }
 
 view Island(junction: Junction) {
+  live radius = junction.radius - 160
+
   <g class="roundabout" transform="translate({junction.point.x} {junction.point.y})">
-    <circle class="island" r={junction.radius - 160}/>
-    <circle class="flowers" r={(junction.radius - 160) / 2} pathLength="7"/>
+    <circle class="island" r={@radius}/>
+    <circle class="flowers" r={@radius / 2} stroke-width={@radius / 4} pathLength="6"/>
   </g>
 }
 

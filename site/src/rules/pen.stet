@@ -72,3 +72,13 @@ pub fn erase(before: [Road], numbers: Set<Size>) -> List<Road> {
   splicing.merge_all(edit roads)
   roads
 }
+
+// The numbers of the roads that cover new ground. A road that was only cut in two doesn't.
+pub fn added(before: [Road], after: [Road]) -> Set<Size> {
+  var numbers = Set<Size>()
+  for number, road in after {
+    if not before.has(road) and survey.share_alongside(before, road) < 0.5 { numbers.add(number) }
+  }
+
+  numbers
+}

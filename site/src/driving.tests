@@ -1,0 +1,67 @@
+import test_tabs { BrowserTab, css, open_blank_tab, open_tab, wait }
+import ./helpers { blank_mat, numbers_in, stroke }
+
+with test_tabs
+
+fn figures(tab: BrowserTab) -> List<Text> { tab.texts(css("#car-counts dd")) }
+
+test "a road gets as many cars as the traffic level asks for, and they go when it does" {
+  tab = blank_mat()
+  stroke(tab, "Lane", [(2000, 4000), (12_200, 4000)])
+  for (level, count) in [("Busy", 6), ("Rush hour", 13), ("Quiet", 3)] {
+    tab.click(level)
+    expect tab.count(css(".car")) == count and figures(tab)[0] == "{count}"
+  }
+
+  tab.click("Undo")
+  expect tab.count(css(".car")) == 0 and figures(tab) == ["0", "0"]
+}
+
+test "a lone car drives on the right, never queues, and stands still during a pause" {
+  tab = blank_mat()
+  tab.click("Quiet")
+  stroke(tab, "Lane", [(2000, 4000), (6000, 4000)])
+  wait(1s)
+  [x, y, degrees] = numbers_in(tab, ".car", "transform") else panic("the car has no pose")
+  expect (degrees == 0.0) == (y > 4000.0) and figures(tab) == ["1", "0", "1 of 1"]
+
+  tab.click("Pause")
+  paused = numbers_in(tab, ".car", "transform")
+  wait(1s)
+  expect numbers_in(tab, ".car", "transform") == paused
+  tab.click("Drive")
+  wait(500ms)
+  expect (numbers_in(tab, ".car", "transform")[0] - x).abs() > 100.0
+}
+
+test "a shortcut draws most of the cars, and a road to nowhere draws none of the old ones" {
+  tab = open_tab("/")
+  wait(1s)
+  tab.click("Pause")
+  stroke(tab, "Lane", [(6500, 1000), (8000, 1000)])
+  expect figures(tab)[2] == "0 of {tab.count(css(".car"))}"
+
+  stroke(tab, "Avenue", [(5300, 2600), (9200, 3100)])
+  (figure, _) = figures(tab)[2].cut(' ')
+  expect figure.to_int() is some(count)
+    and tab.count(css(".car")) / 2 < count < tab.count(css(".car"))
+}
+
+test "only a road that a car means to use glows" {
+  tab = blank_mat()
+  stroke(tab, "Lane", [(2000, 4000), (6000, 4000)])
+  road = tab.attribute(css(".asphalt path"), "d")
+  wait(1s)
+  tab.click("Pause")
+  stroke(tab, "Lane", [(2000, 7000), (6000, 7000)])
+  expect tab.count(css(".demand")) == 0
+  tab.click("Show popular routes")
+  expect tab.attribute(css(".demand"), "d") == road
+}
+
+test "the cars wait to be started, for someone who prefers less motion" {
+  tab = open_blank_tab()
+  tab.set_reduced_motion(true)
+  tab.visit("/")
+  expect tab.is_visible("Drive")
+}
