@@ -52,7 +52,7 @@ fn is_worth_building(roads: [Road], road: Road) -> Bool {
 // Makes a junction for a hit, and returns what's left of the piece on each side of it.
 fn cut_at(edit roads: List<Road>, piece: Piece, hit: Hit) -> List<Piece> {
   point = if piece.may_swerve {
-    splicing.meeting_point(roads, roads[hit.road], hit.place)
+    splicing.meeting_point(roads, roads[hit.road].ends(), hit.place)
   } else {
     Point.near(hit.place)
   }
@@ -72,7 +72,7 @@ fn cut_at(edit roads: List<Road>, piece: Piece, hit: Hit) -> List<Piece> {
 
 // Bends the end of a line over to a target. Its start stays put if it's joined to a road. Nothing
 // is left of a short line that would only return to its start.
-fn led_to(roads: [Road], take line: List<Vector>, target: Vector) -> List<Vector> {
+pub fn led_to(roads: [Road], take line: List<Vector>, target: Vector) -> List<Vector> {
   path = Track(line)
   is_detour = path.start().place == target and path.length() < swerve
   if path.length() == 0.0 or is_detour { return [] }

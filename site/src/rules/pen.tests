@@ -101,6 +101,12 @@ test "a loop is closed, whether it falls short or runs over" {
   expect found(roads, :dead_end) == [] and roads.size == 1
 }
 
+test "a stroke that ends just short of its own middle joins it there" {
+  var roads = List<Road>()
+  add(edit roads, :lane, [(1000, 4000), (6000, 4000), (6000, 2000), (4000, 2000), (4000, 3900)])
+  expect found(roads, :crossing) == [(4000, 4000, 3)]
+}
+
 test "four careless strokes make a block with clean corners" {
   var roads = List<Road>()
   add(edit roads, :lane, [(1700, 2000), (5300, 2000)])
@@ -108,6 +114,13 @@ test "four careless strokes make a block with clean corners" {
   add(edit roads, :lane, [(5200, 5000), (2250, 5000)])
   add(edit roads, :lane, [(2000, 5300), (2000, 2300)])
   expect found(roads, :dead_end) == [] and found(roads, :crossing) == []
+}
+
+test "two junctions that would overlap become one" {
+  var roads = high_street()
+  add(edit roads, :lane, [(1000, 2000), (5000, 3740), (9000, 2000)])
+  add(edit roads, :lane, [(5000, 1000), (5000, 7000)])
+  expect found(roads, :crossing) == [] and found(roads, :roundabout).map(it => it.2) == [6]
 }
 
 test "a tick across a road is too short to be anything" {

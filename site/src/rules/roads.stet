@@ -37,6 +37,7 @@ pub fn Road.start(self) -> Point { @points[0] }
 pub fn Road.end(self) -> Point { @points[@points.size - 1] }
 pub fn Road.line(self) -> List<Vector> { @points.map(point => point.vector()) }
 pub fn Road.reversed(self) -> Road { Road { kind: @kind, points: @points.reversed() } }
+pub fn Road.ends(self) -> List<Point> { [@start(), @end()] }
 pub fn Road.ends_at(self, point: Point) -> Bool { @start() == point or @end() == point }
 
 // The road as it's seen from one of its ends, or none if the point isn't an end.

@@ -15,11 +15,11 @@ const end_pull = 200.0
 // Two roads that meet at this many degrees or more are one road.
 const nearly_straight = 140
 
-// The point at which to meet a road, for something that reaches it at `place`.
-pub fn meeting_point(roads: [Road], road: Road, place: Vector) -> Point {
-  in_reach = [road.start(), road.end()].filter(end => {
-    is_junction = survey.ends_at(roads, end) > if road.start() == road.end() { 2 } else { 1 }
-    pull = if is_junction { junction_pull } else { end_pull }
+// The point at which to meet a road, for something that reaches it at `place`. That's one of the
+// road's `ends`, if it's near enough.
+pub fn meeting_point(roads: [Road], ends: [Point], place: Vector) -> Point {
+  in_reach = ends.filter(end => {
+    pull = if roads.count(road => road.ends_at(end)) > 1 { junction_pull } else { end_pull }
     end.vector().distance_to(place) < pull
   })
 
@@ -46,9 +46,7 @@ pub fn split(edit roads: List<Road>, number: Size, point: Point) {
 
 // Joins each pair of roads of one kind that simply run on into each other.
 pub fn merge_all(edit roads: List<Road>) {
-  for point in Set.of(roads.flat_map(road => [road.start(), road.end()])) {
-    merge_at(edit roads, point)
-  }
+  for point in Set.of(roads.flat_map(road => road.ends())) { merge_at(edit roads, point) }
 }
 
 fn merge_at(edit roads: List<Road>, point: Point) {

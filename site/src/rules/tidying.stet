@@ -1,5 +1,6 @@
 // Mends the loose ends around a new stroke: overshoots are trimmed, and near misses are joined.
 import ./mat { Point }
+import ./paving
 import ./roads { Road }
 import ./splicing
 import ./strokes
@@ -10,15 +11,17 @@ import ./vector { Vector }
 // A dead end that sticks out less than this from a junction wasn't meant.
 const overshoot = 520.0
 
+const shortest_link = 400.0
+
 // How far from a stroke its tidying reaches. The rest of the town is left as it is.
 const reach = 750.0
 
 // A loose end looks this far ahead, and joins a road whose edge is within `near_miss` of its own.
 const look_ahead = 150.0
-const near_miss = 230
+const near_miss = 230.0
 
 fn loose_ends(roads: [Road], stroke: Track) -> List<Point> {
-  ends = roads.flat_map(road => [road.start(), road.end()])
+  ends = roads.flat_map(road => road.ends())
   ends.filter(end => survey.ends_at(roads, end) == 1 and stroke.approach(end.vector()).gap < reach)
 }
 
@@ -46,6 +49,35 @@ pub fn join_near_misses(edit roads: List<Road>, stroke: Track) -> Int {
   joined
 }
 
+// Makes one junction of any two that are too close together to fit.
+pub fn fuse_junctions(edit roads: List<Road>, stroke: Track) {
+  links = roads.filter(road => {
+    road.start() != road.end()
+      and Track(road.line()).length() < shortest_link
+      and stroke.approach(road.start().vector()).gap < reach
+  })
+
+  for link in links {
+    (one, other) = (link.start(), link.end())
+    if survey.ends_at(roads, one) < 3 or survey.ends_at(roads, other) < 3 { continue }
+    if (fused(roads, one, other) else fused(roads, other, one)) is some(mended) { roads = mended }
+  }
+}
+
+// Leads every road that ends at one point to another, unless that would cut across a road.
+fn fused(roads: [Road], from: Point, to: Point) -> List<Road>? {
+  var mended = roads.filter(road => not road.ends_at(from))
+  for arm in roads.filter_map(road => road.leaving(from)) {
+    if arm.end() == from { return none }
+    moved =
+      Road.along(arm.kind, paving.led_to(roads, arm.reversed().line(), to.vector())) else continue
+    if survey.first_hit(mended, moved) is not none or survey.crosses_itself(moved) { return none }
+    mended.push(moved)
+  }
+
+  mended
+}
+
 // The one road that has an end here, turned to run toward it.
 fn road_to(roads: [Road], end: Point) -> (Size, Road)? {
   if survey.ends_at(roads, end) != 1 { return none }
@@ -55,8 +87,19 @@ fn road_to(roads: [Road], end: Point) -> (Size, Road)? {
 
 fn join(edit roads: List<Road>, end: Point) -> Bool {
   (number, loose) = road_to(roads, end) else return false
-  (other, place) = nearest_miss(roads, number, loose) else return false
-  target = splicing.meeting_point(roads, roads[other], place)
+  for (other, place) in near_misses(roads, number, loose) {
+    // A nearby junction is the tidier target, but another road may be in the way of it.
+    target = splicing.meeting_point(roads, roads[other].ends().filter(it => it != end), place)
+    if connect(edit roads, number, loose, other, target) { return true }
+    has_room = target.vector().distance_to(place) > strokes.spacing
+    if has_room and connect(edit roads, number, loose, other, Point.near(place)) { return true }
+  }
+
+  false
+}
+
+// Changes nothing, and returns false, if the connection would cut across a road.
+fn connect(edit roads: List<Road>, number: Size, loose: Road, other: Size, target: Point) -> Bool {
   (head, tail) = rerouted(loose, target.vector()) else return false
 
   var mended = copy roads
@@ -71,8 +114,8 @@ fn join(edit roads: List<Road>, end: Point) -> Bool {
   true
 }
 
-// The road that a loose end just missed, and the place on it.
-fn nearest_miss(roads: [Road], own: Size, loose: Road) -> (Size, Vector)? {
+// The roads that a loose end just missed, each with the place on it, nearest first.
+fn near_misses(roads: [Road], own: Size, loose: Road) -> List<(Size, Vector)> {
   center = Track(loose.line())
   tip = center.end()
   aim = tip.place + tip.heading * look_ahead
@@ -86,12 +129,16 @@ fn nearest_miss(roads: [Road], own: Size, loose: Road) -> (Size, Vector)? {
     }
 
     nearest = line.approach(aim)
-    is_near = nearest.gap < F64(near_miss + road.kind.half_width + loose.kind.half_width)
-    is_just_leaving = road.ends_at(loose.start()) and center.length() < 1400.0
-    if is_near and not is_just_leaving { misses.push((number, line.place_at(nearest.along))) }
+    gap = nearest.gap - F64(road.kind.half_width + loose.kind.half_width)
+
+    // A short spur is near the road that it leaves, so it has to touch that to count.
+    is_spur = road.ends_at(loose.start()) and center.length() < 1400.0
+    if gap < if is_spur { 60.0 } else { near_miss } {
+      misses.push((number, line.place_at(nearest.along)))
+    }
   }
 
-  misses.min_by(((_, place)) => place.distance_to(aim))
+  misses.sorted_by(((_, place)) => place.distance_to(aim))
 }
 
 // Replaces the end of a road with a curve to the target. The further that is to one side, the

@@ -56,7 +56,7 @@ fn Traffic.emptiest_way(self) -> Size {
   var counts = List.filled(@lines.spans.size, 1.0)
   for car in @fleet { counts[car.way] += 1.0 }
   room = List.filled_by(counts.size, way => @router.network.ways[way].track.length() / counts[way])
-  room.find_where(it => it == room.max()) else panic("there are no roads")
+  room.find(room.max() else 0.0) else panic("there are no roads")
 }
 
 pub fn Traffic.advance(edit self, seconds: F64) {
