@@ -92,3 +92,12 @@ aside h2 { margin: 0; font-size: 1rem; font-weight: 700 }
   h1 { padding-inline: 0.7rem; font-size: 0.95rem }
   .notice { height: 3.6rem; font-size: 0.85rem }
 }
+
+@page { size: landscape; margin: 10mm }
+
+/* Printing from the browser's own menu gives what's on the screen, on one sheet. */
+@media print {
+  .playroom { display: block; height: auto; background: none }
+  .toolbar, aside, .notice, .stage button, .stage .invitation, .playroom:has(dialog) .stage { display: none }
+  .stage { height: 170mm }
+}

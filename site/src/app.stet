@@ -1,9 +1,12 @@
 import icons { Icon }
 import ./picture/stickers { Stickers }
 import ./plan
+import ./printing { PrintDialog }
 import ./stage { Stage }
 import ./toolbox { Census, Pens }
 import ./traffic_panel { TrafficPanel }
+
+var is_printing = false
 
 view Page() {
   <main class="playroom light">
@@ -16,6 +19,7 @@ view Page() {
       <TrafficPanel/>
       <section><h2>"Your town"</h2><Census/></section>
     </aside>
+    if @is_printing { <PrintDialog on.close={@is_printing = false}/> }
   </main>
 }
 
@@ -34,6 +38,9 @@ view Toolbar() {
       } else {
         <Icon name={icons.file}/><span>"Blank mat"</span>
       }
+    </button>
+    <button class="primary" on.click={@is_printing = true}>
+      <Icon name={icons.printer}/><span>"Print"</span>
     </button>
   </header>
 }

@@ -1,6 +1,6 @@
-.grass { fill: #9dd072 }
+.grass { fill: var(--grass, #9dd072) }
 .stitches { fill: none; stroke: #f4fbe3; stroke-width: 18; stroke-dasharray: 110 90; stroke-linecap: round }
-.block { fill: #84c262 }
+.block { fill: var(--grass, #84c262) }
 
 .lot { stroke: #fbf7e4; stroke-width: 13; stroke-linejoin: round }
 .lawn-0 { fill: #bfe28f }
@@ -14,11 +14,11 @@
 .paint-4 { --roof: #a3503a; --wall: #ffdf7e }
 
 @media screen and (prefers-reduced-motion: no-preference) {
-  .house use { animation: move-in 0.45s cubic-bezier(0.3, 1.6, 0.6, 1) backwards }
-  .paint-1 use { animation-delay: 70ms }
-  .paint-2 use { animation-delay: 140ms }
-  .paint-3 use { animation-delay: 210ms }
-  .paint-4 use { animation-delay: 280ms }
+  :global(.stage) .house use { animation: move-in 0.45s cubic-bezier(0.3, 1.6, 0.6, 1) backwards }
+  :global(.stage) .paint-1 use { animation-delay: 70ms }
+  :global(.stage) .paint-2 use { animation-delay: 140ms }
+  :global(.stage) .paint-3 use { animation-delay: 210ms }
+  :global(.stage) .paint-4 use { animation-delay: 280ms }
 }
 
 @keyframes move-in { from { scale: 0 } }
