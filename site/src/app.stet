@@ -1,4 +1,6 @@
 import icons { Icon }
+import ./commands
+import ./help { HelpDialog }
 import ./picture/stickers { Stickers }
 import ./plan
 import ./printing { PrintDialog }
@@ -6,10 +8,8 @@ import ./stage { Stage }
 import ./toolbox { Census, Pens }
 import ./traffic_panel { TrafficPanel }
 
-var is_printing = false
-
 view Page() {
-  <main class="playroom light">
+  <main class="playroom light" on.keydown={commands.press(event)}>
     <Stickers/>
     <Toolbar/>
     <Stage/>
@@ -19,7 +19,8 @@ view Page() {
       <TrafficPanel/>
       <section><h2>"Your town"</h2><Census/></section>
     </aside>
-    if @is_printing { <PrintDialog on.close={@is_printing = false}/> }
+    if commands.popup == :print { <PrintDialog on.close={commands.show(none)}/> }
+    if commands.popup == :help { <HelpDialog on.close={commands.show(none)}/> }
   </main>
 }
 
@@ -39,7 +40,10 @@ view Toolbar() {
         <Icon name={icons.file}/><span>"Blank mat"</span>
       }
     </button>
-    <button class="primary" on.click={@is_printing = true}>
+    <button class="ghost" on.click={commands.show(:help)}>
+      <Icon name={icons.circle_question_mark}/><span>"Help"</span>
+    </button>
+    <button class="primary" on.click={commands.show(:print)}>
       <Icon name={icons.printer}/><span>"Print"</span>
     </button>
   </header>

@@ -118,3 +118,25 @@ test "after zooming in, a road still lands under the pen" {
   stroke(tab, "Lane", [(5200, 3800), (9200, 3800)])
   expect are_near(numbers_in(tab, ".asphalt path", "d")[..2], [5200, 3800])
 }
+
+test "everything fits on a phone" {
+  tab = blank_mat()
+  tab.resize(360, 740)
+  expect not tab.overflows_horizontally(css("html"))
+    and not tab.overflows_horizontally(css("aside"))
+}
+
+test "a saved town that can't be read gives the sample, and one that's merely odd is shown" {
+  tab = open_tab("/")
+  tab.store(:local, "town", `{"roads":[{"kind":"lane","points":[{"x":-5,"y":0}]}]}`)
+  tab.reload()
+  expect census(tab).ends_with(" 11 2 1")
+
+  tab.store(
+    :local,
+    "town",
+    `{"roads":[{"kind":"lane","points":[{"x":0,"y":0},{"x":0,"y":0}]},{"kind":"lane","points":[{"x":0,"y":0},{"x":1,"y":0}]}]}`,
+  )
+  test_tabs.wait(2s)
+  expect road_count(tab) == 2
+}

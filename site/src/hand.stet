@@ -2,6 +2,7 @@
 import extra/gestures
 import ./camera
 import ./plan
+import ./rules/mat { Point }
 import ./rules/news
 import ./rules/pen
 import ./rules/roads { RoadKind }
@@ -23,6 +24,9 @@ pub var trail = List<Vector>()
 
 // The numbers of the roads that will go when the eraser is lifted.
 pub var rubbed = Set<Size>()
+
+// Where the keyboard has moved the tool to. It's none while a pointer is in use.
+pub var nib: Vector? = none
 
 var pointers = gestures.Pointers.new()
 
@@ -76,6 +80,7 @@ fn explain(place: Vector) {
 pub fn press(event: PointerEvent) {
   if event.button > 1 { return }
   @pointers.press(event)
+  @nib = none
   abandon()
   if @pointers.count() == 1 and event.button == 0 and @tool != :mover {
     reach(camera.place_under(event))
@@ -103,4 +108,37 @@ pub fn lift(event: PointerEvent) {
 pub fn cancel(event: PointerEvent) {
   @pointers.cancel(event)
   abandon()
+}
+
+const nib_step = 200.0
+
+pub fn press_key(event: KeyEvent) {
+  here = @nib else Vector(F64(mat.width), F64(mat.height)) / 2.0
+  match event.key {
+    "ArrowLeft" => move_nib(here + Vector(-nib_step, 0.0))
+    "ArrowRight" => move_nib(here + Vector(nib_step, 0.0))
+    "ArrowUp" => move_nib(here + Vector(0.0, -nib_step))
+    "ArrowDown" => move_nib(here + Vector(0.0, nib_step))
+    "Enter" | " " if not event.repeat => lower_or_lift(here)
+    else => return
+  }
+
+  event.prevent_default()
+}
+
+fn move_nib(to: Vector) {
+  place = Point.near(to).vector()
+  @nib = place
+  if not @trail.is_empty() { reach(place) }
+}
+
+fn lower_or_lift(place: Vector) {
+  @nib = place
+  if @trail.is_empty() {
+    reach(place)
+  } else if @trail.size == 1 and @rubbed.is_empty() {
+    explain(place)
+  } else {
+    finish()
+  }
 }

@@ -18,6 +18,7 @@ svg {
 .wet-road, .wet-line, .rubbed { fill: none; stroke-linecap: round; stroke-linejoin: round }
 .wet-road { stroke: #39404b; opacity: 0.75 }
 .wet-line { stroke: white; stroke-width: 16; stroke-dasharray: 70 110 }
+.nib { fill: #ffffff80; stroke: var(--ink); stroke-width: 36 }
 .rubbed { stroke: #ff6f91; opacity: 0.8 }
 
 .invitation {

@@ -24,8 +24,10 @@ pub view Stage() {
       id="mat"
       class="holding-{hand.tool.name}"
       viewBox={camera.view_box}
-      role="img"
+      role="application"
+      tabindex="0"
       aria-label="Play mat"
+      on.keydown={hand.press_key(event)}
       on.pointerdown={hand.press(event)}
       on.pointermove={hand.move(event)}
       on.pointerup={hand.lift(event)}
@@ -65,6 +67,7 @@ fn zoom_by(scale: F64) {
 }
 
 view Gesture() {
+  if hand.nib is some(place) { <circle class="nib" cx={place.x} cy={place.y} r="210"/> }
   if hand.tool.paves is some(kind) and hand.trail.size > 1 {
     <path class="wet-road" d={paths.line(hand.trail)} stroke-width={2 * kind.half_width}/>
     <path class="wet-line" d={paths.line(hand.trail)}/>

@@ -1,0 +1,39 @@
+import test_tabs { css, open_tab }
+import ./helpers { begin_stroke, blank_mat, mat_target, numbers_in, road_count, stroke }
+
+with test_tabs
+
+test "a road can be drawn, undone and redone with the keyboard alone" {
+  tab = blank_mat()
+  tab.focus(mat_target)
+  for key in ["3", "up", "enter", "right", "right", "right", "right", "enter"] { tab.press(key) }
+  road = numbers_in(tab, ".asphalt path", "d")
+  expect road[..2] + road[road.size - 2..] == [7200.0, 4600.0, 8000.0, 4600.0]
+  expect tab.attribute(css(".asphalt path"), "stroke-width") == "380"
+
+  tab.press("ctrl+z")
+  expect road_count(tab) == 0
+  tab.press("ctrl+shift+z")
+  expect road_count(tab) == 1
+}
+
+test "a stroke is dropped by Escape, by a change of pen, and by an undo" {
+  tab = blank_mat()
+  stroke(tab, "Lane", [(2000, 2000), (6000, 2000)])
+  for (key, roads_left) in [("escape", 1), ("2", 1), ("ctrl+z", 0)] {
+    begin_stroke(tab, [(2000, 5000), (6000, 5000)])
+    tab.press(key)
+    tab.point_at(mat_target, 8000.0, 5000.0)
+    tab.pointer_up()
+    expect road_count(tab) == roads_left
+  }
+}
+
+test "the help opens and closes, and the town can't be changed from behind it" {
+  tab = blank_mat()
+  tab.press("?")
+  expect tab.is_visible("How to play")
+  tab.press("ctrl+z")
+  tab.press("escape")
+  expect not tab.is_visible("How to play") and road_count(tab) == 0
+}

@@ -1,0 +1,36 @@
+import widgets/dialog
+import widgets/shortcuts
+import ./commands
+import ./rules/junctions { sharp_angle }
+
+pub view HelpDialog(on.close) {
+  <dialog.Dialog class="help light" aria-label="How to play" on.close={on.close()}>
+    <div class="row">
+      <h2>"How to play"</h2>
+      <button class="end" on.click={on.close()}>"Close"</button>
+    </div>
+    <div class="columns">
+      <div class="wide">
+        <h3>"Scribble"</h3>
+        <p>"Drag a pen across the mat. Overshoots are trimmed, and near misses are joined."</p>
+        <p>"Enclose a block, and houses move in along its lanes and avenues."</p>
+        <p>"To change a road's kind, trace it from junction to junction with another pen."</p>
+        <h3>"Where roads meet"</h3>
+        <p>
+          <b>"A bridge"</b>
+          " is for two roads that go right across each other, if one is a highway or the angle is under {sharp_angle}°. Cars can't turn there."
+        </p>
+        <p>
+          <b>"A roundabout"</b>
+          " is for joining a highway, for joining at under {sharp_angle}°, for three or more arms of avenue, and for five or more roads."
+        </p>
+        <p><b>"A crossing"</b>" is for the rest. Tap any junction to learn why it's there."</p>
+      </div>
+      <div>
+        <h3>"Keys"</h3>
+        <p>"Tab to the mat, and the arrows move the pen. Enter puts it down and lifts it."</p>
+        <shortcuts.Sheet commands={commands.all}/>
+      </div>
+    </div>
+  </dialog.Dialog>
+}
