@@ -69,7 +69,7 @@ aside h2 { margin: 0; font-size: 1rem; font-weight: 700 }
   display: grid;
   place-items: center;
   height: 3rem;
-  margin: 0 0.9rem 0.7rem;
+  margin: 0.4rem 0.9rem 0.5rem;
   padding: 0 0.8rem;
   overflow-y: auto;
   border-radius: 14px;
@@ -87,7 +87,7 @@ aside h2 { margin: 0; font-size: 1rem; font-weight: 700 }
 
 @media (max-width: 46rem) {
   .toolbar { gap: 0; padding-inline: 0.5rem }
-  .toolbar button { padding-inline: 0.6rem }
+  .toolbar button { padding-inline: 0.45rem }
   .toolbar button span { position: absolute; width: 1px; overflow: hidden; clip-path: inset(50%) }
   h1 { padding-inline: 0.7rem; font-size: 0.95rem }
   .notice { height: 3.6rem; font-size: 0.85rem }

@@ -27,18 +27,19 @@ view Page() {
 view Toolbar() {
   <header class="toolbar">
     <h1>"The Road Pen"</h1>
+    if plan.is_blank {
+      <button class="ghost" on.click={plan.show_sample()}>
+        <Icon name={icons.house}/><span>"Sample town"</span>
+      </button>
+    }
     <button class="ghost" disabled={not plan.can_undo} on.click={plan.step_back()}>
       <Icon name={icons.undo_2}/><span>"Undo"</span>
     </button>
     <button class="ghost" disabled={not plan.can_redo} on.click={plan.step_forward()}>
       <Icon name={icons.redo_2}/><span>"Redo"</span>
     </button>
-    <button class="ghost" on.click={if plan.is_blank { plan.show_sample() } else { plan.clear() }}>
-      if plan.is_blank {
-        <Icon name={icons.house}/><span>"Sample town"</span>
-      } else {
-        <Icon name={icons.file}/><span>"Blank mat"</span>
-      }
+    <button class="ghost" disabled={plan.is_blank} on.click={plan.clear()}>
+      <Icon name={icons.file}/><span>"Blank mat"</span>
     </button>
     <button class="ghost" on.click={commands.show(:help)}>
       <Icon name={icons.circle_question_mark}/><span>"Help"</span>

@@ -140,3 +140,11 @@ test "a saved town that can't be read gives the sample, and one that's merely od
   test_tabs.wait(2s)
   expect road_count(tab) == 2
 }
+
+test "a double click on Blank mat leaves it blank, and the sample can be had again" {
+  tab = open_tab("/")
+  tab.double_click("Blank mat")
+  expect road_count(tab) == 0
+  tab.click("Sample town")
+  expect census(tab).ends_with(" 11 2 1")
+}

@@ -1,6 +1,6 @@
 .paper { position: relative; margin: 0 }
 .paper svg { display: block }
-.saves-ink { --grass: white }
+.saves-ink { --grass: white; --fence: #84c262 }
 
 @media screen {
   .printing { width: min(44rem, 100vw - 1rem); max-width: none }

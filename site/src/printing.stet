@@ -34,7 +34,7 @@ pub view PrintDialog(on.close) {
         <input type="checkbox" checked={edit @saves_ink}/>"Leave the grass white, to save ink"
       </label>
       <button class="end" on.click={on.close()}>"Close"</button>
-      <button class="primary" on.click={Window.print()}>"Print these"</button>
+      <button class="primary" autofocus on.click={Window.print()}>"Print these"</button>
     </div>
   </dialog.Dialog>
 }

@@ -2,10 +2,10 @@
 .stitches { fill: none; stroke: #f4fbe3; stroke-width: 18; stroke-dasharray: 110 90; stroke-linecap: round }
 .block { fill: var(--grass, #84c262) }
 
-.lot { stroke: #fbf7e4; stroke-width: 13; stroke-linejoin: round }
-.lawn-0 { fill: #bfe28f }
-.lawn-1 { fill: #b0db82 }
-.lawn-2 { fill: #cfe79a }
+.lot { stroke: var(--fence, #fbf7e4); stroke-width: 13; stroke-linejoin: round }
+.lawn-0 { fill: var(--grass, #bfe28f) }
+.lawn-1 { fill: var(--grass, #b0db82) }
+.lawn-2 { fill: var(--grass, #cfe79a) }
 
 .paint-0 { --roof: #dc4f3d; --wall: #fff4dc }
 .paint-1 { --roof: #3c76c4; --wall: #ffffff }

@@ -57,10 +57,10 @@ pub view Bridges(network: Network) {
     if deck(network, junction) is some((line, kind)) {
       (center, width) = (paths.line(line.points), 2 * kind.half_width)
       <g class="bridge">
-        <path class="bridge-shadow" d={center} stroke-width={width + 190}/>
-        <path class="parapet" d={center} stroke-width={width + 130}/>
-        <path class="posts" d={center} stroke-width={width + 130}/>
-        <path class="deck" d={center} stroke-width={width}/>
+        <path class="bridge-shadow" d={center} stroke-width={width + 4 * sidewalk}/>
+        <path class="parapet" d={center} stroke-width={width + 2 * sidewalk}/>
+        <path class="posts" d={center} stroke-width={width + 2 * sidewalk}/>
+        <path class="deck" d={center} stroke-width={width - 20}/>
         <Markings line={line} kind={kind}/>
       </g>
     }
