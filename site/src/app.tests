@@ -148,3 +148,11 @@ test "a double click on Blank mat leaves it blank, and the sample can be had aga
   tab.click("Sample town")
   expect census(tab).ends_with(" 11 2 1")
 }
+
+test "drawing goes on when the browser has no room to save" {
+  tab = blank_mat()
+  tab.set_storage_full(true)
+  stroke(tab, "Lane", across)
+  stroke(tab, "Lane", down)
+  expect census(tab) == "0 1 0 0"
+}

@@ -65,3 +65,26 @@ test "the cars wait to be started, for someone who prefers less motion" {
   tab.visit("/")
   expect tab.is_visible("Drive")
 }
+
+test "only the highway's cars are drawn above its bridge" {
+  tab = blank_mat()
+  tab.click("Rush hour")
+  stroke(tab, "Highway", [(3000, 4000), (5000, 4000)])
+  stroke(tab, "Lane", [(4000, 3000), (4000, 5000)])
+  var seen_on_top = 0
+  for _ in 0..20 {
+    wait(200ms)
+    seen_on_top += tab.count(css(".bridge ~ .car"))
+    expect tab.count(css(`.bridge ~ .car[transform$="90)"]`)) == 0
+  }
+
+  expect seen_on_top > 0
+}
+
+test "at rush hour some of the cars are queuing, but not most" {
+  tab = open_tab("/")
+  tab.set_frame_rate(20)
+  tab.click("Rush hour")
+  wait(6s)
+  expect figures(tab)[1].to_int() is some(count) and 0 < count < tab.count(css(".car")) / 2
+}

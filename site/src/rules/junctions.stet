@@ -79,6 +79,14 @@ pub fn arm_of(road: Road) -> Arm {
   Arm { kind: road.kind, bearing: degrees.floor_mod(360) }
 }
 
+// Going straight on never means taking the arm to either side, or turning back.
+pub proof fn straight_on_is_opposite(a: Arm, b: Arm, c: Arm, d: Arm) {
+  require 0 < clockwise(a, b) < clockwise(a, c) < clockwise(a, d)
+
+  claim every to in [a, b, d] { not is_straight_on([a, b, c, d], a, to) }
+  claim is_straight_on([a, b, c, d], a, c) == (a.kind == c.kind)
+}
+
 // It doesn't matter which road was drawn first.
 pub proof fn order_is_ignored(arms: [Arm], shuffled: [Arm]) {
   require is_permutation(arms, shuffled)

@@ -1,4 +1,4 @@
-import ./helpers { crossroads, road }
+import ./helpers { Scribbles, crossroads, road, scribbled }
 
 fn turns(network: Network, from: Size) -> List<Size> {
   var allowed = List<Size>()
@@ -42,4 +42,23 @@ test "a deck reaches past the road below it" {
   network = Network(crossroads(:highway, :avenue))
   expect network.mouth(5).is_near(190.0, 0.001)
   expect network.deck_length(1) == 340.0 and network.deck_length(5) is none
+}
+
+test "in any town, a turn joins two ends at one point and on one level" (scribbles: Scribbles) {
+  network = Network(scribbled(scribbles))
+  for from, way in network.ways {
+    expect not turns(network, from).is_empty()
+    for onto in turns(network, from) {
+      expect way.track.points.last() == network.ways[onto].track.points.first()
+      expect (network.deck_length(way_back(from)) is none) == (network.deck_length(onto) is none)
+    }
+  }
+}
+
+test "a junction is the same with the rest of the town taken away" (scribbles: Scribbles) {
+  network = Network(scribbled(scribbles))
+  for junction in network.junctions {
+    alone = Network(network.roads.filter(it => it.ends_at(junction.point)).reversed())
+    expect alone.junctions.any(it => it.point == junction.point and it.kind == junction.kind)
+  }
 }
