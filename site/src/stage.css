@@ -10,6 +10,7 @@ svg {
 }
 
 #mat { touch-action: none; cursor: crosshair; will-change: transform }
+#mat:focus:not(:focus-visible) { outline: none }
 #mat.holding-eraser { cursor: cell }
 #mat.holding-mover { cursor: grab }
 
