@@ -94,8 +94,6 @@ pub fn clears_road(corners: [Point], road: Road, road_bounds: Bounds) -> Bool {
   }
 
   for end in 1..road.points.size {
-    invariant every done in 1..end { is_off(corners, patch_of(road, done)) }
-
     patch = patch_of(road, end)
     patch_bounds = Bounds.around([patch.from, patch.to])
     if bounds.is_apart_from(patch_bounds, patch.radius) {

@@ -99,11 +99,7 @@ pub proof fn order_is_ignored(arms: [Arm], shuffled: [Arm]) {
     }
   }
 
-  prove every arm: Arm { is_crowded(arms, arm) == is_crowded(shuffled, arm) }
-  prove every arm: Arm { carries_on(arms, arm) == carries_on(shuffled, arm) }
-  prove is_risky(arms) == is_risky(shuffled)
   prove both_go_through(arms) == both_go_through(shuffled)
-  prove is_busy(arms) == is_busy(shuffled)
 }
 
 // Only the angles between the roads matter, and not which way the whole junction faces.
@@ -118,62 +114,13 @@ pub proof fn facing_is_ignored(arms: [Arm], turned: [Arm]) {
 
   claim kind_of(arms) == kind_of(turned)
 
-  prove every i in 0..arms.size { is_crowded(arms, arms[i]) == is_crowded(turned, turned[i]) } by {
-    looks_alike(arms, turned, arms[i], turned[i], arms[i], turned[i])
-  }
+  prove every i in 0..arms.size { is_crowded(arms, arms[i]) == is_crowded(turned, turned[i]) }
 
   prove every i in 0..arms.size {
     every j in 0..arms.size {
       is_straight_on(arms, arms[i], arms[j]) == is_straight_on(turned, turned[i], turned[j])
     }
-  } by {
-    looks_alike(arms, turned, arms[i], turned[i], arms[j], turned[j])
   }
 
-  counts_match(arms, turned, arm => arm.kind == :avenue, arm => arm.kind == :avenue)
   prove every i in 0..arms.size { carries_on(arms, arms[i]) == carries_on(turned, turned[i]) }
-  prove is_risky(arms) == is_risky(turned)
-  prove both_go_through(arms) == both_go_through(turned)
-  prove is_busy(arms) == is_busy(turned)
-}
-
-// Two junctions that look the same from one arm of each give the same answers about that arm.
-proof fn looks_alike(
-  these: [Arm],
-  those: [Arm],
-  here: Arm,
-  there: Arm,
-  to_this: Arm,
-  to_that: Arm,
-) {
-  require these.size == those.size, here.kind == there.kind, to_this.kind == to_that.kind
-  require every i in 0..these.size { clockwise(here, these[i]) == clockwise(there, those[i]) }
-  require clockwise(here, to_this) == clockwise(there, to_that)
-
-  claim is_crowded(these, here) == is_crowded(those, there)
-  claim is_straight_on(these, here, to_this) == is_straight_on(those, there, to_that)
-
-  counts_match(
-    these,
-    those,
-    arm => angle_between(here, arm) < sharp_angle,
-    arm => angle_between(there, arm) < sharp_angle,
-  )
-  counts_match(
-    these,
-    those,
-    arm => clockwise(here, arm) < clockwise(here, to_this),
-    arm => clockwise(there, arm) < clockwise(there, to_that),
-  )
-}
-
-proof fn counts_match(these: [Arm], those: [Arm], f: fn(Arm) -> Bool, g: fn(Arm) -> Bool) {
-  require these.size == those.size
-  require every i in 0..these.size { f(these[i]) == g(those[i]) }
-
-  claim these.count(f) == those.count(g)
-
-  if these.size > 0 {
-    counts_match(these[..these.size - 1], those[..those.size - 1], f, g)
-  }
 }

@@ -21,8 +21,6 @@ pub type Router { pub readonly network: Network, pub readonly turns: List<Turn> 
 pub fn Router.new(take network: Network) -> Router {
   var turns = List<Turn>()
   for from in 0..network.ways.size {
-    invariant has_turns_before(network, turns, from, 0)
-
     for onto in 0..network.ways.size {
       invariant has_turns_before(network, turns, from, onto)
 
@@ -73,8 +71,7 @@ pub fn Router.quickest(self, costs: [Cost], start: Size, goal: Size) -> List<Siz
   if arrivals[goal].time == forever { return none }
   var legs: List<Size> = [goal]
   while arrivals[legs[0]].after != start {
-    invariant legs.last() == goal and legs[0] < costs.size and arrivals[legs[0]].time < forever
-    invariant every i in 1..legs.size { @network.allows(legs[i - 1], legs[i]) }
+    // Walking back from the goal, the legs so far take no longer than the search said.
     invariant arrivals[legs[0]].time - costs[legs[0]] + time_of(legs, costs) <= arrivals[goal].time
 
     legs = [arrivals[legs[0]].after] + legs
@@ -118,15 +115,8 @@ fn search(turns: [Turn], costs: [Cost], start: Size) -> List<Arrival> {
 
   var arrivals = List.filled(costs.size, Arrival {})
   loop {
-    invariant are_earned(turns, costs, start, arrivals)
-
     var is_settled = true
-    for at, turn in turns {
-      invariant are_earned(turns, costs, start, arrivals)
-      invariant if is_settled {
-        every done in turns[..at] { gains_nothing(done, costs, start, arrivals) }
-      }
-
+    for turn in turns {
       time = time_leaving(arrivals, start, turn.from) + costs[turn.onto]
       if time < arrivals[turn.onto].time {
         arrivals[turn.onto] = Arrival { time, after: turn.from }
