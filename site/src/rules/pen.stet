@@ -25,6 +25,7 @@ pub fn draw(before: [Road], stroke: [Vector], kind: RoadKind) -> Drawn {
   trimmed = tidying.trim_overshoots(edit roads, line)
   splicing.merge_all(edit roads)
   joined = tidying.join_near_misses(edit roads, line)
+  tidying.drop_doubles(edit roads, before)
 
   // A join close to another road's end leaves a stub of that road.
   tidying.trim_overshoots(edit roads, line)

@@ -156,9 +156,9 @@ fn cut_each_other(a: Vector, b: Vector, c: Vector, d: Vector) -> Bool {
     and (d - c).cross(a - c) * (d - c).cross(b - c) < 0.0
 }
 
-test "however they're scribbled, roads only cross where they share an end" (scribbles: Scribbles) {
+fn expect_no_cuts(roads: [Road]) {
   var steps = List<(Vector, Vector)>()
-  for road in scribbled(scribbles) {
+  for road in roads {
     line = road.line()
     for i in 1..line.size { steps.push((line[i - 1], line[i])) }
   }
@@ -166,4 +166,16 @@ test "however they're scribbled, roads only cross where they share an end" (scri
   for i, (a, b) in steps {
     expect not steps[..i].any(((c, d)) => cut_each_other(a, b, c, d))
   }
+}
+
+test "however they're scribbled, roads only cross where they share an end" (scribbles: Scribbles) {
+  expect_no_cuts(scribbled(scribbles))
+}
+
+test "a stroke that doubles back exactly on itself, into a junction, isn't left crossed" {
+  var roads = List<Road>()
+  add(edit roads, :avenue, [(0, 0), (3300, 0), (3300, 2200)])
+  add(edit roads, :highway, [(0, 0), (2200, 4400), (4400, 2205), (0, 2203)])
+  add(edit roads, :lane, [(0, 3300), (0, 3300), (5500, 1102), (3305, 2204)])
+  expect_no_cuts(roads)
 }

@@ -78,6 +78,16 @@ fn fused(roads: [Road], from: Point, to: Point) -> List<Road>? {
   mended
 }
 
+// Cutting a road rounds the point of the cut. If a second road lies almost exactly on the first,
+// that can leave them crossed, and then the shorter one goes.
+pub fn drop_doubles(edit roads: List<Road>, before: [Road]) {
+  for road in roads.filter(it => not before.has(it)).sorted_by(it => it.points.size) {
+    number = roads.find(road) else continue
+    _ = roads.remove(number)
+    if survey.first_hit(roads, road) is none { roads.insert(number, road) }
+  }
+}
+
 // The one road that has an end here, turned to run toward it.
 fn road_to(roads: [Road], end: Point) -> (Size, Road)? {
   if survey.ends_at(roads, end) != 1 { return none }
