@@ -16,7 +16,7 @@ pub const sharp_angle = 45
 pub fn kind_of(arms: [Arm]) -> JunctionKind {
   // A bridge never cuts a road off, since each arm carries on at the far side.
   claim if result == :bridge {
-    arms.size == 4 and every arm in arms { carries_on(arms, arm) }
+    arms.size == 4 and every arm in arms { stands_apart(arms, arm) and carries_on(arms, arm) }
   }
 
   // Nobody has to drive across a highway, or round a hairpin, at a plain crossing.
@@ -34,7 +34,7 @@ fn is_risky(arms: [Arm]) -> Bool {
 }
 
 fn both_go_through(arms: [Arm]) -> Bool {
-  arms.size == 4 and arms.all(arm => carries_on(arms, arm))
+  arms.size == 4 and arms.all(arm => stands_apart(arms, arm) and carries_on(arms, arm))
 }
 
 fn is_busy(arms: [Arm]) -> Bool {
@@ -62,6 +62,11 @@ pub fn angle_between(a: Arm, b: Arm) -> Int { min(clockwise(a, b), clockwise(b, 
 // The count includes the arm itself.
 fn is_crowded(arms: [Arm], arm: Arm) -> Bool {
   arms.count(other => angle_between(arm, other) < sharp_angle) > 1
+}
+
+// With two arms exactly on top of each other, there's no telling which one is straight on.
+fn stands_apart(arms: [Arm], arm: Arm) -> Bool {
+  arms.count(other => clockwise(arm, other) == 0) == 1
 }
 
 fn carries_on(arms: [Arm], arm: Arm) -> Bool { arms.any(other => is_straight_on(arms, arm, other)) }
@@ -99,6 +104,7 @@ pub proof fn order_is_ignored(arms: [Arm], shuffled: [Arm]) {
     }
   }
 
+  prove every arm: Arm { stands_apart(arms, arm) == stands_apart(shuffled, arm) }
   prove both_go_through(arms) == both_go_through(shuffled)
 }
 
@@ -120,6 +126,10 @@ pub proof fn facing_is_ignored(arms: [Arm], turned: [Arm]) {
     every j in 0..arms.size {
       is_straight_on(arms, arms[i], arms[j]) == is_straight_on(turned, turned[i], turned[j])
     }
+  }
+
+  prove every i in 0..arms.size {
+    stands_apart(arms, arms[i]) == stands_apart(turned, turned[i])
   }
 
   prove every i in 0..arms.size { carries_on(arms, arms[i]) == carries_on(turned, turned[i]) }

@@ -33,3 +33,7 @@ test "a sharp angle is one under 45 degrees, even across east" {
   expect kind_of(arms(:lane, [340, 160, 25])) == :crossing
   expect kind_of(arms(:lane, [340, 160, 24])) == :roundabout
 }
+
+test "roads that lie exactly on each other don't make a bridge" {
+  expect kind_of(arms(:highway, [30, 210, 30, 210])) == :roundabout
+}
