@@ -2,6 +2,8 @@ import test_tabs { css, open_blank_tab, open_tab }
 import ./helpers {
   are_near, begin_stroke, blank_mat, census, mat_target, notice, numbers_in, road_count, stroke,
 }
+import ./rules/shapes
+import ./rules/vector { Vector }
 
 with test_tabs
 
@@ -155,4 +157,23 @@ test "drawing goes on when the browser has no room to save" {
   stroke(tab, "Lane", across)
   stroke(tab, "Lane", down)
   expect census(tab) == "0 1 0 0"
+}
+
+test "a small block is drawn as four lots that fill it, each with its house" {
+  tab = blank_mat()
+  corners = [(3000, 2000), (4200, 2000), (4200, 3200), (3000, 3200), (3000, 2000)]
+  for side in 0..4 { stroke(tab, "Lane", corners[side..side + 2]) }
+  expect census(tab) == "4 0 0 0"
+
+  var area = 0.0
+  for nth in 1..=4 {
+    fence =
+      numbers_in(tab, ":nth-child({nth} of .lot)", "d").chunks(2).map(it => Vector(it[0], it[1]))
+    house = numbers_in(tab, ":nth-child({nth} of .house)", "transform")
+    expect shapes.contains(fence, Vector(house[0], house[1]))
+    area += shapes.signed_area(fence).abs()
+  }
+
+  // Half a lane, and a hair more, comes off each side.
+  expect are_near([area.sqrt()], [1004])
 }

@@ -57,6 +57,13 @@ test "only a road that a car means to use glows" {
   expect tab.count(css(".demand")) == 0
   tab.click("Show popular routes")
   expect tab.attribute(css(".demand"), "d") == road
+
+  tab.click("Drive")
+  wait(1s)
+  for nth in [1, 2] {
+    line = tab.attribute(css(".asphalt path:nth-child({nth})"), "d") else panic("a road is missing")
+    expect tab.count(css(".demand[d='{line}']")) == 1
+  }
 }
 
 test "the cars wait to be started, for someone who prefers less motion" {

@@ -32,7 +32,7 @@ pub fn census(tab: BrowserTab) -> Text { tab.texts(css("#census dd")).join(" ") 
 // The numbers in an attribute such as a path or a transform.
 pub fn numbers_in(tab: BrowserTab, selector: Str, name: Str) -> List<F64> {
   var text = tab.attribute(css(selector), name) else panic("the attribute is missing")
-  for mark in ["M", "L", "(", ")"] { text = text.replace(mark, " ") }
+  for mark in ["M", "L", "Z", "(", ")"] { text = text.replace(mark, " ") }
   text.split(' ').list().filter_map(word => word.to_float())
 }
 

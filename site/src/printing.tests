@@ -34,3 +34,10 @@ test "on paper, a sheet has the size that was promised, and names its neighbors"
     == ["↓ B1 · → A2", "← A1 · ↓ B2", "↑ A1 · → B2", "← B1 · ↑ A2"]
   expect not tab.is_visible("Print these") and not tab.is_visible(css(".stage"))
 }
+
+test "the grass is green until ink is to be saved" {
+  tab = preview()
+  expect tab.count(css(".saves-ink .grass")) == 0
+  tab.click("Leave the grass white, to save ink")
+  expect tab.count(css(".saves-ink .grass")) == 4
+}

@@ -66,6 +66,13 @@ test "cars stay where they are when a shortcut opens, and most then crowd onto i
 
   shortcut = pen.road_at(roads, Vector(7250.0, 2850.0)) else panic("there's no shortcut")
   expect after.demand()[shortcut] > after.fleet.size / 2
+
+  // Whichever trips were drawn, nobody goes the long way round from one village to the other.
+  for car in after.fleet {
+    (from, to) = (after.pose_of(car).place, trips.place_of(car.goal, after.router.network))
+    changes_village = max(from.y, to.y) < 5000.0 and (from.x < 7000.0) != (to.x < 7000.0)
+    if changes_village { expect car.roads_ahead().has(shortcut) }
+  }
 }
 
 test "when a bridge's upper road is erased, its cars don't drop onto the road below" {
