@@ -6,6 +6,9 @@ import ./strokes
 import ./track { Pose, Track }
 import ./vector { Vector }
 
+// A turn that began further than this from its junction could cut across the grass.
+const widest_turn = 340.0
+
 // A car joins a way this far along it, and starts its next turn at the stop line.
 pub data Span { entry: F64, stop_line: F64 }
 
@@ -32,7 +35,7 @@ pub fn driving_pose(way: Way, along: F64) -> Pose {
 
 fn turning_room(network: Network, way: Size) -> F64 {
   if network.junctions[network.ways[way].from].kind == :bridge { return 0.0 }
-  min(network.mouth(way) + 70.0, network.ways[way].track.length() * 0.45)
+  min(min(network.mouth(way), widest_turn) + 70.0, network.ways[way].track.length() * 0.45)
 }
 
 fn path_of(turn: Turn, network: Network, spans: [Span]) -> Track {

@@ -1,4 +1,6 @@
-import ./helpers { crossroads }
+import ./helpers { crossroads, through }
+import ./pen
+import ./roads { Road, RoadKind }
 
 test "a car from the west goes south of a roundabout's island, and never over it" {
   router = Router(Network(crossroads(:avenue, :avenue)))
@@ -13,4 +15,23 @@ test "a right turn is shorter than going straight on, and ends on the right of t
   steering = Steering(Router(Network(crossroads(:lane, :lane))))
   expect steering.through(0, 7).length() < steering.through(0, 3).length()
   expect steering.through(0, 7).end().place.distance_to(Vector(3955.0, 4160.0)) < 0.001
+}
+
+test "no turn cuts across the grass, where curved roads meet at a sharp angle" {
+  tangle: List<(RoadKind, List<(Int, Int)>)> = [
+    (:highway, [(2200, 5500), (0, 2200)]),
+    (:highway, [(5500, 3300), (2200, 1100)]),
+    (:highway, [(5500, 2200), (0, 2200)]),
+    (:avenue, [(4400, 5500), (3300, 5500), (1100, 2200), (1974, 4405)]),
+    (:highway, [(0, 2200), (2200, 2200), (2200, 5500), (2200, 3300), (4400, 3300)]),
+  ]
+
+  var drawn = List<Road>()
+  for (kind, corners) in tangle { drawn = pen.draw(drawn, through(corners), kind).roads }
+  router = Router(Network(drawn))
+  for _, path in Steering(router).turns {
+    for place in path.points {
+      expect router.network.ways.any(way => way.track.approach(place).gap < 340.0)
+    }
+  }
 }
