@@ -1,4 +1,5 @@
 // The ground that roads cover, and exact tests of how a shape lies against it.
+import ./distances
 import ./mat { Bounds, Point }
 import ./network { Junction, Network, Radius }
 import ./roads { Road }
@@ -124,22 +125,24 @@ proof fn apart_is_off(corners: [Point], bounds: Bounds, patch: Patch, patch_boun
   }
 }
 
-// Whether a shape reaches the sidewalk that runs along a road.
+// One of the corners is no further from the road's center line than the sidewalk's outer edge is.
+pub spec fn reaches_sidewalk(corners: [Point], road: Road) -> Bool {
+  reach = road.kind.half_width + roads.sidewalk
+  any end in 1..road.points.size {
+    any corner in corners {
+      distances.is_near(corner, road.points[end - 1], road.points[end], reach)
+    }
+  }
+}
+
 pub fn touches(corners: [Point], road: Road) -> Bool {
+  claim result == reaches_sidewalk(corners, road)
+
+  reach = u16(road.kind.half_width + roads.sidewalk)
   for end in 1..road.points.size {
-    if corners.any(corner => is_by_the_curb(corner, patch_of(road, end))) { return true }
+    (from, to) = (road.points[end - 1], road.points[end])
+    if corners.any(corner => distances.comes_within(corner, from, to, reach)) { return true }
   }
 
   false
-}
-
-fn is_by_the_curb(point: Point, patch: Patch) -> Bool {
-  reach = patch.radius + roads.sidewalk
-  (span, offset) = (direction(patch.from, patch.to), direction(patch.from, point))
-  if offset.x * offset.x + offset.y * offset.y <= reach * reach { return true }
-
-  length_squared = span.x * span.x + span.y * span.y
-  aside = span.x * offset.y - span.y * offset.x
-  0 < span.x * offset.x + span.y * offset.y <= length_squared
-    and aside * aside <= reach * reach * length_squared
 }

@@ -23,3 +23,11 @@ test "a shape clears a disc that its corner just misses" {
   expect clears(square(1120, 1160), Patch { from: middle, to: middle, radius: 200 })
   expect not clears(square(1120, 1160), Patch { from: middle, to: middle, radius: 201 })
 }
+
+test "the sidewalk goes round both ends of a road, whichever way it was drawn" {
+  drawn = road(:lane, [(1000, 2000), (5000, 2000)])
+  lane = each(drawn, drawn.reversed())
+
+  // A corner that's 50 across and 120 down from the end is 130 from it.
+  expect touches(square(5050, 2120), lane) and not touches(square(5051, 2120), lane)
+}

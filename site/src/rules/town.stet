@@ -12,8 +12,12 @@ pub type Town {
   pub readonly blocks: List<Block>,
   pub readonly lots: List<Lot>,
 }
-  // Every lot touches a street.
-  claim every lot in @lots { touches_its_street(lot, @network) }
+  // Every lot reaches the sidewalk of the lane or avenue that its address is on.
+  claim every lot in @lots {
+    @network.roads.get(lot.address.way / 2) is some(street)
+      and street.kind is :lane | :avenue
+      and asphalt.reaches_sidewalk(lot.corners, street)
+  }
   // No lot overlaps a road, a roundabout or a turning circle.
   claim every lot in @lots {
     every road in @network.roads { asphalt.is_off_road(lot.corners, road) }
