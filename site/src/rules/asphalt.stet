@@ -48,7 +48,7 @@ fn is_past(point: Point, origin: Point, way: Direction, distance: Radius) -> Boo
   reach > 0 and reach * reach >= distance * distance * (way.x * way.x + way.y * way.y)
 }
 
-fn separates(way: Direction, corners: [Point], patch: Patch) -> Bool {
+pub fn separates(way: Direction, corners: [Point], patch: Patch) -> Bool {
   corners.all(
     corner => is_past(corner, patch.from, way, patch.radius)
       and is_past(corner, patch.to, way, patch.radius)

@@ -4,6 +4,8 @@ import ./mat { Point }
 // The place that's `part / whole` of the way along a segment.
 pub spec data Share { part: Int, whole: Int }
 
+pub spec fn Share.is_proper(self) -> Bool { 0 <= @part <= @whole and @whole > 0 }
+
 // Some place on the segment is at most `distance` from the point.
 pub spec fn is_near(point: Point, from: Point, to: Point, distance: Int) -> Bool {
   any at: Share {
@@ -14,13 +16,12 @@ pub spec fn is_near(point: Point, from: Point, to: Point, distance: Int) -> Bool
 // This is Pythagoras, for the point (x, y) and a place on the segment from (0, 0) to (run, rise).
 // Every length is multiplied by `whole`, so that nothing has to be divided.
 spec fn is_within(x: Int, y: Int, run: Int, rise: Int, at: Share, distance: Int) -> Bool {
-  0 <= at.part <= at.whole
-    and at.whole > 0
+  at.is_proper()
     and square(x * at.whole - run * at.part) + square(y * at.whole - rise * at.part)
       <= square(distance * at.whole)
 }
 
-spec fn square(n: Int) -> Int { n * n }
+pub spec fn square(n: Int) -> Int { n * n }
 
 // The nearest place is one of the ends, or else straight across from the point.
 pub fn comes_within(point: Point, from: Point, to: Point, distance: u16) -> Bool {
@@ -120,7 +121,7 @@ proof fn split_gap(
   require ahead == run * x + rise * y,
     aside == run * y - rise * x,
     length_squared == square(run) + square(rise)
-  require length_squared > 0, 0 <= at.part <= at.whole, at.whole > 0
+  require length_squared > 0, at.is_proper()
   claim if is_within(x, y, run, rise, at, distance) {
     square(aside) <= square(distance) * length_squared
   }

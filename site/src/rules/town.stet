@@ -3,8 +3,9 @@ import ./asphalt
 import ./blocks { Block }
 import ./ground { Ground }
 import ./lots { Lot }
-import ./mat { Bounds }
+import ./mat { Bounds, Point }
 import ./network { Network, road_of }
+import ./overlap { keeps_away }
 import ./roads { Road }
 
 pub type Town {
@@ -25,6 +26,26 @@ pub type Town {
   claim every lot in @lots {
     every junction in @network.junctions { asphalt.is_off(lot.corners, asphalt.disc_of(junction)) }
   }
+
+// The same, in words that share nothing with the checks below: no part of any lot is on the
+// asphalt.
+pub proof fn lots_stay_off_the_asphalt(town: Town, corners: [Point]) {
+  require any lot in town.lots { lot.corners == corners }
+
+  claim every road in town.network.roads {
+    every end in 1..road.points.size {
+      keeps_away(corners, road.points[end - 1], road.points[end], road.kind.half_width)
+    }
+  } by {
+    overlap.fence_keeps_off(corners, asphalt.patch_of(road, end))
+  }
+
+  claim every junction in town.network.junctions {
+    keeps_away(corners, junction.point, junction.point, junction.radius)
+  } by {
+    overlap.fence_keeps_off(corners, asphalt.disc_of(junction))
+  }
+}
 
 pub fn Town.new(take roads: List<Road>) -> Town {
   claim result.network.roads == old roads
