@@ -1,5 +1,6 @@
 // What gets built where roads meet. The choice is given nothing but the kind and the direction of
 // each road, so it can't depend on where the junction is, or on what else is on the mat.
+import ./mat { Point }
 import ./roads { Road, RoadKind }
 
 // Whole degrees, clockwise from east.
@@ -79,9 +80,12 @@ pub fn is_straight_on(arms: [Arm], from: Arm, to: Arm) -> Bool {
 
 // The arm that a road makes at its start. It looks two points ahead, to see past a wobble.
 pub fn arm_of(road: Road) -> Arm {
-  heading = road.points[min(2, road.points.size - 1)].vector() - road.start().vector()
-  degrees = heading.angle().to_degrees().round().to_int_clamped(-180, 180)
-  Arm { kind: road.kind, bearing: degrees.floor_mod(360) }
+  Arm { kind: road.kind, bearing: bearing(road.start(), road.points[min(2, road.points.size - 1)]) }
+}
+
+pub fn bearing(from: Point, to: Point) -> Bearing {
+  heading = to.vector() - from.vector()
+  heading.angle().to_degrees().round().to_int_clamped(-180, 180).floor_mod(360)
 }
 
 // Going straight on never means taking the arm to either side, or turning back.

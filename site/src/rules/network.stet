@@ -22,8 +22,12 @@ pub type Junction {
   pub readonly radius: Radius,
 }
   claim @kind == junctions.kind_of(@arms)
+  claim every i in 1..@arms.size { @arms[i - 1].bearing <= @arms[i].bearing }
 
 fn Junction.new(point: Point, exits: [Size], ways: [Way]) -> Junction {
+  claim result.point == point and is_permutation(result.exits, exits)
+  claim has_arms_of(result, ways)
+
   in_order = exits.sorted_by(exit => ways[exit].first_arm.bearing)
   arms = in_order.map(exit => ways[exit].first_arm)
   kind = junctions.kind_of(arms)
@@ -54,23 +58,114 @@ pub type Network {
   pub readonly ways: List<Way>,
   pub readonly junctions: List<Junction>,
 }
+  // Each road has a way in each direction, from the junction at one end to the one at the other.
+  claim @ways.size == 2 * @roads.size
+  claim every number, way in @ways { follows(way, @roads[number / 2], number % 2 == 1) }
+  claim every number, way in @ways {
+    way.from < @junctions.size
+      and @junctions[way.from].point == start_of(@roads, number)
+      and way.to < @junctions.size
+      and @junctions[way.to].point == end_of(@roads, number)
+  }
+  // All the ends at one point share one junction.
+  claim every later in 0..@junctions.size {
+    every earlier in 0..later { @junctions[earlier].point != @junctions[later].point }
+  }
+  // A junction has one exit and one arm for each way that starts there, and no others.
+  claim every number, junction in @junctions {
+    is_permutation(junction.exits, ways_from(@ways, number)) and has_arms_of(junction, @ways)
+  }
+
+// A road's points, counted from its start or, going back, from its end.
+spec fn point_of(road: Road, is_back: Bool, nth: Int) -> Point {
+  require 0 <= nth < road.points.size
+
+  road.points[if is_back { road.points.size - 1 - nth } else { nth }]
+}
+
+pub spec fn start_of(roads: [Road], way: Int) -> Point? {
+  point_of(try roads.get(way / 2), way % 2 == 1, 0)
+}
+
+pub spec fn end_of(roads: [Road], way: Int) -> Point? {
+  point_of(try roads.get(way / 2), way % 2 == 0, 0)
+}
+
+spec fn arm_at(road: Road, is_back: Bool) -> Arm {
+  ahead = point_of(road, is_back, min(2, road.points.size - 1))
+  Arm { kind: road.kind, bearing: junctions.bearing(point_of(road, is_back, 0), ahead) }
+}
+
+spec fn follows(way: Way, road: Road, is_back: Bool) -> Bool {
+  way.kind == road.kind
+    and way.first_arm == arm_at(road, is_back)
+    and way.last_arm == arm_at(road, not is_back)
+    and way.track.points.size == road.points.size
+    and every nth, place in way.track.points {
+      identical(place, point_of(road, is_back, nth).vector())
+    }
+}
+
+spec fn ways_from(ways: [Way], junction: Int) -> [Int] {
+  range_list(0, ways.size).filter(number => ways.get(number)?.from == junction)
+}
+
+spec fn has_arms_of(junction: Junction, ways: [Way]) -> Bool {
+  junction.arms.size == junction.exits.size and every i, exit in junction.exits {
+    exit < ways.size and junction.arms[i] == ways[exit].first_arm
+  }
+}
 
 pub fn Network.new(take roads: List<Road>) -> Network {
   claim result.roads == old roads
 
   var numbers = Map<Point, Size>(), ways = List<Way>()
-  for road in roads {
+  for done, road in roads {
+    invariant ways.size == 2 * done and is_numbered(numbers)
+    invariant every number, way in ways { follows(way, roads[number / 2], number % 2 == 1) }
+    invariant every number, way in ways {
+      way.from < numbers.size
+        and numbers.entry_list()[way.from].key == start_of(roads, number)
+        and way.to < numbers.size
+        and numbers.entry_list()[way.to].key == end_of(roads, number)
+    }
+
     ways.push(way_along(road, edit numbers))
     ways.push(way_along(road.reversed(), edit numbers))
   }
 
-  var exits = List.filled(numbers.size, List<Size>())
-  for number, way in ways { exits[way.from].push(number) }
-  Network { junctions: numbers.map((point, n) => Junction(point, exits[n], ways)), roads, ways }
+  Network { junctions: junctions_at(numbers.keys(), ways), roads, ways }
+}
+
+fn junctions_at(points: [Point], ways: [Way]) -> List<Junction> {
+  claim result.size == points.size
+  claim every number, junction in result {
+    junction.point == points[number]
+      and is_permutation(junction.exits, ways_from(ways, number))
+      and has_arms_of(junction, ways)
+  }
+
+  var exits = List.filled(points.size, List<Size>())
+  for number, way in ways {
+    invariant every n, found in exits {
+      found == range_list(0, number).filter(it => ways.get(it)?.from == n)
+    }
+
+    exits[way.from].push(number)
+  }
+
+  prove every n, found in exits { found == ways_from(ways, n) }
+  List.filled_by(points.size, n => Junction(points[n], exits[n], ways))
+}
+
+spec fn is_numbered(numbers: Map<Point, Size>) -> Bool {
+  every i, entry in numbers.entry_list() { entry.value == i }
 }
 
 // Each end that hasn't been seen before gets the next junction's number.
 fn way_along(road: Road, edit numbers: Map<Point, Size>) -> Way {
+  proved require is_numbered(numbers)
+
   Way {
     kind: road.kind,
     track: Track(road.line()),
@@ -82,6 +177,12 @@ fn way_along(road: Road, edit numbers: Map<Point, Size>) -> Way {
 }
 
 fn number_of(point: Point, edit numbers: Map<Point, Size>) -> Size {
+  proved require is_numbered(numbers)
+
+  claim is_numbered(numbers) and result < numbers.size and numbers.entry_list()[result].key == point
+  claim numbers.size >= (old numbers).size
+    and every i, entry in (old numbers).entry_list() { numbers.entry_list()[i] == entry }
+
   next = numbers.size
   numbers.get_or_insert(point, next)
 }
