@@ -91,7 +91,7 @@ pub spec fn end_of(roads: [Road], way: Int) -> Point? {
   point_of(try roads.get(way / 2), way % 2 == 0, 0)
 }
 
-spec fn arm_at(road: Road, is_back: Bool) -> Arm {
+pub spec fn arm_at(road: Road, is_back: Bool) -> Arm {
   ahead = point_of(road, is_back, min(2, road.points.size - 1))
   Arm { kind: road.kind, bearing: junctions.bearing(point_of(road, is_back, 0), ahead) }
 }
@@ -106,7 +106,7 @@ spec fn follows(way: Way, road: Road, is_back: Bool) -> Bool {
     }
 }
 
-spec fn ways_from(ways: [Way], junction: Int) -> [Int] {
+pub spec fn ways_from(ways: [Way], junction: Int) -> [Int] {
   range_list(0, ways.size).filter(number => ways.get(number)?.from == junction)
 }
 
@@ -213,12 +213,13 @@ fn overlap(own: Arm, other: Arm) -> F64 {
 
 // How much of a way's start is the deck of a bridge. It's none for a way that starts on the ground.
 pub fn Network.deck_length(self, way: Size) -> F64? {
+  if not @starts_raised(way) { return none }
+  min(@mouth(way) + 150.0, @ways[way].track.length() * 0.55)
+}
+
+pub fn Network.starts_raised(self, way: Size) -> Bool {
   junction = @junctions[@ways[way].from]
-  if junction.is_raised(try junction.exits.find(way)) {
-    min(@mouth(way) + 150.0, @ways[way].track.length() * 0.55)
-  } else {
-    none
-  }
+  junction.exits.find(way) is some(arm) and junction.is_raised(arm)
 }
 
 // Whether a car at the end of one way may go on to another.
@@ -235,6 +236,16 @@ pub fn Network.allows(self, from: Size, onto: Size) -> Bool {
       @ways[from].last_arm,
       @ways[onto].first_arm,
     )
+  }
+
+  // Nothing else is forbidden, apart from turning back.
+  claim if from < @ways.size and onto < @ways.size and @ways[from].to == @ways[onto].from {
+    ahead = @junctions[@ways[from].to]
+    if ahead.kind == :bridge {
+      result == junctions.is_straight_on(ahead.arms, @ways[from].last_arm, @ways[onto].first_arm)
+    } else {
+      result or (onto == way_back(from) and ahead.kind is :bend | :crossing)
+    }
   }
 
   arriving = @ways.get(from) else return false
