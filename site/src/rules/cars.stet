@@ -2,7 +2,7 @@
 import ./junctions
 import ./lots { Address }
 import ./network { Network, road_of, way_back }
-import ./routes { is_route }
+import ./routes { Cost, is_route }
 import ./steering { Steering }
 import ./track { Pose }
 
@@ -25,6 +25,7 @@ pub fn Car.drive(edit self, distance: F64, network: Network, lines: Steering) {
 
   claim is_route(network, @way, @legs)
   claim is_fair_move(network, old @way, @way)
+  claim keeps_to_its_route(old self, self) and @is_parked() == (old self).is_parked()
 
   @along += distance
   next = @legs.first() else return
@@ -47,6 +48,27 @@ pub spec fn is_fair_move(network: Network, from: Size, to: Size) -> Bool {
   taken.from == left.to
     and (junction.kind != :bridge
       or junctions.is_straight_on(junction.arms, left.last_arm, taken.first_arm))
+}
+
+// The car has the same goal, and has either stayed on its way or taken its next leg.
+pub spec fn keeps_to_its_route(before: Car, after: Car) -> Bool {
+  identical(after.goal, before.goal)
+    and ((after.way == before.way and after.legs == before.legs)
+      or (before.legs.first() == after.way and after.legs == before.legs[1..]))
+}
+
+// A car drives straight to a goal that's ahead on its own way, and by the quickest legs to any
+// other.
+pub spec fn has_quickest_route(car: Car, network: Network, costs: [Cost]) -> Bool {
+  if car.goal.way == car.way and car.goal.along > car.along {
+    car.legs.is_empty()
+  } else {
+    routes.is_quickest(network, costs, car.way, car.goal.way, car.legs)
+  }
+}
+
+pub spec fn is_bound_for_its_goal(car: Car) -> Bool {
+  car.is_parked() or (car.legs.last() else car.way) == car.goal.way
 }
 
 // The value of `along` at which the car reaches its next way.

@@ -46,18 +46,40 @@ pub spec fn is_route(network: Network, start: Size, legs: [Size]) -> Bool {
 
 spec fn time_of(legs: [Size], costs: [Cost]) -> Int { legs.sum(way => costs.get(way) else 0) }
 
-// Returns none if no route leads to the goal.
+// The legs lead to the goal, and no other route there is quicker.
+pub spec fn is_quickest(
+  network: Network,
+  costs: [Cost],
+  start: Size,
+  goal: Size,
+  legs: [Size],
+) -> Bool {
+  is_route(network, start, legs)
+    and legs.last() == goal
+    and takes_at_least(network, costs, start, goal, time_of(legs, costs))
+}
+
+pub spec fn is_out_of_reach(network: Network, costs: [Cost], start: Size, goal: Size) -> Bool {
+  takes_at_least(network, costs, start, goal, forever)
+}
+
+spec fn takes_at_least(
+  network: Network,
+  costs: [Cost],
+  start: Size,
+  goal: Size,
+  time: Int,
+) -> Bool {
+  every legs: List<Size> {
+    if is_route(network, start, legs) and legs.last() == goal { time_of(legs, costs) >= time }
+  }
+}
+
 pub fn Router.quickest(self, costs: [Cost], start: Size, goal: Size) -> List<Size>? {
   require costs.size == @network.ways.size, goal < costs.size
 
-  claim if result is some(legs) { is_route(@network, start, legs) and legs.last() == goal }
-
-  // No other route is quicker.
-  claim every other: List<Size> {
-    if is_route(@network, start, other) and other.last() == goal {
-      time_of(other, costs) >= if result is some(legs) { time_of(legs, costs) } else { forever }
-    }
-  }
+  claim if result is some(legs) { is_quickest(@network, costs, start, goal, legs) }
+  claim if result is none { is_out_of_reach(@network, costs, start, goal) }
 
   arrivals = search(@turns, costs, start)
   prove every other: List<Size> {
@@ -71,6 +93,9 @@ pub fn Router.quickest(self, costs: [Cost], start: Size, goal: Size) -> List<Siz
   if arrivals[goal].time == forever { return none }
   var legs: List<Size> = [goal]
   while arrivals[legs[0]].after != start {
+    invariant legs.last() == goal
+      and every i in 1..legs.size { @network.allows(legs[i - 1], legs[i]) }
+
     // Walking back from the goal, the legs so far take no longer than the search said.
     invariant arrivals[legs[0]].time - costs[legs[0]] + time_of(legs, costs) <= arrivals[goal].time
 

@@ -1,9 +1,10 @@
 // All of a town's cars, each driving from one stop to the next by its quickest route.
 import random { Rng }
-import ./cars { Car, is_fair_move }
+import ./cars { Car, has_quickest_route, is_bound_for_its_goal, is_fair_move, keeps_to_its_route }
 import ./giving_way
 import ./lots { Address }
-import ./routes { Router, is_route }
+import ./network { Network }
+import ./routes { Cost, Router, is_route }
 import ./steering { Steering }
 import ./town { Town }
 import ./track { Pose }
@@ -22,6 +23,7 @@ pub type Traffic {
   next_id: Int = 0,
 }
   claim every car in @fleet { is_route(@router.network, car.way, car.legs) }
+  claim every car in @fleet { is_bound_for_its_goal(car) }
 
 pub fn Traffic.new(town: Town) -> Traffic {
   router = Router(town.network)
@@ -30,6 +32,9 @@ pub fn Traffic.new(town: Town) -> Traffic {
 }
 
 pub fn Traffic.pose_of(self, car: Car) -> Pose { car.pose(@router.network, @lines) }
+
+// What each way is expected to take, with the queues as they are now.
+pub fn Traffic.costs(self) -> List<Cost> { trips.costs(@router.network, trips.queues(@fleet)) }
 
 // Adds or removes cars, until there's one for each `spacing` of road.
 pub fn Traffic.fill(edit self, spacing: F64) {
@@ -64,14 +69,28 @@ pub fn Traffic.advance(edit self, seconds: F64) {
   claim @fleet.size == old @fleet.size
     and every i, car in @fleet { is_fair_move(@router.network, (old @fleet)[i].way, car.way) }
 
+  claim every i, car in @fleet {
+    goes_on_with_its_trip((old @fleet)[i], car, @router.network, (old self).costs())
+  }
+
+  costs = @costs()
   rooms = giving_way.room_ahead(@fleet, @router.network, @lines)
   for i in 0..@fleet.size {
     if @fleet[i].rest is some(rest) and rest <= 0.0 and @may_pull_out(@fleet[i]) {
       goal = trips.next_goal(@fleet[i].address(), @stops, @router, edit @rng)
-      @fleet[i] = @sent_to(@fleet[i], goal)
+      @fleet[i] = @sent_to(@fleet[i], goal, costs)
     } else {
       step(edit @fleet[i], seconds, rooms[i], @router, @lines)
     }
+  }
+}
+
+// A car sets off by its quickest route, keeps to that, and only parks once it has driven every leg.
+spec fn goes_on_with_its_trip(before: Car, after: Car, network: Network, costs: [Cost]) -> Bool {
+  if before.is_parked() {
+    after.is_parked() or has_quickest_route(after, network, costs)
+  } else {
+    keeps_to_its_route(before, after) and (before.legs.is_empty() or not after.is_parked())
   }
 }
 
@@ -84,14 +103,20 @@ fn Traffic.may_pull_out(self, car: Car) -> Bool {
 }
 
 // The car with its quickest route to a goal. If there's none, it parks to think again.
-fn Traffic.sent_to(self, car: Car, goal: Address) -> Car {
-  claim result.way == car.way and is_route(@router.network, result.way, result.legs)
+fn Traffic.sent_to(self, car: Car, goal: Address, costs: [Cost]) -> Car {
+  claim identical(result, Car { ..car, goal: result.goal, legs: result.legs, rest: result.rest })
+  claim is_route(@router.network, result.way, result.legs)
+  claim if result.is_parked() {
+    routes.is_out_of_reach(@router.network, costs, car.way, goal.way)
+  } else {
+    identical(result.goal, goal) and has_quickest_route(result, @router.network, costs)
+  }
 
   if goal.way == car.way and goal.along > car.along {
     return Car { ..car, goal, legs: [], rest: none }
   }
 
-  match @router.quickest(trips.costs(@router.network, @fleet), car.way, goal.way) {
+  match @router.quickest(costs, car.way, goal.way) {
     some(legs) => Car { ..car, goal, legs, rest: none }
     none => Car { ..car, goal: car.address(), legs: [], rest: 0.5 }
   }
@@ -134,14 +159,21 @@ fn top_speed(car: Car, router: Router, lines: Steering) -> F64 {
 // The same cars in a town whose roads have changed. Each carries on from where it is, by the route
 // that's now quickest, unless its road has gone.
 pub fn Traffic.moved_to(self, town: Town) -> Traffic {
-  var moved = Traffic { ..Traffic(town), rng: @rng, next_id: @next_id }
+  claim every car in result.fleet {
+    car.is_parked() or has_quickest_route(car, result.router.network, result.costs())
+  }
+
+  var moved = Traffic { ..Traffic(town), rng: @rng, next_id: @next_id }, placed = List<Car>()
   for car in @fleet {
     here = moved.address_like(trips.on_the_straight(car.address(), @lines), @router) else continue
     goal = moved.address_like(car.goal, @router) else here
-    placed = Car { ..car, way: here.way, along: here.along, legs: [], goal }
-    moved.fleet.push(if car.is_parked() { placed } else { moved.sent_to(placed, goal) })
+    placed.push(Car { ..car, way: here.way, along: here.along, legs: [], goal })
   }
 
+  costs = trips.costs(moved.router.network, trips.queues(placed))
+  moved.fleet =
+    placed.map(car => if car.is_parked() { car } else { moved.sent_to(car, car.goal, costs) })
+  prove trips.queues(moved.fleet) == trips.queues(placed)
   moved
 }
 

@@ -53,7 +53,28 @@ test "a way costs its driving time, its junction and its queue" {
     is_queuing: true,
   }
 
-  expect trips.costs(network, [queuing]) == [6950, 7250, 6250, 7250, 1875, 2875, 1875, 2875]
+  expect trips.costs(network, trips.queues([queuing]))
+    == [6950, 7250, 6250, 7250, 1875, 2875, 1875, 2875]
+}
+
+test "when the roads change, even the first car avoids a queue" {
+  town = Town([
+    road(:lane, [(1000, 4000), (2000, 4000)]),
+    road(:lane, [(2000, 4000), (6000, 4000)]),
+    road(:lane, [(2000, 4000), (4000, 2000), (6000, 4000)]),
+    road(:lane, [(6000, 4000), (7000, 4000)]),
+  ])
+
+  // The detour takes 3.45 s longer, which is just less than five queuing cars add.
+  (queuing, legs) = each((4, [2, 6]), (5, [4, 6]))
+  goal = Address { way: 6, along: 500.0 }
+  var traffic = Traffic(town)
+  traffic.fleet.push(Car { id: 0, way: 0, along: 500.0, legs: [2, 6], goal })
+  for id in 1..=queuing {
+    traffic.fleet.push(Car { id, way: 2, along: 2000.0, legs: [6], goal, is_queuing: true })
+  }
+
+  expect traffic.moved_to(town).fleet[0].legs == legs
 }
 
 test "cars stay where they are when a shortcut opens, and most then crowd onto it" {

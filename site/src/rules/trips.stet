@@ -49,13 +49,18 @@ table seconds_lost_at(kind: JunctionKind) -> F64 {
 
 const seconds_lost_per_queuing_car = 0.7
 
+// For each car, the way that it's queuing on, if it is.
+pub fn queues(fleet: [Car]) -> List<Size?> {
+  fleet.map(car => if car.is_queuing { some(car.way) } else { none })
+}
+
 // The time that each way takes just now, with its queue and the junction at its end.
-pub fn costs(network: Network, fleet: [Car]) -> List<Cost> {
+pub fn costs(network: Network, queuing: [Size?]) -> List<Cost> {
   var seconds = network.ways.map(
     way => way.track.length() / way.kind.speed + seconds_lost_at(network.junctions[way.to].kind)
   )
-  for car in fleet {
-    if car.is_queuing { seconds[car.way] += seconds_lost_per_queuing_car }
+  for queue in queuing {
+    if queue is some(way) { seconds[way] += seconds_lost_per_queuing_car }
   }
 
   seconds.map(to_cost)
