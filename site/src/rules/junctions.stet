@@ -35,7 +35,18 @@ fn is_risky(arms: [Arm]) -> Bool {
 }
 
 fn both_go_through(arms: [Arm]) -> Bool {
-  arms.size == 4 and arms.all(arm => stands_apart(arms, arm) and carries_on(arms, arm))
+  arms.size == 4
+    and arms.all(arm => stands_apart(arms, arm) and carries_on(arms, arm))
+    and arms.any(arm => goes_straightest(arms, arm))
+}
+
+// If the two arms that are most nearly in line are neighbors, one road only touches the other.
+fn goes_straightest(arms: [Arm], arm: Arm) -> Bool {
+  arms.any(to => is_straight_on(arms, arm, to) and is_widest(arms, angle_between(arm, to)))
+}
+
+fn is_widest(arms: [Arm], angle: Int) -> Bool {
+  arms.all(a => arms.all(b => angle_between(a, b) <= angle))
 }
 
 fn is_busy(arms: [Arm]) -> Bool {
@@ -96,6 +107,13 @@ pub proof fn straight_on_is_opposite(a: Arm, b: Arm, c: Arm, d: Arm) {
   claim is_straight_on([a, b, c, d], a, c) == (a.kind == c.kind)
 }
 
+// A straight road is never cut in two by a bridge to roads that are both on one side of it.
+pub proof fn touching_makes_no_bridge(a: Arm, b: Arm, c: Arm, d: Arm) {
+  require 0 < clockwise(a, b) < clockwise(a, c) < clockwise(a, d) <= 180
+
+  claim kind_of([a, b, c, d]) != :bridge
+}
+
 // It doesn't matter which road was drawn first.
 pub proof fn order_is_ignored(arms: [Arm], shuffled: [Arm]) {
   require is_permutation(arms, shuffled)
@@ -109,6 +127,15 @@ pub proof fn order_is_ignored(arms: [Arm], shuffled: [Arm]) {
   }
 
   prove every arm: Arm { stands_apart(arms, arm) == stands_apart(shuffled, arm) }
+  prove every angle: Int { is_widest(arms, angle) == is_widest(shuffled, angle) }
+  prove every arm: Arm {
+    goes_straightest(arms, arm) == goes_straightest(shuffled, arm)
+  }
+
+  prove every arm: Arm { carries_on(arms, arm) == carries_on(shuffled, arm) }
+  prove every arm: Arm { arms.has(arm) == shuffled.has(arm) }
+  prove arms.any(arm => goes_straightest(arms, arm))
+    == shuffled.any(arm => goes_straightest(shuffled, arm))
   prove both_go_through(arms) == both_go_through(shuffled)
 }
 
@@ -137,4 +164,8 @@ pub proof fn facing_is_ignored(arms: [Arm], turned: [Arm]) {
   }
 
   prove every i in 0..arms.size { carries_on(arms, arms[i]) == carries_on(turned, turned[i]) }
+  prove every angle: Int { is_widest(arms, angle) == is_widest(turned, angle) }
+  prove every i in 0..arms.size {
+    goes_straightest(arms, arms[i]) == goes_straightest(turned, turned[i])
+  }
 }

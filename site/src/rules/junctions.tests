@@ -37,3 +37,9 @@ test "a sharp angle is one under 45 degrees, even across east" {
 test "roads that lie exactly on each other don't make a bridge" {
   expect kind_of(arms(:highway, [30, 210, 30, 210])) == :roundabout
 }
+
+test "a road that bends as it crosses gets a bridge, but not one that stays on its own side" {
+  expect kind_of(arms(:highway, [0, 180, 50, 310])) == :bridge
+  expect kind_of(arms(:highway, [0, 180, 50, 130])) == :roundabout
+  expect kind_of(arms(:lane, [0, 185, 30, 150])) == :roundabout
+}

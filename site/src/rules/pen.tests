@@ -44,6 +44,13 @@ test "a road that passes close to a crossing is led through it" {
   expect found(roads, :roundabout) == [(5000, 4000, 6)] and roads.size == 6
 }
 
+test "a stroke that touches a street and turns away doesn't cut it in two with a bridge" {
+  var roads = List<Road>()
+  add(edit roads, :lane, [(12_342, 5760), (4114, 9600)])
+  add(edit roads, :lane, [(8228, 0), (14_399, 0), (8228, 7680), (4114, 3840)])
+  expect found(roads, :bridge) == [] and found(roads, :roundabout).map(it => it.2) == [4]
+}
+
 test "a stroke that crosses itself gets a junction there" {
   var roads = List<Road>()
   add(edit roads, :lane, [(1000, 4000), (6000, 4000), (6000, 2000), (4000, 2000), (4000, 7000)])
