@@ -36,20 +36,48 @@ type Row = Int where 0 <= it <= 5
 // Corners lie near a coarse grid, so that strokes often overlap, graze and just miss each other.
 pub data Corner { column: Column, row: Row, across: Wobble, down: Wobble }
 
-pub data Scribble { kind: RoadKind, from: Corner, to: Corner, more: List<Corner> }
-  where more.size <= 4
+pub table Tool | paves: RoadKind? {
+  lane         | :lane
+  avenue       | :avenue
+  highway      | :highway
+  eraser       | none
+}
 
-pub type Scribbles = List<Scribble> where it.size <= 10
+pub data Scribble { tool: Tool, from: Corner, to: Corner, more: List<Corner> } where more.size <= 4
 
-pub fn scribbled(scribbles: [Scribble]) -> List<Road> {
-  var roads = List<Road>()
-  for scribble in scribbles {
-    corners = ([scribble.from, scribble.to] + scribble.more).map(
-      corner => (corner.column * 1100 + corner.across, corner.row * 1100 + corner.down)
+// Where the grid lies. It's either packed into a corner of the mat, or spread from edge to edge.
+pub table Area | x: Int | y: Int | column_width: Int | row_height: Int {
+  top_left     | 0      | 0      | 1100              | 1100
+  bottom_right | 14_400 | 9600   | -1100             | -1100
+  whole_mat    | 0      | 0      | 2057              | 1920
+}
+
+pub data Scribbles { area: Area, strokes: List<Scribble> } where strokes.size <= 13
+
+pub fn trail_of(scribble: Scribble, area: Area) -> List<Vector> {
+  through(
+    ([scribble.from, scribble.to] + scribble.more).map(
+      corner => (
+        area.x + corner.column * area.column_width + corner.across,
+        area.y + corner.row * area.row_height + corner.down,
+      )
     )
-    drawn = pen.draw(roads, through(corners), scribble.kind) catch _ { continue }
-    roads = drawn.roads
+  )
+}
+
+// A stroke that's refused leaves the roads as they were.
+pub fn after_scribble(roads: [Road], scribble: Scribble, area: Area) -> List<Road> {
+  if scribble.tool.paves is some(kind) {
+    return pen.draw(roads, trail_of(scribble, area), kind).roads catch _ { roads }
   }
 
+  // A longer sweep would seldom leave anything standing.
+  sweep = trail_of(Scribble { ..scribble, more: [] }, area)
+  pen.erase(roads, Set.of(sweep.filter_map(place => pen.road_at(roads, place))))
+}
+
+pub fn scribbled(scribbles: Scribbles) -> List<Road> {
+  var roads = List<Road>()
+  for scribble in scribbles.strokes { roads = after_scribble(roads, scribble, scribbles.area) }
   roads
 }
