@@ -14,6 +14,9 @@ pub type JunctionKind = dead_end | bend | crossing | roundabout | bridge
 // Roads that meet at less than this many degrees are too close for a plain crossing.
 pub const sharp_angle = 45
 
+// Two roads that meet at this many degrees or more are one road.
+pub const nearly_straight = 140
+
 pub fn kind_of(arms: [Arm]) -> JunctionKind {
   // A bridge never cuts a road off, since each arm carries on at the far side.
   claim if result == :bridge {

@@ -12,9 +12,6 @@ const junction_pull = 520.0
 // A dead end pulls less, and so does the unseen point where a ring closes.
 const end_pull = 200.0
 
-// Two roads that meet at this many degrees or more are one road.
-const nearly_straight = 140
-
 // The point at which to meet a road, for something that reaches it at `place`. That's one of the
 // road's `ends`, if it's near enough.
 pub fn meeting_point(roads: [Road], ends: [Point], place: Vector) -> Point {
@@ -53,7 +50,7 @@ fn merge_at(edit roads: List<Road>, point: Point) {
   if survey.ends_at(roads, point) != 2 { return }
   [one, other] = roads.filter_map(road => road.leaving(point)) else return
   angle = junctions.angle_between(junctions.arm_of(one), junctions.arm_of(other))
-  if one.kind != other.kind or angle < nearly_straight { return }
+  if one.kind != other.kind or angle < junctions.nearly_straight { return }
 
   roads.retain(road => not road.ends_at(point))
   roads.push(Road { kind: one.kind, points: one.points.reversed() + other.points[1..] })

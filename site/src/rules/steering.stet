@@ -1,5 +1,6 @@
 // The lines that cars follow: down the right of each way, and through each turn.
 import math { pi }
+import ./junctions
 import ./network { Junction, Network, Way, way_back }
 import ./routes { Router, Turn }
 import ./strokes
@@ -33,8 +34,18 @@ pub fn driving_pose(way: Way, along: F64) -> Pose {
   Pose { ..center, place: center.beside(F64(way.kind.half_width) / 2.0) }
 }
 
+// Whether a way starts at a bridge that its road goes through with no need to steer.
+fn sails_through(network: Network, way: Size) -> Bool {
+  (junction, own) = (network.junctions[network.ways[way].from], network.ways[way].first_arm)
+  junction.kind == :bridge
+    and junction.arms.any(
+      arm => junctions.is_straight_on(junction.arms, own, arm)
+        and junctions.angle_between(own, arm) >= junctions.nearly_straight
+    )
+}
+
 fn turning_room(network: Network, way: Size) -> F64 {
-  if network.junctions[network.ways[way].from].kind == :bridge { return 0.0 }
+  if sails_through(network, way) { return 0.0 }
   min(min(network.mouth(way), widest_turn) + 70.0, network.ways[way].track.length() * 0.45)
 }
 
@@ -43,8 +54,8 @@ fn path_of(turn: Turn, network: Network, spans: [Span]) -> Track {
   to = driving_pose(network.ways[turn.onto], spans[turn.onto].entry)
   junction = network.junctions[network.ways[turn.from].to]
   match junction.kind {
-    :bridge => Track([to.place, to.place])
-    :bend | :crossing => sweep(from, to)
+    :bridge if sails_through(network, turn.onto) => Track([to.place, to.place])
+    :bridge | :bend | :crossing => sweep(from, to)
     :roundabout | :dead_end => circling(junction, from.place, to.place)
   }
 }

@@ -1,4 +1,4 @@
-import ./helpers { crossroads, through }
+import ./helpers { crossroads, road, through }
 import ./pen
 import ./roads { Road, RoadKind }
 
@@ -33,5 +33,16 @@ test "no turn cuts across the grass, where curved roads meet at a sharp angle" {
     for place in path.points {
       expect router.network.ways.any(way => way.track.approach(place).gap < 340.0)
     }
+  }
+}
+
+test "a car steers round a road that bends on a bridge, and doesn't hop across it" {
+  ends = [(1000, 4000), (7000, 4000), (6000, 2000), (6000, 6000)]
+  router = Router(Network(ends.map(end => road(:highway, [end, (4000, 4000)]))))
+  expect router.network.count(:bridge) == 1
+  steering = Steering(router)
+  for turn, path in steering.turns {
+    stop = driving_pose(router.network.ways[turn.from], steering.spans[turn.from].stop_line)
+    expect path.start().place.distance_to(stop.place) < 0.001
   }
 }
