@@ -29,6 +29,14 @@ pub fn crossroads(across: RoadKind, down: RoadKind) -> List<Road> {
   ]
 }
 
+pub type Strokes = List<(RoadKind, List<(Int, Int)>)>
+
+pub fn sketched(strokes: Strokes) -> List<Road> {
+  var roads = List<Road>()
+  for (kind, corners) in strokes { roads = pen.draw(roads, through(corners), kind).roads }
+  roads
+}
+
 type Wobble = Int where -300 <= it <= 300
 type Column = Int where 0 <= it <= 7
 type Row = Int where 0 <= it <= 5

@@ -8,6 +8,7 @@ import ./town { Town }
 pub table of_refusal(refusal: Refusal) -> Str {
   :too_short     => "That's too short for a road. Try a longer stroke."
   :already_there => "There's a road there already."
+  :too_tangled   => "That's too tangled to make one street. Try it in shorter strokes."
 }
 
 pub fn of_stroke(kind: RoadKind, drawn: Drawn, before: Town, after: Town) -> Text {
@@ -26,6 +27,7 @@ pub fn of_stroke(kind: RoadKind, drawn: Drawn, before: Town, after: Town) -> Tex
     (drawn.trimmed, "overshoot trimmed", "overshoots trimmed"),
     (drawn.joined, "near miss joined", "near misses joined"),
     (drawn.repaved, "stretch repaved", "stretches repaved"),
+    (drawn.linked, "link road added", "link roads added"),
   ])
 
   var sentences = if gained.is_empty() {

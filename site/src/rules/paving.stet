@@ -10,8 +10,12 @@ import ./vector { Vector }
 // A road that's led into a junction starts to swerve this far before it.
 const swerve = 1300.0
 
-// Swerving can lead to new hits, so a limit is what guarantees that laying ends.
-const most_pieces = 300
+// Swerving can lead to new hits, so a limit is what guarantees that laying ends. It's this many
+// pieces, and two more for each of the line's points.
+const spare_pieces = 300
+
+// Laying reached that limit, with part of the line still to go.
+pub type Stuck {}
 
 // The line mustn't come back to itself. Its parts that lie along a road are left out.
 pub fn pave(edit roads: List<Road>, line: Track, kind: RoadKind) {
@@ -34,19 +38,31 @@ fn open_runs(line: [Vector], is_covered: [Bool]) -> List<List<Vector>> {
 data Piece { road: Road, may_swerve: Bool }
 
 fn lay(edit roads: List<Road>, take road: Road) {
+  most_pieces = spare_pieces + 2 * road.points.size
   var waiting: List<Piece> = [Piece { road, may_swerve: true }]
   for _ in 0..most_pieces {
     piece = waiting.pop() else return
     if survey.first_hit(roads, piece.road) is some(hit) {
       waiting.append(cut_at(edit roads, piece, hit).reversed())
-    } else if is_worth_building(roads, piece.road) {
+    } else if survey.share_alongside(roads, piece.road) >= 0.6 {
+      continue
+    } else if survey.crosses_itself(piece.road) {
+      waiting.append(halves(piece.road))
+    } else {
       roads.push(piece.road)
     }
   }
+
+  fail Stuck {}
 }
 
-fn is_worth_building(roads: [Road], road: Road) -> Bool {
-  survey.share_alongside(roads, road) < 0.6 and not survey.crosses_itself(road)
+// Swerving can make a piece cross itself. Its halves then meet as any two roads would.
+fn halves(road: Road) -> List<Piece> {
+  middle = road.points.size / 2
+  [road.points[middle..], road.points[..middle + 1]].map(points => Piece {
+    road: Road { kind: road.kind, points },
+    may_swerve: false,
+  })
 }
 
 // Makes a junction for a hit, and returns what's left of the piece on each side of it.

@@ -1,4 +1,5 @@
 // What a stroke of the pen, or of the eraser, does to a town's roads.
+import ./linking
 import ./paving
 import ./roads { Road, RoadKind }
 import ./splicing
@@ -8,16 +9,29 @@ import ./tidying
 import ./track { Track }
 import ./vector { Vector }
 
-pub type Refusal = too_short | already_there
+pub type Refusal = too_short | already_there | too_tangled
 
 // The roads after a stroke, and how many ends and stretches were mended on the way.
-pub data Drawn { roads: List<Road>, trimmed: Int, joined: Int, repaved: Int }
+pub data Drawn { roads: List<Road>, trimmed: Int, joined: Int, repaved: Int, linked: Int }
+
+// A line loses a piece when it grazes a road just so, and then it's tried again a hair to one side.
+const nudges = [Vector(0.0, 0.0), Vector(11.0, -7.0), Vector(-17.0, -23.0), Vector(-29.0, 31.0)]
 
 pub fn draw(before: [Road], stroke: [Vector], kind: RoadKind) -> Drawn {
   line = strokes.smoothed(stroke, kind) else fail Refusal.too_short
+  for nudge in nudges {
+    nudged = Track(line.points.map(place => place + nudge))
+    if built_along(before, nudged, kind) is some(drawn) { return drawn }
+  }
+
+  fail Refusal.too_tangled
+}
+
+// Returns none if the street would have a piece missing.
+fn built_along(before: [Road], line: Track, kind: RoadKind) -> Drawn? {
   var roads: List<Road> = before
   for part in strokes.untangled(line.points, kind) {
-    paving.pave(edit roads, part, kind)
+    paving.pave(edit roads, part, kind) catch _ { return none }
     splicing.merge_all(edit roads)
   }
 
@@ -33,11 +47,15 @@ pub fn draw(before: [Road], stroke: [Vector], kind: RoadKind) -> Drawn {
   repaved = repave(edit roads, line, kind, may_narrow: only_traces)
   splicing.merge_all(edit roads)
 
+  // The new street has to be in one piece, and so has each old stretch that it cut or moved.
+  lines = [try Road.along(kind, line.points)] + before.filter(road => not roads.has(road))
+  linked = try linking.link_up(edit roads, lines)
+
   if repaved == 0 and (length_of(roads) - length_of(before)).abs() < 10.0 {
     fail if only_traces { Refusal.already_there } else { Refusal.too_short }
   }
 
-  Drawn { roads, trimmed, joined, repaved }
+  Drawn { roads, trimmed, joined, repaved, linked }
 }
 
 fn length_of(roads: [Road]) -> F64 { roads.sum(road => Track(road.line()).length()) }

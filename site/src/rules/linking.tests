@@ -1,0 +1,121 @@
+import ./helpers { Scribbles, Strokes, after_scribble, crossroads, sketched, through, trail_of }
+import ./news
+import ./pen { Refusal }
+import ./roads { RoadKind }
+import ./routes { Router }
+import ./strokes
+import ./town { Town }
+import ./vector { Vector }
+
+// The numbers of the roads that can be driven between. This asks the cars' own router, so as not to
+// share a mistake with `districts`.
+fn drivable(network: Network) -> List<List<Size>> {
+  router = Router(network)
+  numbers = List.filled_by(network.roads.size, number => Size(number))
+  var groups = List<List<Size>>()
+  for first in numbers {
+    if groups.any(group => group.has(first)) { continue }
+    can_reach = router.reachable(2 * first)
+    groups.push(numbers.filter(number => can_reach[2 * number] or can_reach[2 * number + 1]))
+  }
+
+  groups
+}
+
+// The places are 100 apart. A trimmed overshoot leaves some of them up to 520 from the street, and
+// only a few may be further than that.
+fn serves(roads: [Road], group: [Size], places: [Vector]) -> Bool {
+  centers = group.map(number => Track(roads[number].line()))
+  missed = places.filter(place => centers.all(center => center.approach(place).gap > 600.0))
+  missed.size <= 8
+    and missed.all(place => centers.any(center => center.approach(place).gap < 1000.0))
+}
+
+fn is_one_street(roads: [Road], trail: [Vector], kind: RoadKind) -> Bool {
+  line = strokes.smoothed(trail, kind) else return true
+  drivable(Network(roads)).any(group => serves(roads, group, line.points))
+}
+
+fn last_is_one_street(all: Strokes) -> Bool {
+  (kind, corners) = all[all.size - 1]
+  is_one_street(sketched(all), through(corners), kind)
+}
+
+// This goes for a refused stroke too, so one can only be refused if its street is there already.
+test "every stroke can be driven from end to end" (scribbles: Scribbles) {
+  var roads = List<Road>()
+  for scribble in scribbles.strokes {
+    roads = after_scribble(roads, scribble, scribbles.area)
+    if scribble.tool.paves is some(kind) {
+      expect is_one_street(roads, trail_of(scribble, scribbles.area), kind)
+    }
+  }
+}
+
+test "a zigzag whose middle merges with both of its sides gets a link road" {
+  zigzag = through([(6600, 4400), (4400, 1100), (6600, 3300), (4400, 0), (1100, 0)])
+  drawn = pen.draw([], zigzag, :avenue)
+  expect drawn.linked == 1 and drivable(Network(drawn.roads)).size == 1
+  expect news.of_stroke(:avenue, drawn, Town([]), Town(drawn.roads)).contains("1 link road added")
+}
+
+test "a stroke that turns at a bridge gets a link road, and one that goes over doesn't" {
+  bridged = crossroads(:highway, :highway)
+  turning = pen.draw(bridged, through([(1000, 4000), (4000, 4000), (4000, 7000)]), :highway)
+  expect turning.linked == 1 and drivable(Network(turning.roads)).size == 1
+  expect Network(turning.roads).count(:bridge) == 1
+
+  over = pen.draw(bridged, through([(2000, 1000), (2000, 7000)]), :lane)
+  expect over.linked == 0 and drivable(Network(over.roads)).size == 3
+}
+
+test "a stroke that grazes a bend isn't left with a gap there" {
+  expect last_is_one_street([
+    (:highway, [(5500, 2200), (4400, 3300), (4400, 2200)]),
+    (:avenue, [(0, 0), (6600, 4400)]),
+  ])
+}
+
+test "a piece that swerves across itself is still built" {
+  expect last_is_one_street([
+    (:highway, [(3300, 5500), (3300, 1100), (1100, 2200), (2200, 4400), (5500, 2200)]),
+    (:highway, [(3300, 2200), (4400, 2200), (7700, 2200)]),
+    (:avenue, [(7700, 3300), (1100, 0)]),
+    (:lane, [(3300, 2200), (7700, 1100)]),
+    (:highway, [(5500, 2200), (4400, 0), (4400, 4400), (7700, 3300)]),
+  ])
+}
+
+test "a stroke whose laying goes round in circles is tried again" {
+  expect last_is_one_street([
+    (:highway, [(1100, 4400), (0, 1100), (5500, 5500), (1100, 5500), (4400, 1100), (4400, 0)]),
+    (:avenue, [(2200, 3300), (7700, 0), (3300, 4400), (0, 1100)]),
+    (:highway, [(6600, 3300), (2200, 0), (3300, 4400), (7700, 4400), (6600, 0), (3300, 1100)]),
+    (:highway, [(0, 3300), (2200, 3300), (5500, 0), (0, 1100)]),
+  ])
+}
+
+test "a stroke that makes 180 crossings is built to its end" {
+  var all: Strokes = []
+  for column in 0..18 {
+    all.push((:lane, [(1500 + 650 * column, 0), (1500 + 650 * column, 9600)]))
+  }
+
+  snake = List.filled_by(20, i => ((i + 1) / 2 % 2 * 14_400, 1200 + i / 2 * 800))
+  all.push((:lane, snake))
+  expect Network(sketched(all)).count(:crossing) == 180
+}
+
+test "a stroke that can't be built whole is refused, and not built in part" {
+  tangle = sketched([
+    (:lane, [(6660, 1981), (4334, 1188), (3066, 1044), (2145, 5368), (6555, 3587)]),
+    (:avenue, [(-2, -212), (7872, 2218), (3569, 3192)]),
+    (:lane, [(1245, 2136), (7827, 1221), (2333, -129), (270, 800), (4656, 3401), (5731, 965)]),
+    (:avenue, [(6337, -180), (6484, 875), (1330, -195), (7955, 2179)]),
+    (:lane, [(4681, 1165), (2133, 4335)]),
+    (:lane, [(4617, 1058), (2447, 3254), (1967, 249), (2028, 3329), (5227, 178)]),
+  ])
+
+  trail = through([(1322, 5613), (5550, 4211), (-154, 2483), (-239, -36)])
+  expect pen.draw(tangle, trail, :lane) fails Refusal.too_tangled
+}
