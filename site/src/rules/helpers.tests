@@ -79,9 +79,14 @@ pub fn after_scribble(roads: [Road], scribble: Scribble, area: Area) -> List<Roa
     return pen.draw(roads, trail_of(scribble, area), kind).roads catch _ { roads }
   }
 
-  // A longer sweep would seldom leave anything standing.
+  pen.erase(roads, rubbed_by(roads, scribble, area))
+}
+
+// The eraser only goes to the second corner, since a longer sweep would seldom leave anything.
+pub fn rubbed_by(roads: [Road], scribble: Scribble, area: Area) -> Set<Size> {
+  if scribble.tool != :eraser { return Set<Size>() }
   sweep = trail_of(Scribble { ..scribble, more: [] }, area)
-  pen.erase(roads, Set.of(sweep.filter_map(place => pen.road_at(roads, place))))
+  Set.of(sweep.filter_map(place => pen.road_at(roads, place)))
 }
 
 pub fn scribbled(scribbles: Scribbles) -> List<Road> {

@@ -119,3 +119,49 @@ test "a stroke that can't be built whole is refused, and not built in part" {
   trail = through([(1322, 5613), (5550, 4211), (-154, 2483), (-239, -36)])
   expect pen.draw(tangle, trail, :lane) fails Refusal.too_tangled
 }
+
+// The same groups, but as if a junction that the stroke made into a bridge were still on the level.
+// Fusing two junctions moves one by up to 400.
+fn drivable_but_for_new_bridges(before: Network, after: Network) -> List<List<Size>> {
+  var groups = drivable(after)
+  for bridge in after.junctions.filter(it => it.kind == :bridge) {
+    was_level = before.junctions.any(
+      it => it.kind is :bend | :crossing | :roundabout
+        and it.point.vector().distance_to(bridge.point.vector()) < 400.0
+    )
+
+    if not was_level { continue }
+    meeting = groups.filter(group => bridge.exits.any(exit => group.has(road_of(exit))))
+    groups.retain(group => not meeting.has(group))
+    groups.push(meeting.flat_map(group => group))
+  }
+
+  groups
+}
+
+test "places that were connected before a stroke still are" (scribbles: Scribbles) {
+  var before = Network([])
+  for scribble in scribbles.strokes {
+    after = Network(after_scribble(before.roads, scribble, scribbles.area))
+    if scribble.tool != :eraser {
+      groups = drivable_but_for_new_bridges(before, after)
+      for old_group in drivable(before) {
+        places = old_group.flat_map(number => before.roads[number].line())
+        expect groups.any(group => serves(after.roads, group, places))
+      }
+    }
+
+    before = after
+  }
+}
+
+test "a lane that's carried on across a highway swaps its roundabout for a bridge" {
+  joining: Strokes = [
+    (:highway, [(1000, 4000), (9000, 4000)]),
+    (:lane, [(5000, 1000), (5000, 4000)]),
+  ]
+  expect drivable(Network(sketched(joining))).size == 1
+  carried_on =
+    Network(pen.draw(sketched(joining), through([(5000, 4000), (5000, 7000)]), :lane).roads)
+  expect carried_on.count(:bridge) == 1 and drivable(carried_on).size == 2
+}

@@ -1,4 +1,4 @@
-import ./helpers { Scribbles, scribbled, through }
+import ./helpers { Scribble, Scribbles, rubbed_by, scribbled, through }
 import ./junctions { JunctionKind }
 import ./network { Network }
 
@@ -155,6 +155,27 @@ test "erasing a side street takes its junction away too" {
   side_street = road_at(roads, Vector(3050.0, 2000.0)) else panic("no road was found")
   left = erase(roads, Set.of([side_street]))
   expect left.size == 1 and found(left, :dead_end) == [(1000, 4000, 1), (9000, 4000, 1)]
+}
+
+// Every segment of the roads, in both directions.
+fn segments(roads: [Road]) -> List<(Int, Int, Int, Int, Int)> {
+  var all = List<(Int, Int, Int, Int, Int)>()
+  for road in roads {
+    for i in 1..road.points.size {
+      (a, b) = (road.points[i - 1], road.points[i])
+      all.extend([(Int(road.kind), a.x, a.y, b.x, b.y), (Int(road.kind), b.x, b.y, a.x, a.y)])
+    }
+  }
+
+  all.sorted()
+}
+
+test "the eraser takes what it rubbed, and nothing else" (scribbles: Scribbles, sweep: Scribble) {
+  roads = scribbled(scribbles)
+  rubbed = rubbed_by(roads, Scribble { ..sweep, tool: :eraser }, scribbles.area)
+  var put_back = erase(roads, rubbed)
+  for number in rubbed { put_back.push(roads[number]) }
+  expect segments(put_back) == segments(roads)
 }
 
 // This is worked out afresh, so as not to share a mistake with the survey.
