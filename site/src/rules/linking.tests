@@ -59,6 +59,11 @@ test "a zigzag whose middle merges with both of its sides gets a link road" {
   expect news.of_stroke(:avenue, drawn, Town([]), Town(drawn.roads)).contains("1 link road added")
 }
 
+test "a tight zigzag, or a short stroke there and back, becomes a street" {
+  expect last_is_one_street([(:lane, List.filled_by(30, i => (2000 + i % 2 * 400, 2000 + i * 60)))])
+  expect last_is_one_street([(:highway, [(2000, 2000), (2500, 2000), (2000, 2000)])])
+}
+
 test "a stroke that turns at a bridge gets a link road, and one that goes over doesn't" {
   bridged = crossroads(:highway, :highway)
   turning = pen.draw(bridged, through([(1000, 4000), (4000, 4000), (4000, 7000)]), :highway)
@@ -92,6 +97,13 @@ test "a stroke whose laying goes round in circles is tried again" {
     (:avenue, [(2200, 3300), (7700, 0), (3300, 4400), (0, 1100)]),
     (:highway, [(6600, 3300), (2200, 0), (3300, 4400), (7700, 4400), (6600, 0), (3300, 1100)]),
     (:highway, [(0, 3300), (2200, 3300), (5500, 0), (0, 1100)]),
+  ])
+}
+
+test "laying gets past a hit that's within a unit of a junction" {
+  expect last_is_one_street([
+    (:highway, [(3300, 1100), (2200, 5500), (3300, 1100), (3300, 0)]),
+    (:avenue, [(2200, 4400), (2200, 0), (1100, 0), (3300, 5500), (1100, 4400), (0, 0)]),
   ])
 }
 

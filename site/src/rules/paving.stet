@@ -24,11 +24,14 @@ pub fn pave(edit roads: List<Road>, line: Track, kind: RoadKind) {
   }
 }
 
+// A line that's all in the open is kept however short it is, since a tight zigzag is cut into
+// those.
 fn open_runs(line: [Vector], is_covered: [Bool]) -> List<List<Vector>> {
   var runs = List<List<Vector>>(), start = 0
   for end in 0..=line.size {
     if end < line.size and not is_covered[end] { continue }
-    if F64(end - start - 1) * strokes.spacing >= strokes.shortest { runs.push(line[start..end]) }
+    is_scrap = end - start < line.size and F64(end - start - 1) * strokes.spacing < strokes.shortest
+    if not is_scrap { runs.push(line[start..end]) }
     start = end + 1
   }
 
@@ -71,6 +74,13 @@ fn cut_at(edit roads: List<Road>, piece: Piece, hit: Hit) -> List<Piece> {
     splicing.meeting_point(roads, roads[hit.road].ends(), hit.place)
   } else {
     Point.near(hit.place)
+  }
+
+  // A hit that rounds to an end of both roads can't be cut there, so the piece stops short of it.
+  if not piece.may_swerve and piece.road.ends_at(point) and roads[hit.road].ends_at(point) {
+    points = piece.road.points.filter(it => it != point)
+    if points.size < 2 { return [] }
+    return [Piece { road: Road { ..piece.road, points }, may_swerve: false }]
   }
 
   splicing.split(edit roads, hit.road, point)
