@@ -1,7 +1,7 @@
 // A line that's been measured, so that a place on it can be found by its distance from the start.
 import ./vector { Vector }
 
-pub type Track { pub readonly points: List<Vector>, distances: List<F64> }
+pub type Track { pub readonly points: List<Vector>, pub readonly distances: List<F64> }
 
 // A place, and the direction that something there faces.
 pub data Pose { place: Vector, heading: Vector }
@@ -23,9 +23,14 @@ pub fn Track.length(self) -> F64 { @distances[@distances.size - 1] }
 pub fn Track.start(self) -> Pose { @pose_at(0.0) }
 pub fn Track.end(self) -> Pose { @pose_at(@length()) }
 
+// The number of the point that ends the segment at this distance.
+pub fn Track.point_after(self, distance: F64) -> Int {
+  @distances.partition_point(it => it <= distance).clamp(1, @points.size - 1)
+}
+
 // A distance that's beyond an end gives that end.
 pub fn Track.place_at(self, distance: F64) -> Vector {
-  next = @distances.partition_point(it => it <= distance).clamp(1, @points.size - 1)
+  next = @point_after(distance)
   span = @distances[next] - @distances[next - 1]
   share = if span == 0.0 { 0.0 } else { (distance - @distances[next - 1]) / span }
   @points[next - 1].toward(@points[next], share.clamp(0.0, 1.0))

@@ -1,6 +1,7 @@
 // All of a town's cars, each driving from one stop to the next by its quickest route.
 import random { Rng }
 import ./cars { Car, has_quickest_route, is_bound_for_its_goal, is_fair_move, keeps_to_its_route }
+import ./forwarding
 import ./giving_way
 import ./lots { Address }
 import ./network { Network }
@@ -179,24 +180,7 @@ pub fn Traffic.moved_to(self, town: Town) -> Traffic {
 
 // The address that's in the same place as one in another network, and faces the same way.
 fn Traffic.address_like(self, address: Address, other: Router) -> Address? {
-  pose = other.network.ways[address.way].track.pose_at(address.along)
-  var best: Address? = none, least_gap = 60.0
-  for way in 0..@router.network.ways.size by 2 {
-    center = @router.network.ways[way].track
-    nearest = center.approach(pose.place)
-    if nearest.gap >= least_gap { continue }
-    agreement = center.pose_at(nearest.along).heading.dot(pose.heading)
-    if agreement.abs() < 0.95 { continue }
-
-    least_gap = nearest.gap
-    best = if agreement > 0.0 {
-      Address { way, along: nearest.along }
-    } else {
-      Address { way: way + 1, along: center.length() - nearest.along }
-    }
-  }
-
-  trips.on_the_straight(try best, @lines)
+  trips.on_the_straight(try forwarding.forwarded(address, other.network, @router.network), @lines)
 }
 
 // For each road, how many cars are driving on it or have it ahead of them.

@@ -1,4 +1,9 @@
-import ./helpers { Scribbles, crossroads, road, scribbled, through }
+import ./helpers {
+  Scribble, Scribbles, after_scribble, crossroads, road, rubbed_by, scribbled, through,
+}
+import ./mat { Point }
+import ./roads { Road, RoadKind }
+import ./steering { Span }
 import ./pen
 import ./sample
 import ./vector { Vector }
@@ -136,5 +141,113 @@ test "in any town, cars keep to the roads and never jump" (scribbles: Scribbles)
 
   for place in places(traffic) {
     expect town.network.ways.any(way => way.track.approach(place).gap < 340.0)
+  }
+}
+
+// A car parked at the very ends of every way, just short of them, and every 400 between.
+fn parked_everywhere(roads: [Road]) -> Traffic {
+  var traffic = Traffic(Town(roads))
+  for way in 0..traffic.lines.spans.size {
+    Span { entry, stop_line } = traffic.lines.spans[way]
+    var spots = [0.0, 3.0, 30.0, 130.0].flat_map(gap => [entry + gap, stop_line - gap])
+    for along in 250..stop_line.to_int_clamped(0, 1_000_000) by 400 { spots.push(F64(along)) }
+    for along in spots.filter(it => entry <= it <= stop_line) {
+      goal = Address { way, along }
+      traffic.fleet.push(Car { id: traffic.fleet.size, way, along, goal, rest: 1.0 })
+    }
+  }
+
+  traffic
+}
+
+// A lane from west to east, and a second road across it whose ends are `rise` off the lane's.
+fn sharp_bridge(kind: RoadKind, rise: Int) -> List<Road> {
+  crossroads(:lane, kind)[..2] + [
+    road(kind, [(1000, 4000 - rise), (4000, 4000)]),
+    road(kind, [(7000, 4000 + rise), (4000, 4000)]),
+  ]
+}
+
+test "at a sharp bridge, erasing some stretches takes their cars and leaves all the others" {
+  // These angles are 2, 10, 17 and 30 degrees.
+  roads = sharp_bridge(each(RoadKind.lane, RoadKind.highway), each(105, 530, 920, 1730))
+  before = parked_everywhere(roads)
+  expect before.router.network.count(:bridge) == 1
+
+  rubbed = Set<Size>.of(each([0, 1], [2, 3], [0, 2]))
+  after = before.moved_to(Town(pen.erase(roads, rubbed)))
+  spared = before.fleet.filter(car => not rubbed.has(car.way / 2))
+  expect after.fleet.map(car => car.id) == spared.map(car => car.id)
+}
+
+test "a sharp bridge that's built right over a car leaves it on its own road" {
+  lane = Town([road(:lane, [(1000, 4000), (7000, 4000)])])
+  var before = Traffic(lane)
+  for id in 0..80 {
+    (way, along) = (id % 2, 2980.0 + F64(id / 2))
+    before.fleet.push(Car { id, way, along, goal: Address { way, along: 5000.0 } })
+  }
+
+  // The new road is listed first, so that it would win a tie.
+  after = before.moved_to(Town(sharp_bridge(each(RoadKind.all), each(105, 530, 920)).reversed()))
+  expect after.fleet.size == 80
+  expect after.fleet.all(car => car.way >= 4 and car.goal.way >= 4 and not car.is_parked())
+}
+
+test "cars on two roads that lie exactly on each other each keep their own" {
+  doubled = [
+    road(:lane, [(1000, 900), (2000, 900)]),
+    road(:lane, [(1000, 900), (1430, 900), (2000, 900)]),
+  ]
+  before = parked_everywhere(doubled)
+  after = before.moved_to(Town(doubled.map(it => Road { ..it, kind: :avenue })))
+  expect after.fleet.map(car => car.way) == before.fleet.map(car => car.way)
+}
+
+// The two points of its road that a car is between.
+fn segment_under(car: Car, network: Network) -> List<Vector> {
+  points = network.ways[car.way].track.points
+  var to_go = car.along, end = 1
+  while end < points.size - 1 and to_go > points[end - 1].distance_to(points[end]) {
+    to_go -= points[end - 1].distance_to(points[end])
+    end += 1
+  }
+
+  points[end - 1..end + 1]
+}
+
+// The ways that run along each segment. A segment that a junction has cut in two has both halves'.
+fn ways_by_segment(network: Network) -> Map<List<Point>, List<Size>> {
+  lines = network.ways.map(way => way.track.points.map(Point.near))
+  var found = Map<List<Point>, List<Size>>()
+  for way, points in lines {
+    for end in 1..points.size { found.get_or_insert(points[end - 1..end + 1], []).push(way) }
+    for next in network.junctions[network.ways[way].to].exits {
+      (from, cut, to) = (points[points.size - 2], lines[next][0].vector(), lines[next][1])
+      if cut.distance_to(cut.nearest_on_segment(from.vector(), to.vector())) < 1.0 {
+        found.get_or_insert([from, to], []).extend([way, next])
+      }
+    }
+  }
+
+  found
+}
+
+// A road keeps its points when it's cut, merged or repaved, so they show which road is which.
+test "in any town, a car stays on its own road when the roads change" (
+  scribbles: Scribbles,
+  last: Scribble,
+) {
+  roads = scribbled(scribbles)
+  rubbed = rubbed_by(roads, last, scribbles.area)
+  before = parked_everywhere(roads)
+  after = before.moved_to(Town(after_scribble(roads, last, scribbles.area)))
+  (ways, moved) = (ways_by_segment(after.router.network), Map.of(after.fleet, car => (car.id, car)))
+  for car in before.fleet {
+    if rubbed.has(car.way / 2) {
+      expect not moved.has(car.id)
+    } else if ways.get(segment_under(car, before.router.network).map(Point.near)) is some(own) {
+      expect moved.get(car.id) is some(kept) and own.has(kept.way) and kept.goal == kept.address()
+    }
   }
 }
