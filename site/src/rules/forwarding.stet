@@ -37,7 +37,12 @@ fn spot_by(address: Address, network: Network) -> Spot {
   (start, end) = (center.distances[next - 1], center.distances[next])
   margin = (end - start) / 4.0
   along = address.along.clamp(start + margin, end - margin)
-  Spot { along, place: center.place_at(along), from: center.points[next - 1], to: center.points[next] }
+  Spot {
+    along,
+    place: center.place_at(along),
+    from: center.points[next - 1],
+    to: center.points[next],
+  }
 }
 
 // The address that best matches a spot, if any is close to it in both place and heading.

@@ -114,6 +114,15 @@ test "a stroke that ends just short of its own middle joins it there" {
   expect found(roads, :crossing) == [(4000, 4000, 3)]
 }
 
+test "the stub at the tip of a hairpin isn't joined back along itself" {
+  var roads = List<Road>()
+  add(edit roads, :highway, [(10_000, 4100), (8900, 5200)])
+  add(edit roads, :highway, [
+    (14_400, 9600), (6700, 6300), (10_000, 4100), (8900, 6300), (13_300, 9600),
+  ])
+  expect Set.of(segments(roads)).size == segments(roads).size
+}
+
 test "four careless strokes make a block with clean corners" {
   var roads = List<Road>()
   add(edit roads, :lane, [(1700, 2000), (5300, 2000)])

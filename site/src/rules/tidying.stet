@@ -110,6 +110,8 @@ fn join(edit roads: List<Road>, end: Point) -> Bool {
 
 // Changes nothing, and returns false, if the connection would cut across a road.
 fn connect(edit roads: List<Road>, number: Size, loose: Road, other: Size, target: Point) -> Bool {
+  // A stub that was joined back to its own start would be two roads on top of each other.
+  if target == loose.start() and Track(loose.line()).length() < overshoot { return false }
   (head, tail) = rerouted(loose, target.vector()) else return false
 
   var mended = copy roads
