@@ -37,3 +37,10 @@ test "the help opens and closes, and the town can't be changed from behind it" {
   tab.press("escape")
   expect not tab.is_visible("How to play") and road_count(tab) == 0
 }
+
+test "the help gives the angles at which roads merge and bridge" {
+  tab = open_tab("/")
+  tab.press("?")
+  expect tab.screen().contains("meets a road at under 22°. They merge")
+  expect tab.screen().contains("the angle is under 45°")
+}

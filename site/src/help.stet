@@ -2,6 +2,7 @@ import widgets/dialog
 import widgets/shortcuts
 import ./commands
 import ./rules/junctions { sharp_angle }
+import ./rules/survey { merging_angle }
 
 pub view HelpDialog(on.close) {
   <dialog.Dialog class="help light" aria-label="How to play" on.close={on.close()}>
@@ -16,6 +17,10 @@ pub view HelpDialog(on.close) {
         <p>"Enclose a block, and houses move in along its lanes and avenues."</p>
         <p>"To change a road's kind, trace it from junction to junction with another pen."</p>
         <h3>"Where roads meet"</h3>
+        <p>
+          <b>"A shared stretch"</b>
+          " is for a stroke that meets a road at under {merging_angle}°. They merge until they part again, with no bridge."
+        </p>
         <p>
           <b>"A bridge"</b>
           " is for two roads that go right across each other, if one is a highway or the angle is under {sharp_angle}°. Cars can't turn there."

@@ -37,6 +37,42 @@ test "a highway bridges a lane, whichever is drawn first" {
   expect found(roads, :bridge) == [(3000, 4000, 4)]
 }
 
+// Two straight strokes through the middle of the mat, each at so many degrees from east.
+fn crossed(first: RoadKind, from: F64, second: RoadKind, to: F64) -> Network {
+  var roads = List<Road>()
+  for (kind, degrees) in [(first, from), (second, to)] {
+    (middle, arm) = (Vector(7200.0, 4800.0), Vector.at_angle(degrees.to_radians()) * 4300.0)
+    roads = draw(roads, [middle - arm, middle + arm], kind).roads
+  }
+
+  Network(roads)
+}
+
+test "strokes that meet at just under 22 degrees share a stretch, and just over it get a bridge" {
+  (first, second) = (each(RoadKind.all), each(RoadKind.all))
+  (facing, side, back) = (each(0.0, 37.0, 90.0), each(1.0, -1.0), each(0.0, 180.0))
+
+  merged = crossed(first, facing, second, facing + back + side * 21.0)
+  expect (merged.count(:bridge), merged.count(:dead_end), merged.roads.size) == (0, 4, 5)
+  expect merged.junctions.count(junction => junction.arms.size == 3) == 2
+
+  bridged = crossed(first, facing, second, facing + back + side * 23.0)
+  expect (bridged.count(:bridge), bridged.count(:dead_end), bridged.roads.size) == (1, 4, 4)
+}
+
+test "lanes that are drawn across each other at 44 degrees get a bridge, and at 45 a crossing" {
+  expect crossed(:lane, 0.0, :lane, 44.0).count(:bridge) == 1
+  expect crossed(:lane, 0.0, :lane, 45.0).count(:crossing) == 1
+}
+
+test "a highway that slants along a lane shares a stretch between two roundabouts" {
+  var roads = List<Road>()
+  add(edit roads, :lane, [(800, 2400), (13_600, 2400)])
+  add(edit roads, :highway, [(1800, 500), (12_600, 4300)])
+  expect found(roads, :bridge) == [] and found(roads, :roundabout).map(it => it.1) == [2400, 2400]
+  expect roads.map(road => road.kind.name).sorted().join(" ") == "highway highway highway lane lane"
+}
+
 test "a road that passes close to a crossing is led through it" {
   var roads = high_street()
   add(edit roads, :lane, [(5000, 1000), (5000, 7000)])

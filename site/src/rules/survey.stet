@@ -65,8 +65,9 @@ fn side(from: Point, to: Point, point: Point) -> Int {
 
 fn same_sign(a: Int, b: Int) -> Bool { (a > 0 and b > 0) or (a < 0 and b < 0) }
 
-// The sine of 22 degrees. Roads that are closer to parallel than that merge, and don't cross.
-const merging_sine = 0.375
+// Roads that meet at less than this many degrees merge, and don't cross.
+pub const merging_angle = 22
+const merging_sine = F64(merging_angle).to_radians().sin()
 
 // For each point of a line, whether a road built there would lie along one of these.
 pub fn alongside(roads: [Road], line: Track, kind: RoadKind) -> List<Bool> {
