@@ -34,7 +34,7 @@ test "a lone car drives on the right, never queues, and stands still during a pa
   expect (numbers_in(tab, ".car", "transform")[0] - x).abs() > 100.0
 }
 
-test "a shortcut draws most of the cars, and a road to nowhere draws none of the old ones" {
+test "the sample's shortcut draws some of its cars, and a road to nowhere draws none" {
   tab = open_tab("/")
   wait(1s)
   tab.click("Pause")
@@ -43,8 +43,21 @@ test "a shortcut draws most of the cars, and a road to nowhere draws none of the
 
   stroke(tab, "Avenue", [(5300, 2600), (9200, 3100)])
   (figure, _) = figures(tab)[2].cut(' ')
-  expect figure.to_int() is some(count)
-    and tab.count(css(".car")) / 2 < count < tab.count(css(".car"))
+  expect figure.to_int() is some(count) and 0 < count < tab.count(css(".car"))
+}
+
+// A car on a lone road heads for its further end, so it has to pass the middle, wherever it starts.
+test "every car that has to cross a gap is counted as heading for the road that fills it" {
+  tab = blank_mat()
+  tab.click("Quiet")
+  tab.click("Pause")
+  stroke(tab, "Lane", [(1000, 4000), (5000, 4000)])
+  stroke(tab, "Lane", [(5900, 4000), (9900, 4000)])
+  stroke(tab, "Avenue", [(5000, 4000), (5900, 4000)])
+  expect figures(tab)[2] == "0 of 2"
+  tab.click("Drive")
+  wait(1s)
+  expect figures(tab)[2] == "2 of 2"
 }
 
 test "only a road that a car means to use glows" {

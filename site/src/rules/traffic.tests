@@ -82,22 +82,73 @@ test "when the roads change, even the first car avoids a queue" {
   expect traffic.moved_to(town).fleet[0].legs == legs
 }
 
-test "cars stay where they are when a shortcut opens, and most then crowd onto it" {
-  var before = filled(Town(sample.villages), 1800.0)
-  run(edit before, 2)
+// The sample with a road between its villages, and that road's number.
+fn with_shortcut() -> (Town, Size) {
   roads = pen.draw(sample.villages, through([(5300, 2600), (9200, 3100)]), :avenue).roads
-  after = before.moved_to(Town(roads))
-  expect after.fleet.map(car => car.id) == before.fleet.map(car => car.id)
-  for i, place in places(after) { expect place.distance_to(places(before)[i]) < 500.0 }
+  (Town(roads), pen.road_at(roads, Vector(7250.0, 2850.0)) else panic("there's no shortcut"))
+}
 
-  shortcut = pen.road_at(roads, Vector(7250.0, 2850.0)) else panic("there's no shortcut")
-  expect after.demand()[shortcut] > after.fleet.size / 2
+fn is_in_a_village(place: Vector) -> Bool { place.y < 5000.0 }
 
-  // Whichever trips were drawn, nobody goes the long way round from one village to the other.
+// Between two places south of the shortcut, the old road can still be the quicker one.
+fn has_a_northern_end(from: Vector, to: Vector) -> Bool { min(from.y, to.y) < 2400.0 }
+
+fn changes_side(from: Vector, to: Vector) -> Bool { (from.x < 7000.0) != (to.x < 7000.0) }
+
+test "a shortcut draws most cars that are bound for the other village, and all from the north" {
+  var before = Traffic(Town(sample.villages))
+  network = copy before.router.network
+  homes = before.stops.filter(stop => is_in_a_village(trips.place_of(stop, network)))
+
+  // There's a trip between each two of every fifth house.
+  costs = before.costs()
+  for from in 0..homes.size by 5 {
+    for to in 0..homes.size by 5 {
+      home = homes[from]
+      car = Car { id: before.fleet.size, way: home.way, along: home.along, goal: home }
+      before.fleet.push(before.sent_to(car, homes[to], costs))
+    }
+  }
+
+  (town, shortcut) = with_shortcut()
+  after = before.moved_to(town)
+  var crossing = 0, takers = 0
   for car in after.fleet {
-    (from, to) = (after.pose_of(car).place, trips.place_of(car.goal, after.router.network))
-    changes_village = max(from.y, to.y) < 5000.0 and (from.x < 7000.0) != (to.x < 7000.0)
-    if changes_village { expect car.roads_ahead().has(shortcut) }
+    (from, to) = (after.pose_of(car).place, trips.place_of(car.goal, town.network))
+    takes_it = car.roads_ahead().has(shortcut)
+    if has_a_northern_end(from, to) { expect takes_it == changes_side(from, to) }
+    if changes_side(from, to) { crossing += 1 }
+    if takes_it { takers += 1 }
+  }
+
+  expect crossing > 100 and takers > crossing * 3 / 4 and after.demand()[shortcut] == takers
+}
+
+test "whichever trips they're on, cars keep their places and goals when a shortcut opens" (
+  seed: u32,
+) {
+  var before = Traffic { ..Traffic(Town(sample.villages)), rng: random.new(seed) }
+  before.fill(1800.0)
+  run(edit before, 2)
+  (town, shortcut) = with_shortcut()
+  after = before.moved_to(town)
+  expect after.fleet.map(car => car.id) == before.fleet.map(car => car.id)
+
+  for i, car in after.fleet {
+    (from, to) = (after.pose_of(car).place, trips.place_of(car.goal, town.network))
+
+    // A car that was turning starts its turn again, and only a new junction pushes anything aside.
+    stood = trips.on_the_straight(before.fleet[i].address(), before.lines)
+    for (now, earlier) in [(car.address(), stood), (car.goal, before.fleet[i].goal)] {
+      place = trips.place_of(now, town.network)
+      was = trips.place_of(earlier, before.router.network)
+      is_in_the_way =
+        town.network.roads[shortcut].ends().any(end => end.vector().distance_to(was) < 500.0)
+      expect place.distance_to(was) < if is_in_the_way { 500.0 } else { 2.0 }
+    }
+
+    changes_village = is_in_a_village(from) and is_in_a_village(to) and changes_side(from, to)
+    if changes_village and has_a_northern_end(from, to) { expect car.roads_ahead().has(shortcut) }
   }
 }
 
