@@ -255,11 +255,11 @@ test "cars on two roads that lie exactly on each other each keep their own" {
   expect after.fleet.map(car => car.way) == before.fleet.map(car => car.way)
 }
 
-// The two points of its road that a car is between.
+// The two points of its road that a car is between. One that's right on a point has passed it.
 fn segment_under(car: Car, network: Network) -> List<Vector> {
   points = network.ways[car.way].track.points
   var to_go = car.along, end = 1
-  while end < points.size - 1 and to_go > points[end - 1].distance_to(points[end]) {
+  while end < points.size - 1 and to_go >= points[end - 1].distance_to(points[end]) {
     to_go -= points[end - 1].distance_to(points[end])
     end += 1
   }
