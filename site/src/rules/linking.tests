@@ -1,4 +1,6 @@
-import ./helpers { Scribbles, Strokes, after_scribble, crossroads, sketched, through, trail_of }
+import ./helpers {
+  Scribbles, Strokes, after_scribble, crossroads, road, sketched, through, trail_of,
+}
 import ./news
 import ./pen { Refusal }
 import ./roads { RoadKind }
@@ -72,6 +74,18 @@ test "a stroke that turns at a bridge gets a link road, and one that goes over d
 
   over = pen.draw(bridged, through([(2000, 1000), (2000, 7000)]), :lane)
   expect over.linked == 0 and drivable(Network(over.roads)).size == 3
+}
+
+test "an old stretch that has lost a piece is linked up, unless too much of it has gone" {
+  (stroke, stretch) =
+    (road(:lane, [(1000, 1000), (9000, 1000)]), road(:lane, [(1000, 5000), (9000, 5000)]))
+  (gap, links) = each((0, some(0)), (1200, some(1)), (2500, none))
+  var roads: List<Road> = [
+    stroke,
+    road(:lane, [(1000, 5000), (4000, 5000)]),
+    road(:lane, [(4000 + gap, 5000), (9000, 5000)]),
+  ]
+  expect link_up(edit roads, [stroke, stretch]) == links
 }
 
 test "a stroke that grazes a bend isn't left with a gap there" {
