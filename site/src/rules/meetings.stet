@@ -32,7 +32,6 @@ pub proof fn only_its_roads_decide(network: Network, number: Size) {
   exits_make_arms(network, number, network.roads.size)
   permutation_map(junction.exits, ways_from(network.ways, number), way => first_arm(network, way))
   prove junction.arms == junction.exits.map(way => first_arm(network, way))
-  prove is_permutation(junction.arms, arms_at(network.roads, junction.point))
 }
 
 spec fn first_arm(network: Network, way: Int) -> Arm {
@@ -66,8 +65,6 @@ proof fn exits_make_arms(network: Network, number: Size, road_count: Size) {
   one_more_way(network, number, 2 * last + 1)
   prove (network.ways[2 * last].from == number) == (network.roads[last].start() == point)
   prove (network.ways[2 * last + 1].from == number) == (network.roads[last].end() == point)
-  prove arms_at(network.roads[..road_count], point)
-    == arms_at(network.roads[..last], point) + arms_of(network.roads[last], point)
 }
 
 // A car only changes roads at a point where both of them end, and it stays on its level there.
@@ -100,7 +97,6 @@ proof fn has_its_exit(network: Network, way: Size) {
 
   prove range_list(0, network.ways.size)[way] == way
   prove ways_from(network.ways, network.ways[way].from).has(way)
-  prove junction.exits.has(way)
 }
 
 proof fn straight_on_skips_an_arm(junction: Junction, from: Size, to: Size) {

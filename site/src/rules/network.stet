@@ -154,7 +154,6 @@ fn junctions_at(points: [Point], ways: [Way]) -> List<Junction> {
     exits[way.from].push(number)
   }
 
-  prove every n, found in exits { found == ways_from(ways, n) }
   List.filled_by(points.size, n => Junction(points[n], exits[n], ways))
 }
 

@@ -115,6 +115,7 @@ proof fn averages_stay_apart(
 
   claim offset(spot, from, to, at, way) >= (near - far) * (at.whole * spot.weight())
 
+  // Each bound holds of an average, since no weight is negative.
   mul_monotonic(near, height(spot.a, way), spot.of_a)
   mul_monotonic(near, height(spot.b, way), spot.of_b)
   mul_monotonic(near, height(spot.c, way), spot.of_c)

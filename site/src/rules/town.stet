@@ -43,6 +43,7 @@ pub proof fn lots_stay_off_the_asphalt(town: Town, corners: [Point]) {
   claim every junction in town.network.junctions {
     keeps_away(corners, junction.point, junction.point, junction.radius)
   } by {
+    // A disc is a patch whose two ends are one point.
     overlap.fence_keeps_off(corners, asphalt.disc_of(junction))
   }
 }
