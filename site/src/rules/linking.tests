@@ -105,7 +105,7 @@ test "a piece that swerves across itself is still built" {
   ])
 }
 
-test "a stroke whose laying goes round in circles is tried again" {
+test "laying doesn't go round in circles in a tangle of highways" {
   expect last_is_one_street([
     (:highway, [(1100, 4400), (0, 1100), (5500, 5500), (1100, 5500), (4400, 1100), (4400, 0)]),
     (:avenue, [(2200, 3300), (7700, 0), (3300, 4400), (0, 1100)]),
@@ -132,18 +132,28 @@ test "a stroke that makes 180 crossings is built to its end" {
   expect Network(sketched(all)).count(:crossing) == 180
 }
 
-test "a stroke that can't be built whole is refused, and not built in part" {
-  tangle = sketched([
+test "a stroke that two junctions pull back and forth gets past them" {
+  expect last_is_one_street([
+    (:avenue, [(12_204, 9600), (8900, 6300), (8900, 9600)]),
+    (:lane, [(11_101, 9600), (8900, 6589), (14_400, 7491), (8900, 9706)]),
+    (:avenue, [(14_400, 9600), (14_400, 6300), (6700, 7400)]),
+  ])
+
+  expect last_is_one_street([
     (:lane, [(6660, 1981), (4334, 1188), (3066, 1044), (2145, 5368), (6555, 3587)]),
     (:avenue, [(-2, -212), (7872, 2218), (3569, 3192)]),
     (:lane, [(1245, 2136), (7827, 1221), (2333, -129), (270, 800), (4656, 3401), (5731, 965)]),
     (:avenue, [(6337, -180), (6484, 875), (1330, -195), (7955, 2179)]),
     (:lane, [(4681, 1165), (2133, 4335)]),
     (:lane, [(4617, 1058), (2447, 3254), (1967, 249), (2028, 3329), (5227, 178)]),
+    (:lane, [(1322, 5613), (5550, 4211), (-154, 2483), (-239, -36)]),
   ])
+}
 
-  trail = through([(1322, 5613), (5550, 4211), (-154, 2483), (-239, -36)])
-  expect pen.draw(tangle, trail, :lane) fails Refusal.too_tangled
+// The pen never leaves roads crossed like these, which makes `drop_doubles` take half of one.
+test "a stroke that would cost an old road its half is refused" {
+  crossed = [road(:lane, [(1000, 4000), (9000, 4000)]), road(:lane, [(7050, 1000), (7050, 7000)])]
+  expect pen.draw(crossed, through([(3000, 1000), (3000, 7000)]), :lane) fails Refusal.too_tangled
 }
 
 // The same groups, but as if a junction that the stroke made into a bridge were still on the level.

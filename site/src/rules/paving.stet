@@ -38,7 +38,8 @@ fn open_runs(line: [Vector], is_covered: [Bool]) -> List<List<Vector>> {
   runs
 }
 
-data Piece { road: Road, may_swerve: Bool }
+// `cuts` has each point where the line was cut to leave this piece.
+data Piece { road: Road, may_swerve: Bool, cuts: List<Point> = [] }
 
 fn lay(edit roads: List<Road>, take road: Road) {
   most_pieces = spare_pieces + 2 * road.points.size
@@ -89,11 +90,11 @@ fn cut_at(edit roads: List<Road>, piece: Piece, hit: Hit) -> List<Piece> {
   before = led_to(roads, line[..hit.before] + [hit.place], point.vector())
   after = led_to(roads, line[hit.before..].reversed() + [hit.place], point.vector()).reversed()
 
-  // A piece that was led to its own end could be led there again and again.
-  may_swerve = not piece.road.ends_at(point)
+  // A piece that was led to its own end, or back to a junction, could be led there again and again.
+  may_swerve = not piece.road.ends_at(point) and not piece.cuts.has(point)
   [before, after]
     .filter_map(part => Road.along(piece.road.kind, part))
-    .map(road => Piece { road, may_swerve })
+    .map(road => Piece { road, may_swerve, cuts: piece.cuts + [point] })
 }
 
 // Bends the end of a line over to a target. Its start stays put if it's joined to a road. Nothing

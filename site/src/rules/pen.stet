@@ -14,24 +14,11 @@ pub type Refusal = too_short | already_there | too_tangled
 // The roads after a stroke, and how many ends and stretches were mended on the way.
 pub data Drawn { roads: List<Road>, trimmed: Int, joined: Int, repaved: Int, linked: Int }
 
-// A line loses a piece when it grazes a road just so, and then it's tried again a hair to one side.
-const nudges = [Vector(0.0, 0.0), Vector(11.0, -7.0), Vector(-17.0, -23.0), Vector(-29.0, 31.0)]
-
 pub fn draw(before: [Road], stroke: [Vector], kind: RoadKind) -> Drawn {
   line = strokes.smoothed(stroke, kind) else fail Refusal.too_short
-  for nudge in nudges {
-    nudged = Track(line.points.map(place => place + nudge))
-    if built_along(before, nudged, kind) is some(drawn) { return drawn }
-  }
-
-  fail Refusal.too_tangled
-}
-
-// Returns none if the street would have a piece missing.
-fn built_along(before: [Road], line: Track, kind: RoadKind) -> Drawn? {
   var roads: List<Road> = before
   for part in strokes.untangled(line.points, kind) {
-    paving.pave(edit roads, part, kind) catch _ { return none }
+    paving.pave(edit roads, part, kind) catch _ { fail Refusal.too_tangled }
     splicing.merge_all(edit roads)
   }
 
@@ -48,8 +35,9 @@ fn built_along(before: [Road], line: Track, kind: RoadKind) -> Drawn? {
   splicing.merge_all(edit roads)
 
   // The new street has to be in one piece, and so has each old stretch that it cut or moved.
-  lines = [try Road.along(kind, line.points)] + before.filter(road => not roads.has(road))
-  linked = try linking.link_up(edit roads, lines)
+  street = Road.along(kind, line.points) else fail Refusal.too_short
+  lines = [street] + before.filter(road => not roads.has(road))
+  linked = linking.link_up(edit roads, lines) else fail Refusal.too_tangled
 
   if repaved == 0 and (length_of(roads) - length_of(before)).abs() < 10.0 {
     fail if only_traces { Refusal.already_there } else { Refusal.too_short }
