@@ -31,6 +31,7 @@ pub fn draw(before: [Road], stroke: [Vector], kind: RoadKind) -> Drawn {
   // A join close to another road's end leaves a stub of that road.
   tidying.trim_overshoots(edit roads, line)
   tidying.fuse_junctions(edit roads, line)
+  tidying.drop_twins(edit roads)
   repaved = repave(edit roads, line, kind, may_narrow: only_traces)
   splicing.merge_all(edit roads)
 

@@ -159,6 +159,13 @@ test "the stub at the tip of a hairpin isn't joined back along itself" {
   expect Set.of(segments(roads)).size == segments(roads).size
 }
 
+test "no two roads are left with the very same points" {
+  var roads = List<Road>()
+  add(edit roads, :highway, [(13_302, 7402), (10_000, 5200), (13_300, 9600)])
+  add(edit roads, :highway, [(14_400, 9600), (11_103, 5201)])
+  expect Set.of(segments(roads)).size == segments(roads).size
+}
+
 test "four careless strokes make a block with clean corners" {
   var roads = List<Road>()
   add(edit roads, :lane, [(1700, 2000), (5300, 2000)])

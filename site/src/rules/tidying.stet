@@ -88,6 +88,18 @@ pub fn drop_doubles(edit roads: List<Road>, before: [Road]) {
   }
 }
 
+// Two short roads that are led between the same junctions can come out with the very same points.
+pub fn drop_twins(edit roads: List<Road>) {
+  var seen = Set<List<Point>>(), kept = List<Road>()
+  for road in roads {
+    if seen.has(road.points) or seen.has(road.points.reversed()) { continue }
+    seen.add(road.points)
+    kept.push(road)
+  }
+
+  roads = kept
+}
+
 // The one road that has an end here, turned to run toward it.
 fn road_to(roads: [Road], end: Point) -> (Size, Road)? {
   if survey.ends_at(roads, end) != 1 { return none }
