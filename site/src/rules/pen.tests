@@ -186,6 +186,13 @@ test "a tick across a road is too short to be anything" {
   expect draw(high_street(), through([(3000, 3700), (3000, 4300)]), :lane) fails Refusal.too_short
 }
 
+test "a rung is built, even if it's just as long as the overshoots that it trims" {
+  var roads = high_street()
+  add(edit roads, :lane, [(1000, 4800), (9000, 4800)])
+  expect add(edit roads, :lane, [(8600, 4000), (8600, 4800)]).trimmed == 2
+  expect found(roads, :dead_end) == [(1000, 4000, 1), (1000, 4800, 1)]
+}
+
 test "tracing a stretch with another pen repaves just that stretch" {
   var roads = high_street(:avenue)
   add(edit roads, :avenue, [(5000, 1000), (5000, 7000)])
