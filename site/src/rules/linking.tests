@@ -54,6 +54,15 @@ test "every stroke can be driven from end to end" (scribbles: Scribbles) {
   }
 }
 
+// The lengths come in the keyboard's steps, so that they often add up to each other.
+test "a stroke from one street to another connects them, however short or near their ends" {
+  (kind, gap, x) = (each(RoadKind.all), 200 * each(3..=6), 5000 - 200 * each(0..=3))
+  (top, bottom) = (2000 - each(0, 200), 2000 + gap + each(0, 200))
+  streets = [2000, 2000 + gap].map(y => road(:lane, [(1000, y), (5000, y)]))
+  drawn = pen.draw(streets, through([(x, top), (x, bottom)]), kind)
+  expect drivable(Network(drawn.roads)).size == 1
+}
+
 test "a zigzag whose middle merges with both of its sides gets a link road" {
   zigzag = through([(6600, 4400), (4400, 1100), (6600, 3300), (4400, 0), (1100, 0)])
   drawn = pen.draw([], zigzag, :avenue)
