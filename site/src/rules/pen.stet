@@ -40,14 +40,20 @@ pub fn draw(before: [Road], stroke: [Vector], kind: RoadKind) -> Drawn {
   lines = [street] + before.filter(road => not roads.has(road))
   linked = linking.link_up(edit roads, lines) else fail Refusal.too_tangled
 
-  if repaved == 0 and (length_of(roads) - length_of(before)).abs() < 10.0 {
+  if repaved == 0 and not covers_new_ground(roads, before) {
     fail if only_traces { Refusal.already_there } else { Refusal.too_short }
   }
 
   Drawn { roads, trimmed, joined, repaved, linked }
 }
 
-fn length_of(roads: [Road]) -> F64 { roads.sum(road => Track(road.line()).length()) }
+// Cutting a road rounds the point of the cut, which moves it by a unit or so.
+fn covers_new_ground(roads: [Road], before: [Road]) -> Bool {
+  centers = before.map(road => Track(road.line()))
+  changed = roads.filter(road => not before.has(road))
+  places = changed.flat_map(road => Track(road.line()).spaced(strokes.spacing / 2.0))
+  places.any(place => centers.all(center => center.approach(place).gap > 5.0))
+}
 
 // Gives the pen's kind to each stretch that the stroke traces, and returns how many changed. A lane
 // that merely shares some of its way with a highway mustn't narrow it.
