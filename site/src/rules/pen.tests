@@ -109,6 +109,12 @@ test "an overshoot is trimmed, and a road that clearly goes on is kept" {
   expect found(roads, :crossing) == [(3000, 4000, 3), (6000, 4000, 4)]
 }
 
+test "a slanting stroke that ends on a highway's far edge joins it, and gets no bridge" {
+  var roads = high_street(:highway)
+  expect add(edit roads, :highway, [(1500, 2830), (4500, 4233)]).trimmed == 1
+  expect found(roads, :bridge) == [] and found(roads, :roundabout).map(it => it.2) == [3]
+}
+
 test "a near miss is joined, and a road that clearly stops short is a dead end" {
   var roads = high_street()
   expect add(edit roads, :lane, [(3000, 1000), (3000, 3600)]).joined == 1
