@@ -115,6 +115,23 @@ test "a slanting stroke that ends on a highway's far edge joins it, and gets no 
   expect found(roads, :bridge) == [] and found(roads, :roundabout).map(it => it.2) == [3]
 }
 
+test "at any angle, a stroke that ends touching a road has one junction there, and nothing beyond" {
+  (street, kind) = (each(RoadKind.all), each(RoadKind.all))
+  heading = Vector.at_angle(each(23.0, 28.0, 35.0, 45.0, 60.0, 90.0, 157.0).to_radians())
+  depth = each(0.3, 0.6, 0.95) * F64(street.half_width + kind.half_width)
+  middle = Vector(5000.0, 4000.0)
+  stroke = [middle - heading * 3000.0, middle + heading * (depth / heading.y)]
+
+  // One stroke, or the other, may be the old road.
+  roads = if each(true, false) {
+    draw(high_street(street), stroke, kind).roads
+  } else {
+    draw(draw([], stroke, kind).roads, through([(1000, 4000), (9000, 4000)]), street).roads
+  }
+
+  expect Network(roads).junctions.map(it => it.arms.size).sorted() == [1, 1, 1, 3]
+}
+
 test "a near miss is joined, and a road that clearly stops short is a dead end" {
   var roads = high_street()
   expect add(edit roads, :lane, [(3000, 1000), (3000, 3600)]).joined == 1
