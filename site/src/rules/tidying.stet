@@ -30,13 +30,23 @@ pub fn trim_overshoots(edit roads: List<Road>, stroke: Track) -> ignorable Int {
   var trimmed = 0
   for end in loose_ends(roads, stroke) {
     (number, stub) = road_to(roads, end) else continue
-    if Track(stub.line()).length() < overshoot and survey.ends_at(roads, stub.start()) >= 3 {
+    if survey.ends_at(roads, stub.start()) >= 3 and is_overshoot(roads, stub) {
       _ = roads.remove(number)
       trimmed += 1
     }
   }
 
   trimmed
+}
+
+// At a sharp angle, a stub can be longer than `overshoot` and still not get clear of the road that
+// it crossed.
+fn is_overshoot(roads: [Road], stub: Road) -> Bool {
+  arms = roads.filter(road => road.ends_at(stub.start()) and not road.ends_at(stub.end()))
+  Track(stub.line()).length() < overshoot or arms.any(arm => {
+    (center, touching) = (Track(arm.line()), F64(arm.kind.half_width + stub.kind.half_width))
+    stub.line().all(place => center.approach(place).gap < touching)
+  })
 }
 
 // Returns how many it joined. The newest roads go first, so that they're the ones that bend.
