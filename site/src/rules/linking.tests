@@ -210,3 +210,17 @@ test "a lane that's carried on across a highway swaps its roundabout for a bridg
     Network(pen.draw(sketched(joining), through([(5000, 4000), (5000, 7000)]), :lane).roads)
   expect carried_on.count(:bridge) == 1 and drivable(carried_on).size == 2
 }
+
+test "the tip of a V that rests on a street joins it, whichever is drawn first" {
+  street: Strokes = [(:avenue, [(2800, 4500), (5600, 2000)])]
+  vee: Strokes = [(:avenue, [(4200, 4600), (4600, 3000), (5700, 4600)])]
+  expect drivable(Network(sketched(each(street + vee, vee + street)))).size == 1
+}
+
+test "a highway that runs over the corner of a lane joins it" {
+  roads = sketched([
+    (:lane, [(4600, 5600), (5000, 3400), (2400, 4200)]),
+    (:highway, [(5400, 3900), (3500, 1800), (5300, 3000)]),
+  ])
+  expect drivable(Network(roads)).size == 1
+}
