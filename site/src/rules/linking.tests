@@ -1,5 +1,5 @@
 import ./helpers {
-  Scribbles, Strokes, after_scribble, crossroads, road, sketched, through, trail_of,
+  Scribbles, Strokes, after_scribble, crossroads, road, scribbled, sketched, through, trail_of,
 }
 import ./news
 import ./pen { Refusal }
@@ -223,4 +223,53 @@ test "a highway that runs over the corner of a lane joins it" {
     (:highway, [(5400, 3900), (3500, 1800), (5300, 3000)]),
   ])
   expect drivable(Network(roads)).size == 1
+}
+
+// How far each junction is from one of them by road, if bridges were junctions too.
+fn distances_from(first: Size, network: Network) -> List<F64> {
+  var found = List.filled(network.junctions.size, F64.infinity())
+  found[first] = 0.0
+  for _ in network.junctions {
+    for way in network.ways {
+      found[way.to] = min(found[way.to], found[way.from] + way.track.length())
+    }
+  }
+
+  found
+}
+
+// The longest way round by road, between two places whose asphalt runs together.
+fn longest_way_round(network: Network) -> F64 {
+  between = List.filled_by(network.junctions.size, first => distances_from(first, network))
+  var longest = 0.0
+  for a in 0..network.ways.size by 2 {
+    for b in 0..network.ways.size by 2 {
+      (one, other) = (network.ways[a], network.ways[b])
+      for i, place in one.track.points {
+        (along, nearest) = (one.track.distances[i], other.track.approach(place))
+        if a == b or nearest.gap >= F64(one.kind.half_width + other.kind.half_width) { continue }
+        exits = [(one.from, along), (one.to, one.track.length() - along)]
+        entries = [(other.from, nearest.along), (other.to, other.track.length() - nearest.along)]
+        trips =
+          exits.flat_map(((from, out)) => entries.map(((to, on)) => out + between[from][to] + on))
+        longest = max(longest, trips.min() else 0.0)
+      }
+    }
+  }
+
+  longest
+}
+
+test "roads that run together have a junction or a bridge nearby" (scribbles: Scribbles) {
+  expect longest_way_round(Network(scribbled(scribbles))) < 3000.0
+}
+
+test "a corner that lies on a street joins it, whatever its angle and whichever is drawn first" {
+  (street, kind) = (each(RoadKind.lane, RoadKind.highway), each(RoadKind.all))
+  (left, right, y) = (each(2000, 3500, 4300), each(4700, 5500, 7000), each(3850, 3950, 4050))
+  both: Strokes = [
+    (street, [(500, 4000), (8500, 4000)]),
+    (kind, [(left, 1000), (4500, y), (right, 1000)]),
+  ]
+  expect longest_way_round(Network(sketched(each(both, both.reversed())))) < 3000.0
 }
