@@ -158,7 +158,7 @@ fn footholds(roads: [Road], district: District, line: Track) -> List<Foothold> {
 }
 
 // Returns none if the link would cut across a road.
-fn with_link(roads: [Road], link: Road) -> List<Road>? {
+pub fn with_link(roads: [Road], link: Road) -> List<Road>? {
   var mended: List<Road> = roads
   for end in link.ends() {
     splicing.split(edit mended, try mended.find_where(road => road.points.has(end)), end)

@@ -260,8 +260,17 @@ fn longest_way_round(network: Network) -> F64 {
   longest
 }
 
-test "roads that run together have a junction or a bridge nearby" (scribbles: Scribbles) {
-  expect longest_way_round(Network(scribbled(scribbles))) < 3000.0
+// The eraser may part two roads that still touch, since it takes just what it rubs.
+test "a stroke leaves no roads running together without a junction or a bridge nearby" (
+  scribbles: Scribbles,
+) {
+  var roads = List<Road>()
+  for scribble in scribbles.strokes {
+    roads = after_scribble(roads, scribble, scribbles.area)
+    way_round = longest_way_round(Network(roads))
+    if scribble.tool == :eraser and way_round >= 3000.0 { return }
+    expect way_round < 3000.0
+  }
 }
 
 test "a corner that lies on a street joins it, whatever its angle and whichever is drawn first" {
@@ -272,4 +281,35 @@ test "a corner that lies on a street joins it, whatever its angle and whichever 
     (kind, [(left, 1000), (4500, y), (right, 1000)]),
   ]
   expect longest_way_round(Network(sketched(each(both, both.reversed())))) < 3000.0
+}
+
+test "a link road that brushes against another road joins it" {
+  roads = sketched([
+    (:lane, [(0, 7680), (4114, 5760)]),
+    (:highway, [(12_342, 9600), (6171, 1920), (4114, 1920)]),
+    (:lane, [(8228, 9600), (12_342, 0), (14_399, 7680), (8228, 0), (4114, 3840)]),
+    (:avenue, [(2057, 3840), (14_399, 5760), (2057, 5760), (14_399, 0), (2057, 7680)]),
+    (:lane, [(12_342, 9600), (2057, 0), (4114, 9600), (10_285, 0)]),
+    (:highway, [(10_285, 3840), (2057, 0), (10_285, 9600), (2057, 0), (4114, 9600), (0, 1920)]),
+  ])
+  expect longest_way_round(Network(roads)) < 3000.0
+}
+
+test "two old roads that touch are joined when a stroke lengthens the way round" {
+  roads = sketched([
+    (:lane, [(4114, 1920), (2057, 3840), (12342, 3840), (4114, 0), (0, 7680), (4114, 5760)]),
+    (:lane, [(0, 9600), (8228, 7680), (4114, 0), (14399, 3840), (8228, 9600)]),
+    (:lane, [(0, 0), (2057, 3840), (4114, 9600), (2057, 0), (2057, 0)]),
+    (:highway, [(10285, 5760), (12342, 7680)]),
+    (
+      :avenue,
+      [(2057, 3840), (2057, 5760), (6171, 9600), (12342, 3840), (14399, 9600), (2057, 7680)],
+    ),
+    (:avenue, [(0, 7680), (10285, 1920)]),
+    (:avenue, [(4114, 1920), (8228, 1920), (4114, 5760), (0, 3840), (2057, 9600), (12342, 9600)]),
+    (:avenue, [(6171, 0), (4114, 5760), (14399, 1920), (4114, 1920), (14399, 1920)]),
+    (:lane, [(0, 5760), (0, 0)]),
+    (:highway, [(8228, 5760), (8228, 0), (14399, 0), (8228, 7680)]),
+  ])
+  expect longest_way_round(Network(roads)) < 3000.0
 }

@@ -1,4 +1,5 @@
 // What a stroke of the pen, or of the eraser, does to a town's roads.
+import ./brushing
 import ./linking
 import ./paving
 import ./roads { Road, RoadKind }
@@ -25,7 +26,7 @@ pub fn draw(before: [Road], stroke: [Vector], kind: RoadKind) -> Drawn {
   only_traces = roads == before
   trimmed = tidying.trim_overshoots(edit roads, line)
   splicing.merge_all(edit roads)
-  joined = tidying.join_near_misses(edit roads, line)
+  var joined = tidying.join_near_misses(edit roads, line)
   tidying.drop_doubles(edit roads, before)
 
   // A join close to another road's end leaves a stub of that road.
@@ -35,10 +36,16 @@ pub fn draw(before: [Road], stroke: [Vector], kind: RoadKind) -> Drawn {
   repaved = repave(edit roads, line, kind, may_narrow: only_traces)
   splicing.merge_all(edit roads)
 
-  // The new street has to be in one piece, and so has each old stretch that it cut or moved.
-  street = Road.along(kind, line.points) else fail Refusal.too_short
-  lines = [street] + before.filter(road => not roads.has(road))
-  linked = linking.link_up(edit roads, lines) else fail Refusal.too_tangled
+  // The new street has to be in one piece, and so has each old stretch that it cut or moved. A link
+  // road can brush against another road, so one calls for a second round.
+  var lines: List<Road> = [Road.along(kind, line.points) else fail Refusal.too_short]
+  var linked = 0
+  for _ in 0..2 {
+    joined += brushing.join_brushes(edit roads, before)
+    lines.append(before.filter(road => not roads.has(road) and not lines.has(road)))
+    linked += linking.link_up(edit roads, lines) else fail Refusal.too_tangled
+    if linked == 0 { break }
+  }
 
   if repaved == 0 and not covers_new_ground(roads, before) {
     fail if only_traces { Refusal.already_there } else { Refusal.too_short }
