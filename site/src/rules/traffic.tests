@@ -1,5 +1,5 @@
 import ./helpers {
-  Scribble, Scribbles, after_scribble, crossroads, road, rubbed_by, scribbled, through,
+  Scribble, Scribbles, after_scribble, crossroads, road, rubbed_by, scribbled, sketched, through,
 }
 import ./mat { Point }
 import ./roads { Road, RoadKind }
@@ -179,6 +179,56 @@ test "even at rush hour, every car gets somewhere" {
   }
 
   expect arrived.size == traffic.fleet.size
+}
+
+// The longest that any car stands still, in seconds, and the most cars that are ever on one spot.
+data Jam { longest_wait: Int = 0, biggest_pile: Int = 0 }
+
+fn rush_hour(roads: [Road], seconds: Int) -> Jam {
+  var traffic = filled(Town(roads), 800.0), jam = Jam {}
+  var waits = List.filled(traffic.fleet.size, 0)
+  for _ in 0..seconds {
+    before = traffic.fleet.map(car => car.address())
+    run(edit traffic, 1)
+    driving = traffic.fleet.filter(car => not car.is_parked())
+    for i, car in traffic.fleet {
+      waits[i] = if car.address() == before[i] { waits[i] + 1 } else { 0 }
+      pile = driving.count(it => it.way == car.way and (it.along - car.along).abs() < 60.0)
+      jam = Jam {
+        longest_wait: max(jam.longest_wait, waits[i]),
+        biggest_pile: max(jam.biggest_pile, pile),
+      }
+    }
+  }
+
+  jam
+}
+
+test "cars don't pile up on one spot at a bottleneck, and none is left there" {
+  jam = rush_hour(
+    sketched([
+      (:lane, [(4500, 4000), (1500, 2500), (1000, 7000)]),
+      (:highway, [(3000, 7000), (1000, 2500), (7500, 2000), (7500, 5000)]),
+      (:lane, [(2000, 2500), (2500, 4500)]),
+      (:highway, [(3000, 6000), (4500, 7000), (2000, 7000)]),
+    ]),
+    240,
+  )
+  expect jam.biggest_pile <= 5
+  expect jam.longest_wait < 60
+}
+
+test "a car that's parked beside a queue isn't left there" {
+  jam = rush_hour(
+    sketched([
+      (:lane, [(1500, 5500), (7000, 3000), (2000, 4000)]),
+      (:avenue, [(8000, 4500), (8000, 1000), (6000, 5000)]),
+      (:highway, [(7500, 3000), (6500, 6000)]),
+      (:avenue, [(1500, 5500), (2500, 1500), (7000, 6500)]),
+    ]),
+    240,
+  )
+  expect jam.longest_wait < 60
 }
 
 test "in any town, cars keep to the roads and never jump" (scribbles: Scribbles) {
