@@ -1,4 +1,4 @@
-import ./helpers { crossroads }
+import ./helpers { crossroads, road }
 import ./lots { Address }
 import ./roads { RoadKind }
 import ./routes { Router }
@@ -28,4 +28,43 @@ test "a car that has waited gets its turn, and one that has waited too long push
   (late, waiting) = (car(0, 2700.0, 3), Car { ..car(4, 2839.0, 7), waited: 2.0 })
   expect room_of_first(:lane, [late, waiting]) == 139.0
   expect room_of_first(:lane, [Car { ..late, waited: 7.0 }, car(4, 2900.0, 7)]) == F64.infinity()
+}
+
+test "however long it has waited, a car stays out of a full road that's going to clear" {
+  router = Router(Network(crossroads(each(RoadKind.all), :lane)))
+  lines = Steering(router)
+  turn = each(router.turns)
+  last_in_line = Car {
+    id: 99,
+    way: turn.onto,
+    along: lines.spans[turn.onto].entry,
+    goal: Address { way: turn.onto, along: 2000.0 },
+    is_queuing: true,
+  }
+
+  waiting = Car {
+    ..car(turn.from, lines.spans[turn.from].stop_line - 300.0, turn.onto),
+    waited: each(0.0, 7.0, 1000.0),
+  }
+
+  room = room_ahead([waiting, last_in_line], router.network, lines)[0]
+  expect waiting.along + room < waiting.turn_end(lines) - 150.0
+}
+
+test "a ring of full roads doesn't lock" {
+  corners = [(2000, 2000), (2500, 2000), (2500, 2500), (2000, 2500), (2000, 2000)]
+  router = Router(Network(List.filled_by(4, i => road(:lane, corners[i..i + 2]))))
+  lines = Steering(router)
+  var fleet = List<Car>()
+  for way in 0..8 by 2 {
+    var along = lines.spans[way].entry
+    while along < lines.spans[way].stop_line + lines.through(way, (way + 2) % 8).length() {
+      fleet.push(Car { ..car(way, along, (way + 2) % 8), id: fleet.size, is_queuing: true })
+      along += headway / 2.0
+    }
+  }
+
+  expect room_ahead(fleet, router.network, lines).all(room => room == 0.0)
+  impatient = fleet.map(it => Car { ..it, waited: 7.0 })
+  expect room_ahead(impatient, router.network, lines).any(room => room > headway)
 }

@@ -231,6 +231,15 @@ test "a car that's parked beside a queue isn't left there" {
   expect jam.longest_wait < 60
 }
 
+// Cars that merge may overlap, but only a few at a time.
+test "in any town at rush hour, no pile builds up, and every car gets to move" (
+  scribbles: Scribbles,
+) {
+  set_time_limit(120s)
+  jam = rush_hour(scribbled(scribbles), 180)
+  expect jam.biggest_pile <= 10 and jam.longest_wait < 150
+}
+
 test "in any town, cars keep to the roads and never jump" (scribbles: Scribbles) {
   town = Town(scribbled(scribbles))
   var traffic = filled(town, 3000.0)
