@@ -9,8 +9,8 @@ pub const headway = 195.0
 // After this many seconds at a crossing, it's a car's turn, and cars from other roads hold back.
 const fair_wait = 1.2
 
-// After this many it pushes in, so that a ring of full roads can't lock for good.
-const patience = 6.0
+// After this many it stops giving way, and so does a parked car that wants to pull out.
+pub const patience = 6.0
 
 pub fn room_ahead(fleet: [Car], network: Network, lines: Steering) -> List<F64> {
   // Sorting the cars by the junction that they're heading for saves comparing every pair.
@@ -19,13 +19,16 @@ pub fn room_ahead(fleet: [Car], network: Network, lines: Steering) -> List<F64> 
     if not car.is_parked() { bound_for[network.ways[car.way].to].push(number) }
   }
 
+  heads = leading_cars(fleet, network)
   fleet.map(car => {
     var room = F64.infinity()
     for rival in bound_for[network.ways[car.way].to] {
       room = min(room, room_left_by(fleet[rival], car, network, lines))
     }
 
-    if car.legs.first() is some(next) and car.waited < patience {
+    // It only pushes into a full road to unlock a ring of them. Anywhere else, cars would pile up.
+    is_locked = car.waited >= patience and waits_for_itself(car, fleet, heads)
+    if car.legs.first() is some(next) and not is_locked {
       to_next = car.turn_end(lines) - car.along - lines.spans[next].entry
       for ahead in bound_for[network.ways[next].to] {
         if fleet[ahead].way == next { room = min(room, to_next + fleet[ahead].along - headway) }
@@ -36,11 +39,39 @@ pub fn room_ahead(fleet: [Car], network: Network, lines: Steering) -> List<F64> 
   })
 }
 
+// For each way, the number of its leading car, if it has one.
+fn leading_cars(fleet: [Car], network: Network) -> List<Size?> {
+  var heads = List<Size?>.filled(network.ways.size, none)
+  for number, car in fleet {
+    is_behind = heads[car.way] is some(head) and is_ahead(fleet[head], car)
+    if not car.is_parked() and not is_behind { heads[car.way] = number }
+  }
+
+  heads
+}
+
+// Whether the queues in front of a car lead round to its own way.
+fn waits_for_itself(car: Car, fleet: [Car], heads: [Size?]) -> Bool {
+  var way = car.legs.first() else return false
+  for _ in fleet {
+    if way == car.way { return true }
+    head = fleet[heads[way] else return false]
+    if not head.is_queuing { return false }
+    way = head.legs.first() else return false
+  }
+
+  false
+}
+
+// Both cars are on the same way.
+fn is_ahead(one: Car, other: Car) -> Bool {
+  one.along > other.along or (one.along == other.along and one.id < other.id)
+}
+
 // Both cars are heading for the same junction.
 fn room_left_by(other: Car, car: Car, network: Network, lines: Steering) -> F64 {
   if other.way == car.way {
-    is_ahead = other.along > car.along or (other.along == car.along and other.id < car.id)
-    return if is_ahead { other.along - car.along - headway } else { F64.infinity() }
+    return if is_ahead(other, car) { other.along - car.along - headway } else { F64.infinity() }
   }
 
   to_line = lines.spans[car.way].stop_line - car.along

@@ -77,7 +77,7 @@ pub fn Traffic.advance(edit self, seconds: F64) {
   costs = @costs()
   rooms = giving_way.room_ahead(@fleet, @router.network, @lines)
   for i in 0..@fleet.size {
-    if @fleet[i].rest is some(rest) and rest <= 0.0 and @may_pull_out(@fleet[i]) {
+    if @fleet[i].rest is some(rest) and rest <= 0.0 and @may_pull_out(@fleet[i], -rest) {
       goal = trips.next_goal(@fleet[i].address(), @stops, @router, edit @rng)
       @fleet[i] = @sent_to(@fleet[i], goal, costs)
     } else {
@@ -95,12 +95,14 @@ spec fn goes_on_with_its_trip(before: Car, after: Car, network: Network, costs: 
   }
 }
 
-fn Traffic.may_pull_out(self, car: Car) -> Bool {
-  @fleet.all(
-    other => other.is_parked()
-      or other.way != car.way
-      or (other.along - car.along).abs() > giving_way.headway
-  )
+// A queue may never leave a gap, so a car only waits so long for one.
+fn Traffic.may_pull_out(self, car: Car, waited: F64) -> Bool {
+  waited >= giving_way.patience
+    or @fleet.all(
+      other => other.is_parked()
+        or other.way != car.way
+        or (other.along - car.along).abs() > giving_way.headway
+    )
 }
 
 // The car with its quickest route to a goal. If there's none, it parks to think again.
