@@ -17,6 +17,15 @@ test "a road can be drawn, undone and redone with the keyboard alone" {
   expect road_count(tab) == 1
 }
 
+test "after zooming in, the arrow keys don't take the pen out of sight" {
+  tab = blank_mat()
+  for _ in 0..2 { tab.click("Zoom in") }
+  tab.focus(mat_target)
+  for _ in 0..20 { tab.press("right") }
+  [left, _, width, _] = numbers_in(tab, "#mat", "viewBox") else panic("there's no view box")
+  expect numbers_in(tab, ".nib", "cx") == [11_200.0] and left < 11_200.0 < left + width
+}
+
 test "a stroke is dropped by Escape, by a change of pen, and by an undo" {
   tab = blank_mat()
   stroke(tab, "Lane", [(2000, 2000), (6000, 2000)])
