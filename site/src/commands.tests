@@ -1,5 +1,5 @@
 import test_tabs { css, open_tab }
-import ./helpers { begin_stroke, blank_mat, mat_target, numbers_in, road_count, stroke }
+import ./helpers { are_near, begin_stroke, blank_mat, mat_target, numbers_in, road_count, stroke }
 
 with test_tabs
 
@@ -24,6 +24,37 @@ test "after zooming in, the arrow keys don't take the pen out of sight" {
   for _ in 0..20 { tab.press("right") }
   [left, _, width, _] = numbers_in(tab, "#mat", "viewBox") else panic("there's no view box")
   expect numbers_in(tab, ".nib", "cx") == [11_200.0] and left < 11_200.0 < left + width
+}
+
+test "at any zoom, the keyboard's pen can be seen all the way to each corner" {
+  (zooms, is_down) = each((1, false), (3, true))
+  tab = blank_mat()
+  for _ in 0..zooms { tab.click("Zoom in") }
+  tab.focus(mat_target)
+  if is_down { tab.press("enter") }
+  for (key, presses) in [("left", 36), ("up", 24), ("right", 72), ("down", 48)] {
+    for _ in 0..presses / 12 {
+      for _ in 0..12 { tab.press(key) }
+      (x, y) = (numbers_in(tab, ".nib", "cx")[0], numbers_in(tab, ".nib", "cy")[0])
+      [left, top, width, height] =
+        numbers_in(tab, "#mat", "viewBox") else panic("there's no view box")
+      expect left - 1.0 < x < left + width + 1.0 and top - 1.0 < y < top + height + 1.0
+      expect left > -1.0 and left + width < 14_401.0 and top > -1.0 and top + height < 9601.0
+    }
+  }
+
+  expect numbers_in(tab, ".nib", "cx") + numbers_in(tab, ".nib", "cy") == [14_400.0, 9600.0]
+}
+
+test "the keyboard's pen starts in the part of the mat that's showing" {
+  tab = blank_mat()
+  for _ in 0..2 { tab.click("Zoom in") }
+  stroke(tab, "Move", [(8500, 4800), (6000, 4800)])
+  box = numbers_in(tab, "#mat", "viewBox")
+  tab.focus(mat_target)
+  tab.press("enter")
+  expect box[0] > 7200.0 and numbers_in(tab, "#mat", "viewBox") == box
+  expect are_near(numbers_in(tab, ".nib", "cx"), [9700])
 }
 
 test "a stroke is dropped by Escape, by a change of pen, and by an undo" {
