@@ -41,3 +41,20 @@ pub fn follow(motion: Motion, frame: Vector) {
   (across, down) = extents(frame)
   @shown.follow(motion, across, down, closest)
 }
+
+pub fn middle() -> Vector { Vector(@shown.x * width, @shown.y * height) }
+
+// Moves the mat just enough to show a place, and a little beyond it.
+pub fn bring_into_view(place: Vector) {
+  half = 0.5 / @shown.scale
+  @shown = Zoom.new(
+    @shown.scale,
+    showing(place.x / width, @shown.x, half),
+    showing(place.y / height, @shown.y, half),
+  )
+}
+
+// The new middle of a view that reaches `half` each way. All three are shares of the mat's side.
+fn showing(place: F64, now: F64, half: F64) -> F64 {
+  now.clamp(place - 0.8 * half, place + 0.8 * half).clamp(half, 1.0 - half)
+}

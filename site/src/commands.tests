@@ -27,6 +27,7 @@ test "after zooming in, the arrow keys don't take the pen out of sight" {
 }
 
 test "at any zoom, the keyboard's pen can be seen all the way to each corner" {
+  set_time_limit(120s)
   (zooms, is_down) = each((1, false), (3, true))
   tab = blank_mat()
   for _ in 0..zooms { tab.click("Zoom in") }

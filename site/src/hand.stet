@@ -113,7 +113,7 @@ pub fn cancel(event: PointerEvent) {
 const nib_step = 200.0
 
 pub fn press_key(event: KeyEvent) {
-  here = @nib else Vector(F64(mat.width), F64(mat.height)) / 2.0
+  here = @nib else camera.middle()
   match event.key {
     "ArrowLeft" => move_nib(here + Vector(-nib_step, 0.0))
     "ArrowRight" => move_nib(here + Vector(nib_step, 0.0))
@@ -128,12 +128,17 @@ pub fn press_key(event: KeyEvent) {
 
 fn move_nib(to: Vector) {
   place = Point.near(to).vector()
-  @nib = place
+  show_nib(place)
   if not @trail.is_empty() { reach(place) }
 }
 
-fn lower_or_lift(place: Vector) {
+fn show_nib(place: Vector) {
   @nib = place
+  camera.bring_into_view(place)
+}
+
+fn lower_or_lift(place: Vector) {
+  show_nib(place)
   if @trail.is_empty() {
     reach(place)
   } else if @trail.size == 1 and @rubbed.is_empty() {

@@ -1,5 +1,5 @@
-// Joins roads that brush against each other, as when the corner of one lies on another. Their center
-// lines don't cross, so paving doesn't notice, but on the mat they look joined.
+// Joins roads that brush against each other, as when the corner of one lies on another. Their
+// center lines don't cross, so paving doesn't notice, but on the mat they look joined.
 import ./linking
 import ./mat { Bounds, Point }
 import ./network { Network }
@@ -8,8 +8,8 @@ import ./splicing
 import ./tidying
 import ./track { Track }
 
-// Places that are less than this far apart by road already meet nearby. It allows for the overlap of
-// two highways that cross at the merging angle.
+// Places that are less than this far apart by road already meet nearby. It allows for the overlap
+// of two highways that cross at the merging angle.
 const nearby = 2400.0
 
 // Tidying a join moves roads, which can make a new brush. This limit guarantees that joining ends.
@@ -26,7 +26,10 @@ pub fn join_brushes(edit roads: List<Road>, before: [Road]) -> Int {
     var steps = steps_of(roads)
     for link in brushes(roads, before, steps) {
       // An earlier join may have dealt with this one, or moved its points.
-      if not link.ends().all(end => steps.has(end)) or near(link.start(), steps).has(link.end()) { continue }
+      if not link.ends().all(end => steps.has(end)) or near(link.start(), steps).has(link.end()) {
+        continue
+      }
+
       roads = joined_by(roads, link) else continue
       steps = steps_of(roads)
       joined += 1
