@@ -1,4 +1,6 @@
 import ./asphalt
+import ./helpers { road }
+import ./roads { Road }
 import ./sample
 
 test "trees and ponds keep off the roads and the houses" {
@@ -10,4 +12,13 @@ test "trees and ponds keep off the roads and the houses" {
     expect patches.all(patch => patch.gap_to(point.vector()) > radius)
     expect town.lots.all(lot => lot.house.place.distance_to(point.vector()) > radius + 150.0)
   }
+}
+
+fn square(left: Int, top: Int, side: Int) -> Road {
+  (right, bottom) = (left + side, top + side)
+  road(:lane, [(left, top), (right, top), (right, bottom), (left, bottom), (left, top)])
+}
+
+test "a ring road round a village doesn't dig a second pond on top of the village's" {
+  expect plant(Town([square(3000, 3000, 3000), square(2000, 2000, 5000)])).ponds.size == 1
 }
