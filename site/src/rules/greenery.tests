@@ -22,3 +22,18 @@ fn square(left: Int, top: Int, side: Int) -> Road {
 test "a ring road round a village doesn't dig a second pond on top of the village's" {
   expect plant(Town([square(3000, 3000, 3000), square(2000, 2000, 5000)])).ponds.size == 1
 }
+
+type Shift = Int where -600 <= it <= 600
+
+test "however blocks lie inside each other, no two ponds overlap" (across: Shift, down: Shift) {
+  rings = [
+    square(5000 + across, 3000 + down, 3000),
+    square(4000, 2000, 5000),
+    square(1000, 500, 8600),
+  ]
+  ponds = plant(Town(rings)).ponds.map(pond => pond.vector())
+  expect not ponds.is_empty()
+  for i, pond in ponds {
+    expect ponds[..i].all(other => other.distance_to(pond) > 2.0 * pond_radius)
+  }
+}
