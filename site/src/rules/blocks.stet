@@ -10,6 +10,8 @@ pub fn Block.has(self, place: Vector) -> Bool {
   @bounds.has(Point.near(place)) and shapes.contains(@outline, place)
 }
 
+pub fn Block.area(self) -> F64 { shapes.signed_area(@outline) }
+
 // A walk that always takes the sharpest right turn goes clockwise round a block, or else
 // counterclockwise round the outside of a town.
 pub fn enclosed_by(network: Network) -> List<Block> {

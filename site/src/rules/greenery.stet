@@ -1,6 +1,7 @@
 // Plants trees and digs ponds wherever there's room. A place always gets the same tree, so that a
 // new road only changes the ones that are in its way.
 import random
+import ./blocks { Block }
 import ./ground { Ground }
 import ./lots
 import ./mat { Point }
@@ -20,7 +21,7 @@ pub fn plant(town: Town) -> Greenery {
   ground = Ground(town.network)
   open = seeds().filter(seed => ground.has_room(seed.place, tree_radius + 70.0))
   ponds = town.blocks.filter_map(
-    block => pond_among(open.filter(seed => block.has(seed.place)), town, ground)
+    block => pond_among(open.filter(seed => is_own_ground(seed.place, block, town)), town, ground)
   )
   growing = open.filter(seed => {
     seed.luck < density(town, seed.place)
@@ -51,6 +52,11 @@ fn density(town: Town, place: Vector) -> F64 {
   if town.blocks.any(block => block.has(place)) { return 0.42 }
   wave = (place.x / 950.0 + 1.0).sin() + (place.y / 720.0 + place.x / 2300.0).sin()
   if wave > 1.45 { 0.7 } else { 0.03 }
+}
+
+// A block's outline may go round other blocks, whose ground isn't its own.
+fn is_own_ground(place: Vector, block: Block, town: Town) -> Bool {
+  block.has(place) and town.blocks.all(it => not it.has(place) or it.area() >= block.area())
 }
 
 // A block's pond goes in its middle, if there's a park there beyond the back fences.
