@@ -1,4 +1,5 @@
 // One toy car, and how it moves along its route.
+import ./giving_way
 import ./junctions
 import ./lots { Address }
 import ./network { Network, road_of, way_back }
@@ -16,6 +17,7 @@ pub data Car {
   is_queuing: Bool = false,
   rest: F64? = none,       // While it's parked, the seconds until it sets off.
   waited: F64 = 0.0,       // The seconds that it has spent at this junction.
+  stood: F64 = 0.0,        // The seconds that it has been held up just where it is.
   pulled_over: F64 = 0.0,  // From 0 on the road to 1 at the curb.
 }
 
@@ -34,7 +36,10 @@ pub fn Car.drive(edit self, distance: F64, network: Network, lines: Steering) {
 
   @way = next
   _ = @legs.remove(0)
-  @along = min(lines.spans[next].entry + overrun, lines.spans[next].stop_line)
+
+  // A car that pushes in mustn't land ahead of those that pushed in before it.
+  carried = if @waited >= giving_way.patience { 0.0 } else { overrun }
+  @along = min(lines.spans[next].entry + carried, lines.spans[next].stop_line)
   @waited = 0.0
 }
 

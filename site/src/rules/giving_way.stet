@@ -63,9 +63,10 @@ fn waits_for_itself(car: Car, fleet: [Car], heads: [Size?]) -> Bool {
   false
 }
 
-// Both cars are on the same way.
+// Both cars are on the same way. Of two on one spot, the one that came first leaves first.
 fn is_ahead(one: Car, other: Car) -> Bool {
-  one.along > other.along or (one.along == other.along and one.id < other.id)
+  if one.along != other.along { return one.along > other.along }
+  if one.stood != other.stood { one.stood > other.stood } else { one.id < other.id }
 }
 
 // Both cars are heading for the same junction.

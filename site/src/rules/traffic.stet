@@ -142,6 +142,7 @@ fn step(edit car: Car, seconds: F64, room: F64, router: Router, lines: Steering)
   braking = 90.0 + 5.0 * free
   car.speed = min(car.speed + acceleration * seconds, min(top_speed(car, router, lines), braking))
   car.is_queuing = room < 20.0
+  car.stood = if room == 0.0 { car.stood + seconds } else { 0.0 }
   car.pulled_over = max(car.pulled_over - 3.0 * seconds, 0.0)
   if car.is_queuing and car.along > lines.spans[car.way].stop_line - giving_way.headway {
     car.waited += seconds
