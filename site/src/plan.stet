@@ -2,6 +2,7 @@
 import json { Json }
 import storage
 import extra/undo
+import ./kept_steps
 import ./rules/greenery
 import ./rules/news
 import ./rules/pen
@@ -16,14 +17,17 @@ Plan is Json
 const sample_hint = "It's a long way round between these villages. Draw them a shortcut!"
 const blank_hint = "Pick a pen, and drag across the mat to draw a road."
 
-var history = undo.History<Plan>.new(max_steps: 200)
+// The towns are frozen so that the history is cheap to copy.
+type History = undo.History<Frozen<List<Road>>>
+
+live saved =
+  storage.slot("town", Plan { roads: sample.villages }, on.outside_change: forget_history())
+
+var history = history_before(@saved.value.roads)
 var latest_news: Text? = none
 
 // The numbers of the roads that the last change added, if it was a stroke.
 pub var newest = Set<Size>()
-
-live saved =
-  storage.slot("town", Plan { roads: sample.villages }, on.outside_change: forget_history())
 
 pub live built = Town(@saved.value.roads)
 pub live plants = greenery.plant(@built)
@@ -34,24 +38,41 @@ pub live can_redo = @history.can_redo()
 pub live notice = @latest_news
   else if @saved.value.roads == sample.villages { sample_hint } else { blank_hint }
 
+fn history_before(roads: List<Road>) -> History {
+  var restored = History.new(max_steps: 200)
+  for town in kept_steps.before(roads).reversed() { restored.record(Frozen.of(town)) }
+  restored
+}
+
+// What Undo would bring back, newest first, for as many steps as are kept.
+fn earlier_towns() -> List<List<Road>> {
+  var rest = copy @history, town = Frozen.of(@saved.value.roads), towns = List<List<Road>>()
+  while towns.size < kept_steps.most and rest.undo(edit town) { towns.push(town.value) }
+  towns
+}
+
 // Otherwise Undo would wipe out what was drawn in the other tab.
 fn forget_history() {
   @history.clear()
+  kept_steps.leave_to_another_tab()
   @newest.clear()
   announce("The town was changed in another tab.")
 }
 
 pub fn announce(text: Str) { @latest_news = text }
 
-fn save(plan: Plan) {
-  @saved.set(plan)
+// The town has first claim on the browser's room, and the steps get what's left.
+fn save(roads: List<Road>) {
+  kept_steps.remove()
+  @saved.set(Plan { roads })
+  kept_steps.keep(roads, earlier_towns())
   @newest.clear()
 }
 
 fn change_to(take new_roads: List<Road>) {
   if new_roads == @saved.value.roads { return }
-  @history.record(@saved.value)
-  save(Plan { roads: new_roads })
+  @history.record(Frozen.of(@saved.value.roads))
+  save(new_roads)
 }
 
 pub fn draw(stroke: [Vector], kind: RoadKind) {
@@ -82,15 +103,15 @@ pub fn show_sample() {
 }
 
 pub fn step_back() {
-  var plan = copy @saved.value
-  if not @history.undo(edit plan) { return }
-  save(plan)
+  var town = Frozen.of(@saved.value.roads)
+  if not @history.undo(edit town) { return }
+  save(town.value)
   announce("Undone.")
 }
 
 pub fn step_forward() {
-  var plan = copy @saved.value
-  if not @history.redo(edit plan) { return }
-  save(plan)
+  var town = Frozen.of(@saved.value.roads)
+  if not @history.redo(edit town) { return }
+  save(town.value)
   announce("Redone.")
 }

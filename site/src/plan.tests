@@ -1,5 +1,5 @@
 import test_tabs { BrowserTab, css, open_blank_tab, open_tab }
-import ./helpers { blank_mat, census, mat_target, numbers_in, road_count, stroke }
+import ./helpers { blank_mat, census, mat_target, road_count, stroke }
 
 with test_tabs
 
@@ -32,11 +32,10 @@ test "ten changes can be undone, with reloads in between" {
   expect census(tab) == "131 11 2 1" and tab.is_disabled("Undo")
 }
 
+// The line and the width of each road.
 fn roads_shown(tab: BrowserTab) -> List<Text?> {
-  List.filled_by(
-    road_count(tab),
-    i => tab.attribute(css(".stage .asphalt path:nth-child({i + 1})"), "d"),
-  )
+  paths = List.filled_by(road_count(tab), i => css(".stage .asphalt path:nth-child({i + 1})"))
+  paths.flat_map(path => [tab.attribute(path, "d"), tab.attribute(path, "stroke-width")])
 }
 
 // These tests use the keyboard and a town with no houses, which is far quicker.
@@ -47,25 +46,23 @@ fn keyboard_mat() -> BrowserTab {
   tab
 }
 
-// Draws a short lane on a row of its own, counting from the top of the mat.
-fn draw_row(tab: BrowserTab, row: Int) {
+fn press_all(tab: BrowserTab, keys: [Str]) {
   tab.focus(mat_target)
-  for key in ["1", "up"] { tab.press(key) }
-  to_go = 600 + 600 * row - numbers_in(tab, ".nib", "cy")[0].to_int_clamped(0, 9600)
-  for _ in 0..to_go.abs() / 200 {
-    tab.press(if to_go < 0 { "up" } else { "down" })
-  }
+  for key in keys { tab.press(key) }
+}
 
-  for key in ["enter", "right", "right", "right", "enter", "left", "left", "left"] {
-    tab.press(key)
-  }
+// Draws a short lane that's 600 below the last one, or at the top of the mat if it's the first.
+fn draw_row(tab: BrowserTab) {
+  if road_count(tab) == 0 { press_all(tab, List<Str>.filled(22, "up")) }
+  press_all(tab, [
+    "down", "down", "down", "enter", "right", "right", "right", "enter", "left", "left", "left",
+  ])
 }
 
 type Step = draw | rub_out | clear | undo | redo | reload | reopen
-type Steps = List<(Bool, Step)> where it.size <= 14
+type Steps = List<(Bool, Step)> where it.size <= 12
 
 test "in two tabs, Undo goes back one town at a time, whenever they're reloaded" (steps: Steps) {
-  set_time_limit(120s)
   var tabs: List<BrowserTab> = [keyboard_mat(), open_tab("/")]
 
   // For each tab, the towns that Undo and Redo should bring back, with the next one last.
@@ -77,11 +74,11 @@ test "in two tabs, Undo goes back one town at a time, whenever they're reloaded"
     (own, other) = if is_second { (1, 0) } else { (0, 1) }
     (tab, before) = (tabs[own], roads_shown(tabs[own]))
     match step {
-      :draw => draw_row(tab, number)
-      :rub_out => {
-        tab.focus(mat_target)
-        for key in ["e", "enter", "right", "left", "enter"] { tab.press(key) }
+      :draw => {
+        (pen, arrow) = ("{number % 3 + 1}", ["right", "down", "left", "up"][number % 4])
+        press_all(tab, [pen, "enter", arrow, arrow, arrow, "enter"])
       }
+      :rub_out => press_all(tab, ["e", "enter", "enter"])
       :clear => if not before.is_empty() { tab.click("Blank mat") }
       :undo => if past[own].pop() is some(town) {
         tab.click("Undo")
@@ -125,9 +122,9 @@ test "a reload keeps the ten steps before the town that's showing, however it wa
   set_time_limit(120s)
   tab = keyboard_mat()
   var towns = List<List<Text?>>()
-  for row in 0..14 {
+  for _ in 0..14 {
     towns.push(roads_shown(tab))
-    draw_row(tab, row)
+    draw_row(tab)
   }
 
   for button in ["Undo", "Undo", "Undo", "Undo", "Redo"] { tab.click(button) }
@@ -136,4 +133,72 @@ test "a reload keeps the ten steps before the town that's showing, however it wa
     tab.click("Undo")
     expect roads_shown(tab) == towns[rows] and road_count(tab) == rows
   }
+}
+
+fn size_of(tab: BrowserTab, key: Str) -> Int { tab.stored(:local, key)?.size else 0 }
+
+// Chromium gives a site 5 MB, for its keys and their texts together. About 100 bytes of that are
+// taken by something that a test can't list.
+fn leave_room(tab: BrowserTab, room: Int) {
+  used = 130 + tab.stored_keys(:local).sum(key => key.size + size_of(tab, key))
+  tab.store(:local, "x", "x".repeat(5 * 1024 * 1024 - used - room - 1))
+}
+
+test "when the browser is short of room, the oldest steps go first, and never the town" {
+  set_time_limit(120s)
+  tab = keyboard_mat()
+  for _ in 0..4 { draw_row(tab) }
+
+  // The steps take the room of 0 + 1 + 2 + 3 lanes, and the next stroke wants five more.
+  lane = size_of(tab, "town") / 4
+  (room, fewest_lanes) = each((6 * lane, 0), (3 * lane, 3), (0, 4))
+  leave_room(tab, room)
+  draw_row(tab)
+  expect not tab.screen().contains("couldn't be saved")
+  tab.reload()
+  for lanes in reverse fewest_lanes..5 {
+    expect road_count(tab) == lanes + 1
+    tab.click("Undo")
+  }
+
+  expect road_count(tab) == fewest_lanes and tab.is_disabled("Undo")
+}
+
+test "a town with no room for even one step is still saved" {
+  set_time_limit(120s)
+  tab = keyboard_mat()
+  draw_row(tab)
+  leave_room(tab, size_of(tab, "town"))
+  draw_row(tab)
+  expect tab.stored(:local, "steps") is none and tab.is_enabled("Undo")
+  tab.reload()
+  expect road_count(tab) == 2 and tab.is_disabled("Undo")
+}
+
+test "the town opens when its steps are missing or damaged, and Undo then starts afresh" {
+  tab = keyboard_mat()
+  for _ in 0..2 { draw_row(tab) }
+  (town, steps) = (roads_shown(tab), tab.stored(:local, "steps") else panic("no steps were kept"))
+  damaged: Text? = each(none, "", "[]", steps[..steps.size / 2], steps.replace(`"x":`, `"x":-`))
+  tab.store(:local, "steps", damaged)
+  tab.reload()
+  expect roads_shown(tab) == town and tab.is_disabled("Undo")
+
+  tab.click("Blank mat")
+  tab.reload()
+  tab.click("Undo")
+  expect roads_shown(tab) == town and tab.is_disabled("Undo")
+}
+
+test "Undo doesn't skip a change that this tab never heard of, from a page that keeps no steps" {
+  tab = keyboard_mat()
+  draw_row(tab)
+  tab.store(
+    :local,
+    "town",
+    `{"roads":[{"kind":"lane","points":[{"x":900,"y":900},{"x":2000,"y":950}]}]}`,
+    is_heard: false,
+  )
+  tab.reload()
+  expect roads_shown(tab) == [some("M900 900L2000 950"), some("180")] and tab.is_disabled("Undo")
 }
