@@ -392,3 +392,54 @@ test "in any town, a car stays on its own road when the roads change" (
     }
   }
 }
+
+// A highway oval, with one short lane off it.
+fn racetrack() -> List<Road> {
+  oval = List.filled_by(101, i => {
+    turned = Vector.at_angle(F64(i) * 3.6.to_radians())
+    Vector(7200.0 + 5500.0 * turned.x, 5200.0 + 3300.0 * turned.y)
+  })
+
+  pen.draw(pen.draw([], oval, :highway).roads, through([(7200, 1900), (7200, 800)]), :lane).roads
+}
+
+// The most cars that are within 60 of one spot. A circle that holds the most can be slid until two
+// of them are on its rim, or it's centered on one.
+fn biggest_huddle(traffic: Traffic) -> Int {
+  all = places(traffic)
+  var spots = copy all
+  for a in all {
+    for b in all.filter(it => it != a and it.distance_to(a) <= 120.0) {
+      aside = (3600.0 - (b - a).dot(b - a) / 4.0).abs().sqrt()
+      spots.push(a.toward(b, 0.5) + (b - a).unit().turned_right() * aside)
+    }
+  }
+
+  spots.map(spot => all.count(place => place.distance_to(spot) < 60.001)).max() else 0
+}
+
+test "at rush hour, cars use the whole of a racetrack, and don't pile up in its pit lane" {
+  set_time_limit(120s)
+  town = Town(racetrack())
+  pit_lane = pen.road_at(town.network.roads, Vector(7200.0, 1000.0)) else panic("there's no lane")
+  expect town.network.count(:roundabout) == 1 and town.lots.is_empty()
+
+  var traffic = Traffic { ..Traffic(town), rng: random.new(each(1..=4)) }
+  traffic.fill(800.0)
+  expect traffic.fleet.size == 37
+  for quarter_seconds in 0..4 * 180 {
+    for _ in 0..5 { traffic.advance(0.05) }
+    expect biggest_huddle(traffic) <= 4
+    if quarter_seconds >= 4 * 60 { expect 2 * traffic.demand()[pit_lane] < 37 }
+  }
+}
+
+test "six seconds into a first visit, 17 of the 44 cars head for a new avenue" {
+  var traffic = filled(Town(sample.villages), 1800.0)
+  run(edit traffic, 6)
+  roads = pen.draw(sample.villages, through([(5400, 2600), (9100, 3100)]), :avenue).roads
+  avenue = pen.road_at(roads, Vector(7250.0, 2850.0)) else panic("there's no avenue")
+  traffic = traffic.moved_to(Town(roads))
+  traffic.fill(1800.0)
+  expect (traffic.demand()[avenue], traffic.fleet.size) == (17, 44)
+}
