@@ -46,7 +46,7 @@ test "the sample's shortcut draws some of its cars, and a road to nowhere draws 
   expect figure.to_int() is some(count) and 0 < count < tab.count(css(".car"))
 }
 
-// A car on a lone road heads for its further end, so it has to pass the middle, wherever it starts.
+// A car heads for the furthest of three places, and both of these choose one beyond the gap.
 test "every car that has to cross a gap is counted as heading for the road that fills it" {
   tab = blank_mat()
   tab.click("Quiet")

@@ -13,6 +13,8 @@ const widest_turn = 340.0
 // A car joins a way this far along it, and starts its next turn at the stop line.
 pub data Span { entry: F64, stop_line: F64 }
 
+pub fn Span.length(self) -> F64 { @stop_line - @entry }
+
 pub type Steering { pub readonly spans: List<Span>, turns: Map<Turn, Track> }
 
 pub fn Steering.new(router: Router) -> Steering {

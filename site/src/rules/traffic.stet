@@ -45,7 +45,7 @@ pub fn Traffic.fill(edit self, spacing: F64) {
   while @fleet.size < wanted {
     way = @emptiest_way()
     span = @lines.spans[way]
-    along = span.entry + (span.stop_line - span.entry) * @rng.float()
+    along = span.entry + span.length() * @rng.float()
     @fleet.push(Car {
       id: @next_id,
       way,
@@ -78,7 +78,7 @@ pub fn Traffic.advance(edit self, seconds: F64) {
   rooms = giving_way.room_ahead(@fleet, @router.network, @lines)
   for i in 0..@fleet.size {
     if @fleet[i].rest is some(rest) and rest <= 0.0 and @may_pull_out(@fleet[i], -rest) {
-      goal = trips.next_goal(@fleet[i].address(), @stops, @router, edit @rng)
+      goal = trips.next_goal(@fleet[i].address(), @stops, @router, @lines, edit @rng)
       @fleet[i] = @sent_to(@fleet[i], goal, costs)
     } else {
       step(edit @fleet[i], seconds, rooms[i], @router, @lines)

@@ -162,7 +162,7 @@ test "when a bridge's upper road is erased, its cars don't drop onto the road be
   }
 }
 
-test "cars drive laps of a ring that has nowhere to stop" {
+test "cars drive round a ring that has no stops" {
   ring = road(:highway, [(2000, 1000), (4000, 1000), (4000, 3000), (1000, 1000), (2000, 1000)])
   var traffic = filled(Town([ring]), 9000.0)
   run(edit traffic, 2)
@@ -198,9 +198,10 @@ fn has_a_ring(fleet: [Car]) -> Bool {
   not stuck.is_empty()
 }
 
-fn rush_hour(roads: [Road], seconds: Int) -> Jam {
-  var traffic = filled(Town(roads), 800.0), jam = Jam {}
-  var waits = List.filled(traffic.fleet.size, 0)
+fn rush_hour(roads: [Road], seconds: Int) -> Jam { jam_in(filled(Town(roads), 800.0), seconds) }
+
+fn jam_in(take traffic: Traffic, seconds: Int) -> Jam {
+  var jam = Jam {}, waits = List.filled(traffic.fleet.size, 0)
   for _ in 0..seconds {
     before = traffic.fleet.map(car => car.address())
     run(edit traffic, 1)
@@ -244,8 +245,8 @@ test "a car that's parked beside a queue isn't left there" {
   expect jam.longest_wait < 60
 }
 
-// Each town's one dead end is its only stop, so every car goes up and down a spur that can't hold
-// them all.
+// Each town is given plenty of stops, all at its one dead end, so every car goes up and down a spur
+// that can't hold them all.
 test "in a ring of queues, cars pile up, but leave in the order that they came" {
   small: Strokes = [(:highway, [(10_000, 4100), (14_395, 9600), (7800, 9600), (10_000, 5200)])]
   large: Strokes = [
@@ -257,7 +258,9 @@ test "in a ring of queues, cars pile up, but leave in the order that they came" 
     ),
   ]
 
-  jam = rush_hour(sketched(each(small, large)), 180)
+  var traffic = filled(Town(sketched(each(small, large))), 800.0)
+  traffic.stops = List.filled(100, traffic.stops[0])
+  jam = jam_in(traffic, 180)
   expect jam.had_a_ring and jam.longest_wait < 60
 }
 

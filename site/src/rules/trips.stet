@@ -30,13 +30,35 @@ pub fn place_of(address: Address, network: Network) -> Vector {
   steering.driving_pose(network.ways[address.way], address.along).place
 }
 
-// The furthest of a few stops, since long trips are the ones that a shortcut tempts. On a ring with
-// no stops, a car drives laps.
-pub fn next_goal(from: Address, all: [Address], router: Router, edit rng: Rng) -> Address {
+// A car that can reach fewer stops than this makes up the number with other places.
+const enough_stops = 20
+
+// The furthest of a few stops, since long trips are the ones that a shortcut tempts.
+pub fn next_goal(
+  from: Address,
+  all: [Address],
+  router: Router,
+  lines: Steering,
+  edit rng: Rng,
+) -> Address {
   can_reach = router.reachable(from.way)
+  var places = all.filter(stop => can_reach[stop.way])
+  while places.size < enough_stops { places.push(anywhere(can_reach, lines, edit rng) else from) }
+
   here = place_of(from, router.network)
-  choices = rng.sample(all.filter(stop => can_reach[stop.way]), 3)
-  choices.max_by(stop => place_of(stop, router.network).distance_to(here)) else from
+  rng.sample(places, 3).max_by(stop => place_of(stop, router.network).distance_to(here)) else from
+}
+
+// Any place between the junctions is as likely as another. It's none if the ways have no length.
+fn anywhere(can_reach: [Bool], lines: Steering, edit rng: Rng) -> Address? {
+  lengths = List.filled_by(lines.spans.size, way => if can_reach[way] {
+    lines.spans[way].length()
+  } else {
+    0.0
+  })
+
+  way = try rng.weighted(lengths)
+  Address { way, along: lines.spans[way].entry + lengths[way] * rng.float() }
 }
 
 table seconds_lost_at(kind: JunctionKind) -> F64 {

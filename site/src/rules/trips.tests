@@ -7,7 +7,7 @@ fn goals_from(way: Size, town: Town) -> List<Address> {
   lines = Steering(router)
   (from, all) = (Address { way, along: lines.spans[way].entry }, stops(town, lines))
   var rng = random.new(1)
-  List.filled_by(300, _ => next_goal(from, all, router, edit rng))
+  List.filled_by(300, _ => next_goal(from, all, router, lines, edit rng))
 }
 
 // One house may be the goal of 15% of the trips, and a few houses can share an address.
