@@ -108,3 +108,32 @@ test "at rush hour some of the cars are queuing, but not most" {
   wait(6s)
   expect figures(tab)[1].to_int() is some(count) and 0 < count < tab.count(css(".car")) / 2
 }
+
+// Where each car is and which way it faces, in the order that they're drawn.
+fn placements(tab: BrowserTab) -> List<Text?> {
+  List.filled_by(
+    tab.count(css(".car")),
+    i => tab.attribute(css(":nth-child({i + 1} of .car)"), "transform"),
+  )
+}
+
+test "at rush hour, a lane in the far corner moves no car, and nor do Undo and Redo" {
+  set_time_limit(120s)
+  tab = open_tab("/")
+  tab.set_frame_rate(20)
+  tab.click("Rush hour")
+  wait(5s)
+  tab.click("Pause")
+  before = placements(tab)
+  expect before.size == 93
+
+  stroke(tab, "Lane", [(300, 300), (1500, 300)])
+  drawn = placements(tab)
+  expect drawn.size > 93 and before.all(car => drawn.has(car))
+
+  // The new cars went to the emptiest of the old roads, so they have to stay too.
+  for button in ["Undo", "Redo"] {
+    tab.click(button)
+    expect placements(tab) == drawn
+  }
+}

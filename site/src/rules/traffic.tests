@@ -446,3 +446,27 @@ test "six seconds into a first visit, 17 of the 44 cars head for a new avenue" {
   traffic.fill(1800.0)
   expect (traffic.demand()[avenue], traffic.fleet.size) == (17, 44)
 }
+
+fn poses(traffic: Traffic) -> Map<Int, Pose> {
+  Map.of(traffic.fleet, car => (car.id, traffic.pose_of(car)))
+}
+
+test "a lane in the far corner moves no car, and those that were turning carry on round" {
+  var before = filled(Town(sample.villages), 800.0)
+  run(edit before, 5)
+  turning = before.fleet.filter(car => car.is_turning(before.lines))
+  expect before.fleet.size == 93 and turning.size >= 10
+
+  roads = pen.draw(sample.villages, through([(300, 300), (1500, 300)]), :lane).roads
+  var after = before.moved_to(Town(roads))
+  expect poses(after) == poses(before)
+
+  // The new lane comes last, so the ways keep their numbers.
+  var still_turning = copy turning
+  for _ in 0..200 {
+    after.advance(0.05)
+    still_turning.retain(car => after.fleet[car.id].way != car.legs[0])
+  }
+
+  expect still_turning.is_empty()
+}
