@@ -3,6 +3,7 @@ import ./helpers {
   through,
 }
 import ./mat { Point }
+import ./network { Junction }
 import ./roads { Road, RoadKind }
 import ./steering { Span }
 import ./pen
@@ -469,4 +470,86 @@ test "a lane in the far corner moves no car, and those that were turning carry o
   }
 
   expect still_turning.is_empty()
+}
+
+fn has_junction(network: Network, junction: Junction) -> Bool {
+  network.junctions.any(it => it.point == junction.point and it.arms == junction.arms)
+}
+
+// Whether a car's stretch, the junctions at both ends and any road that it's turning into are as
+// they were.
+fn is_left_alone(car: Car, before: Traffic, after: Network) -> Bool {
+  network = before.router.network
+  way = network.ways[car.way]
+  after.roads.has(network.roads[car.way / 2])
+    and [way.from, way.to].all(end => has_junction(after, network.junctions[end]))
+    and (not car.is_turning(before.lines) or after.roads.has(network.roads[car.legs[0] / 2]))
+}
+
+fn line_of(way: Size, traffic: Traffic) -> List<Vector> {
+  traffic.router.network.ways[way].track.points
+}
+
+test "in any town, a change or its undoing never moves a car whose roads it left alone" (
+  scribbles: Scribbles,
+  last: Scribble,
+  is_undone: Bool,
+) {
+  earlier = scribbled(scribbles)
+  later = after_scribble(earlier, last, scribbles.area)
+  (from, to) = if is_undone { (later, earlier) } else { (earlier, later) }
+  var before = filled(Town(from), 800.0)
+  run(edit before, 3)
+  var after = before.moved_to(Town(to))
+  after.fill(800.0)
+
+  var turning = Map<Int, List<Vector>>()
+  shown = poses(after)
+  for car in before.fleet.filter(it => is_left_alone(it, before, after.router.network)) {
+    expect shown.get(car.id) == before.pose_of(car)
+    if car.is_turning(before.lines) { turning[car.id] = line_of(car.legs[0], before) }
+  }
+
+  // A car that was turning stays in that turn until it has finished it.
+  for _ in 0..60 {
+    for car in after.fleet {
+      onto = turning.get(car.id) else continue
+      if car.is_turning(after.lines) {
+        expect line_of(car.legs[0], after) == onto
+      } else {
+        expect line_of(car.way, after) == onto
+        _ = turning.swap_remove(car.id)
+      }
+    }
+
+    after.advance(0.05)
+  }
+}
+
+test "a bridge that appears while cars are turning leaves each on the road that it came by" {
+  joined =
+    sketched([(:highway, [(2000, 4800), (12_000, 4800)]), (:lane, [(7200, 2000), (7200, 4800)])])
+
+  var before = Traffic(Town(joined))
+  for turn in before.router.turns {
+    length = before.lines.through(turn.from, turn.onto).length()
+    for share in [0.01, 0.5, 0.99] {
+      before.fleet.push(Car {
+        id: before.fleet.size,
+        way: turn.from,
+        along: before.lines.spans[turn.from].stop_line + share * length,
+        legs: [turn.onto],
+        goal: Address { way: turn.onto, along: 1500.0 },
+      })
+    }
+  }
+
+  came_by = before.fleet.map(car => before.router.network.ways[car.way].kind)
+  var after =
+    before.moved_to(Town(pen.draw(joined, through([(7200, 4800), (7200, 7600)]), :lane).roads))
+  expect after.router.network.count(:bridge) == 1
+  for _ in 0..400 {
+    expect after.fleet.map(car => after.router.network.ways[car.way].kind) == came_by
+    after.advance(0.05)
+  }
 }
