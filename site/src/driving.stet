@@ -30,7 +30,7 @@ task follow_the_roads {
   restart on plan.built.network.roads
 
   @flow = @flow.moved_to(plan.built)
-  @flow.fill(@level.spacing)
+  @flow.top_up(@level.spacing)
 }
 
 task drive {
@@ -42,6 +42,7 @@ task drive {
 
     // A hidden tab gets no frames, so a long gap counts as a short one.
     @flow.advance(min(now - last_frame, 50.0) / 1000.0)
+    @flow.retire_spare_cars(@level.spacing)
     last_frame = now
   }
 }

@@ -136,4 +136,9 @@ test "at rush hour, a lane in the far corner moves no car, and nor do Undo and R
     tab.click(button)
     expect placements(tab) == drawn
   }
+
+  // Without the lane they're spare, so two cars leave when their trips end.
+  tab.click("Undo")
+  tab.click("Drive")
+  expect drawn.size == 95 and test_tabs.becomes_true(20s, () => figures(tab)[0] == "93")
 }

@@ -1,4 +1,5 @@
-// The last few steps to undo, which the browser keeps beside the town so that they outlast a reload.
+// The last few steps to undo, which the browser keeps beside the town so that they outlast a
+// reload.
 import fnv
 import json { Json }
 import ./rules/roads { Road }

@@ -72,6 +72,16 @@ pub spec fn has_quickest_route(car: Car, network: Network, costs: [Cost]) -> Boo
   }
 }
 
+// The first leg is the one that it's turning into, and the rest are the quickest from there.
+pub spec fn has_quickest_route_after_its_turn(car: Car, network: Network, costs: [Cost]) -> Bool {
+  next = car.legs.first() else return false
+  if next == car.goal.way {
+    car.legs.size == 1
+  } else {
+    routes.is_quickest(network, costs, next, car.goal.way, car.legs[1..])
+  }
+}
+
 pub spec fn is_bound_for_its_goal(car: Car) -> Bool {
   car.is_parked() or (car.legs.last() else car.way) == car.goal.way
 }

@@ -64,6 +64,12 @@ pub fn Track.spaced(self, spacing: F64) -> List<Vector> {
   List.filled_by(steps + 1, i => @place_at(@length() * F64(i) / F64(steps)))
 }
 
+// Whether two tracks have the same points, but for rounding.
+pub fn Track.lies_on(self, other: Track) -> Bool {
+  @points.size == other.points.size
+    and every i, point in @points { point.distance_to(other.points[i]) < 1.0 }
+}
+
 // Where a track comes closest to a place: how far along it that is, and how far off the place is.
 pub data Approach { along: F64, gap: F64 }
 

@@ -139,11 +139,10 @@ test "whichever trips they're on, cars keep their places and goals when a shortc
   for i, car in after.fleet {
     (from, to) = (after.pose_of(car).place, trips.place_of(car.goal, town.network))
 
-    // A car that was turning starts its turn again, and only a new junction pushes anything aside.
-    stood = trips.on_the_straight(before.fleet[i].address(), before.lines)
-    for (now, earlier) in [(car.address(), stood), (car.goal, before.fleet[i].goal)] {
-      place = trips.place_of(now, town.network)
-      was = trips.place_of(earlier, before.router.network)
+    // Only a new junction pushes anything aside.
+    earlier = before.fleet[i]
+    old_goal = trips.place_of(earlier.goal, before.router.network)
+    for (place, was) in [(from, before.pose_of(earlier).place), (to, old_goal)] {
       is_in_the_way =
         town.network.roads[shortcut].ends().any(end => end.vector().distance_to(was) < 500.0)
       expect place.distance_to(was) < if is_in_the_way { 500.0 } else { 2.0 }
@@ -501,7 +500,7 @@ test "in any town, a change or its undoing never moves a car whose roads it left
   var before = filled(Town(from), 800.0)
   run(edit before, 3)
   var after = before.moved_to(Town(to))
-  after.fill(800.0)
+  after.top_up(800.0)
 
   var turning = Map<Int, List<Vector>>()
   shown = poses(after)
@@ -552,4 +551,51 @@ test "a bridge that appears while cars are turning leaves each on the road that 
     expect after.fleet.map(car => after.router.network.ways[car.way].kind) == came_by
     after.advance(0.05)
   }
+}
+
+// One car, halfway from the west arm of a crossing to the south one, and bound for a lane beyond
+// that.
+fn turning_south() -> Traffic {
+  var traffic =
+    Traffic(Town(crossroads(:lane, :lane) + [road(:lane, [(4000, 7000), (7000, 7000)])]))
+  along = traffic.lines.spans[0].stop_line + traffic.lines.through(0, 7).length() / 2.0
+  goal = Address { way: 8, along: 2000.0 }
+  traffic.fleet.push(Car { id: 0, way: 0, along, legs: [7, 8], goal })
+  traffic
+}
+
+test "a turning car finishes its turn, and then takes the quickest route from there" {
+  var before = turning_south()
+  before.fleet[0] = Car {
+    ..before.fleet[0],
+    legs: [7, 8, 9, 6, 5],
+    goal: Address { way: 5, along: 2000.0 },
+  }
+
+  // From the stop line, it would now turn left instead. A third road makes the bend a crossing.
+  roads = before.router.network.roads + [road(:lane, [(4000, 7000), (3000, 7000)])]
+  after = before.moved_to(Town(roads))
+  expect poses(after) == poses(before) and after.fleet[0].legs == [7, 10, 11, 6, 5]
+}
+
+test "a turning car whose goal is cut off or rubbed out still finishes its turn" {
+  before = turning_south()
+  cut_off = road(:lane, [(5000, 7000), (7000, 7000)])
+  var after = before.moved_to(Town(crossroads(:lane, :lane) + each([], [cut_off])))
+  expect poses(after) == poses(before)
+  while after.fleet[0].way == 0 { after.advance(0.05) }
+  expect after.fleet[0].way == 7
+}
+
+test "spare cars all leave, but only once they've parked" {
+  var traffic = filled(Town(crossroads(:lane, :lane)), 1000.0)
+  run(edit traffic, 1)
+  for _ in 0..1200 {
+    before = copy traffic.fleet
+    traffic.retire_spare_cars(3000.0)
+    expect before.all(car => car.is_parked() or traffic.fleet.has(car))
+    traffic.advance(0.05)
+  }
+
+  expect traffic.fleet.size == 4
 }
