@@ -177,3 +177,42 @@ test "a small block is drawn as four lots that fill it, each with its house" {
   // Half a lane, and a hair more, comes off each side.
   expect are_near([area.sqrt()], [1004])
 }
+
+test "the news says when a roundabout becomes a bridge, and not when a bridge is simply built" {
+  tab = blank_mat()
+  stroke(tab, "Highway", [(2000, 4800), (12_000, 4800)])
+  stroke(tab, "Lane", [(7200, 2000), (7200, 4800)])
+  expect census(tab) == "0 0 1 0"
+  stroke(tab, "Lane", [(7200, 4800), (7200, 7600)])
+  expect census(tab) == "0 0 0 1"
+  expect notice(tab).starts_with(
+    "New lane, adding 1 bridge. A roundabout became a bridge, where cars can't turn any more."
+  )
+
+  for _ in 0..2 { tab.click("Undo") }
+  stroke(tab, "Lane", [(7200, 2000), (7200, 7600)])
+  expect census(tab) == "0 0 0 1"
+  expect notice(tab)
+    == "New lane, adding 1 bridge. Close a loop of lanes or avenues, and houses move in."
+}
+
+test "the news says when the eraser leaves a bridge where there was a roundabout" {
+  tab = blank_mat()
+  stroke(tab, "Highway", across)
+  stroke(tab, "Lane", down)
+  stroke(tab, "Lane", [(7500, 1500), (5000, 4000)])
+  expect census(tab) == "0 0 1 0"
+  stroke(tab, "Eraser", [(6500, 2500)])
+  expect notice(tab)
+    == "Rubbed out 1 stretch of road. A roundabout became a bridge, where cars can't turn any more."
+}
+
+test "tracing too little of a stretch with another pen says to trace all of it" {
+  tab = blank_mat()
+  stroke(tab, "Lane", [(2000, 4800), (12_000, 4800)])
+  town = tab.stored(:local, "town")
+  stroke(tab, "Avenue", [(2000, 4800), (5000, 4800)])
+  expect notice(tab) == "That's only part of a stretch. Trace the whole stretch to change its kind."
+  stroke(tab, "Lane", [(2000, 4800), (5000, 4800)])
+  expect notice(tab) == "There's a road there already." and tab.stored(:local, "town") == town
+}
