@@ -88,8 +88,9 @@ pub fn draw(stroke: [Vector], kind: RoadKind) {
 }
 
 pub fn erase(numbers: Set<Size>) {
+  before = copy @built
   change_to(pen.erase(@saved.value.roads, numbers))
-  announce("Rubbed out {numbers.size.with_noun("stretch", "stretches")} of road.")
+  announce(news.of_rubbing(numbers.size, before, @built))
 }
 
 pub fn clear() {

@@ -44,6 +44,10 @@ pub fn of_stroke(kind: RoadKind, drawn: Drawn, before: Town, after: Town) -> Tex
   sentences
 }
 
+pub fn of_rubbing(stretches: Int, _before: Town, _after: Town) -> Text {
+  "Rubbed out {stretches.with_noun("stretch", "stretches")} of road."
+}
+
 // A list such as "2 crossings, 1 bridge and 9 houses", which leaves out what there's none of.
 fn counted(things: [(Int, Str, Str)]) -> Text {
   var phrases = List<Text>()

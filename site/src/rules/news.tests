@@ -1,0 +1,53 @@
+import ./helpers { Scribbles, Strokes, rubbed_by, sketched, through, trail_of }
+
+// Whether there's now a bridge, this close to where there was a crossing or a roundabout.
+fn has_a_bridge_within(reach: F64, before: Town, after: Town) -> Bool {
+  bridges = after.network.junctions.filter(
+    it => it.kind == :bridge
+      and not before.network.junctions.any(was => was.kind == :bridge and was.point == it.point)
+  )
+
+  before.network.junctions.any(
+    was => was.kind is :crossing | :roundabout
+      and bridges.any(it => it.point.vector().distance_to(was.point.vector()) <= reach)
+  )
+}
+
+// Fusing two junctions moves one by up to 400.
+test "in any town, the news says so just when a junction has become a bridge" (
+  scribbles: Scribbles,
+) {
+  var before = Town([])
+  for scribble in scribbles.strokes {
+    roads = copy before.network.roads
+    (after, told) = if scribble.tool.paves is some(kind) {
+      drawn = pen.draw(roads, trail_of(scribble, scribbles.area), kind) catch _ { continue }
+      town = Town(drawn.roads)
+      (town, of_stroke(kind, drawn, before, town))
+    } else {
+      rubbed = rubbed_by(roads, scribble, scribbles.area)
+      town = Town(pen.erase(roads, rubbed))
+      (town, of_rubbing(rubbed.size, before, town))
+    }
+
+    is_told = told.contains("cars can't turn any more")
+    if has_a_bridge_within(0.0, before, after) { expect is_told }
+    if is_told { expect has_a_bridge_within(400.0, before, after) }
+    before = after
+  }
+}
+
+test "tracing any small part of a stretch says how to change it, unless the pen is its own" {
+  (street, kind) = (each(RoadKind.all), each(RoadKind.all))
+  (from, length) = (each(2000, 5000, 7000), each(400, 2500))
+
+  // The stroke may also cross a road of another kind, which it doesn't trace.
+  others: Strokes = each([], [(each(RoadKind.all), [(6000, 2000), (6000, 7000)])])
+  roads = sketched([(street, [(1000, 4800), (13_000, 4800)])] + others)
+  _ = pen.draw(roads, through([(from, 4830), (from + length, 4780)]), kind) catch refusal {
+    expect of_refusal(refusal).contains("Trace the whole stretch") == (kind != street)
+    return
+  }
+
+  panic("the stroke wasn't refused")
+}
