@@ -1,13 +1,16 @@
 // The sentences that tell someone what their stroke did, and why a junction is what it is.
 import ./junctions { JunctionKind }
-import ./network { Junction }
+import ./network { Junction, Network }
 import ./pen { Drawn, Refusal }
 import ./roads { RoadKind }
+import ./survey
+import ./tidying
 import ./town { Town }
 
 pub table of_refusal(refusal: Refusal) -> Str {
   :too_short     => "That's too short for a road. Try a longer stroke."
   :already_there => "There's a road there already."
+  :partly_traced => "That's only part of a stretch. Trace the whole stretch to change its kind."
   :too_tangled   => "That's too tangled to make one street. Try it in shorter strokes."
 }
 
@@ -36,6 +39,7 @@ pub fn of_stroke(kind: RoadKind, drawn: Drawn, before: Town, after: Town) -> Tex
     "New {kind.name}, adding {gained}."
   }
 
+  sentences += of_lost_turns(before.network, after.network)
   if not mended.is_empty() { sentences += " {mended}." }
   if after.lots.is_empty() {
     sentences += " Close a loop of lanes or avenues, and houses move in."
@@ -44,8 +48,38 @@ pub fn of_stroke(kind: RoadKind, drawn: Drawn, before: Town, after: Town) -> Tex
   sentences
 }
 
-pub fn of_rubbing(stretches: Int, _before: Town, _after: Town) -> Text {
+pub fn of_rubbing(stretches: Int, before: Town, after: Town) -> Text {
   "Rubbed out {stretches.with_noun("stretch", "stretches")} of road."
+    + of_lost_turns(before.network, after.network)
+}
+
+// A sentence to add, about the crossings and roundabouts that have become bridges, if any have.
+fn of_lost_turns(before: Network, after: Network) -> Text {
+  bridges = after.junctions.filter(it => it.kind == :bridge)
+  lost = bridges.filter_map(it => kind_before(it, before, after)).filter(kind => kind != :bridge)
+  if lost.is_empty() { return "" }
+  if lost is [kind] {
+    return " A {kind.name} became a bridge, where cars can't turn any more."
+  }
+
+  listed = counted([
+    (lost.count(kind => kind == :crossing), "crossing", "crossings"),
+    (lost.count(kind => kind == :roundabout), "roundabout", "roundabouts"),
+  ])
+
+  " {listed} became bridges, where cars can't turn any more."
+}
+
+// What a junction used to be, if three or more roads met there. Tidying may have moved it a little.
+fn kind_before(junction: Junction, before: Network, after: Network) -> JunctionKind? {
+  place = junction.point.vector()
+  origins = before.junctions.filter(was => {
+    was.arms.size >= 3
+      and was.point.vector().distance_to(place) < tidying.shortest_link
+      and (was.point == junction.point or survey.ends_at(after.roads, was.point) < 3)
+  })
+
+  origins.min_by(was => was.point.vector().distance_to(place))?.kind
 }
 
 // A list such as "2 crossings, 1 bridge and 9 houses", which leaves out what there's none of.

@@ -1,4 +1,4 @@
-import ./helpers { Scribbles, Strokes, rubbed_by, sketched, through, trail_of }
+import ./helpers { Scribbles, Strokes, crossroads, road, rubbed_by, sketched, through, trail_of }
 
 // Whether there's now a bridge, this close to where there was a crossing or a roundabout.
 fn has_a_bridge_within(reach: F64, before: Town, after: Town) -> Bool {
@@ -35,6 +35,42 @@ test "in any town, the news says so just when a junction has become a bridge" (
     if is_told { expect has_a_bridge_within(400.0, before, after) }
     before = after
   }
+}
+
+test "repaving a street as a highway tells of each junction that it bridges" {
+  (sides, sentence) = each(
+    ([RoadKind.lane][..], "A crossing became a bridge"),
+    ([RoadKind.lane, :avenue, :lane][..], "2 crossings and 1 roundabout became bridges"),
+  )
+
+  street = [(1000, 4000), (13_000, 4000)]
+  var all: Strokes = [(:avenue, street)]
+  for i, kind in sides {
+    all.push((kind, [(4000 + 3000 * i, 1000), (4000 + 3000 * i, 7000)]))
+  }
+
+  before = Town(sketched(all))
+  drawn = pen.draw(before.network.roads, through(street), :highway)
+  expect of_stroke(:highway, drawn, before, Town(drawn.roads))
+    .contains(". {sentence}, where cars can't turn any more. ")
+}
+
+test "a junction that's moved as it becomes a bridge is told of, but not one that just goes" {
+  highway = [
+    road(:highway, [(1000, 4000), (3700, 4000)]),
+    road(:highway, [(3700, 4000), (7000, 4000)]),
+  ]
+  joined = Network(highway + [road(:lane, [(3700, 1000), (3700, 4000)])])
+  bridged = Network(crossroads(:highway, :lane))
+  expect of_lost_turns(joined, bridged).starts_with(" A roundabout became a bridge")
+
+  beside = crossroads(:highway, :lane)[1..] + [
+    road(:highway, [(1000, 4000), (3700, 4000)]),
+    road(:highway, [(3700, 4000), (4000, 4000)]),
+    road(:lane, [(3700, 1000), (3700, 4000)]),
+  ]
+
+  expect of_lost_turns(Network(beside), bridged) == ""
 }
 
 test "tracing any small part of a stretch says how to change it, unless the pen is its own" {

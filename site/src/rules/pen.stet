@@ -10,7 +10,7 @@ import ./tidying
 import ./track { Track }
 import ./vector { Vector }
 
-pub type Refusal = too_short | already_there | too_tangled
+pub type Refusal = too_short | already_there | partly_traced | too_tangled
 
 // The roads after a stroke, and how many ends and stretches were mended on the way.
 pub data Drawn { roads: List<Road>, trimmed: Int, joined: Int, repaved: Int, linked: Int }
@@ -48,7 +48,9 @@ pub fn draw(before: [Road], stroke: [Vector], kind: RoadKind) -> Drawn {
   }
 
   if repaved == 0 and not covers_new_ground(roads, before) {
-    fail if only_traces { Refusal.already_there } else { Refusal.too_short }
+    if not only_traces { fail Refusal.too_short }
+    if traces_another_kind(before, line, kind) { fail Refusal.partly_traced }
+    fail Refusal.already_there
   }
 
   Drawn { roads, trimmed, joined, repaved, linked }
@@ -60,6 +62,12 @@ fn covers_new_ground(roads: [Road], before: [Road]) -> Bool {
   changed = roads.filter(road => not before.has(road))
   places = changed.flat_map(road => Track(road.line()).spaced(strokes.spacing / 2.0))
   places.any(place => centers.all(center => center.approach(place).gap > 5.0))
+}
+
+// Whether any of a line runs along a road of another kind, and along none of the pen's own.
+fn traces_another_kind(roads: [Road], line: Track, kind: RoadKind) -> Bool {
+  survey.alongside(roads, line, kind)
+    != survey.alongside(roads.filter(road => road.kind == kind), line, kind)
 }
 
 // Gives the pen's kind to each stretch that the stroke traces, and returns how many changed. A lane

@@ -11,7 +11,8 @@ import ./vector { Vector }
 // A dead end that sticks out less than this from a junction wasn't meant.
 const overshoot = 520.0
 
-const shortest_link = 400.0
+// Two junctions that are closer than this are made into one.
+pub const shortest_link = 400.0
 
 // How far from a stroke its tidying reaches. The rest of the town is left as it is.
 const reach = 750.0
