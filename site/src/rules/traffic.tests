@@ -288,6 +288,16 @@ test "in any town, cars keep to the roads and never jump" (scribbles: Scribbles)
   }
 }
 
+test "a car doesn't hop across a road that folds back on itself" {
+  doubling_back = [(0, 0), (0, 2200), (0, 1100), (0, 5500), (0, 0)]
+  var traffic = filled(Town(sketched([(:highway, doubling_back)])), 3000.0)
+  for _ in 0..120 {
+    before = places(traffic)
+    traffic.advance(0.05)
+    for i, place in places(traffic) { expect place.distance_to(before[i]) < 300.0 }
+  }
+}
+
 // A car parked at the very ends of every way, just short of them, and every 400 between.
 fn parked_everywhere(roads: [Road]) -> Traffic {
   var traffic = Traffic(Town(roads))
