@@ -111,8 +111,7 @@ pub fn Car.pose(self, network: Network, lines: Steering) -> Pose {
   }
 
   way = network.ways[@way]
-  pose = steering.driving_pose(way, @along)
-  Pose { ..pose, place: pose.beside(@pulled_over * (F64(way.kind.half_width) / 2.0 + 35.0)) }
+  steering.driving_pose(way, @along, aside: @pulled_over * (F64(way.kind.half_width) / 2.0 + 35.0))
 }
 
 // Whether any of the car is on the deck of a bridge.

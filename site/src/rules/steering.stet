@@ -31,9 +31,10 @@ pub fn Steering.through(self, from: Size, onto: Size) -> read Track {
   @turns.get(Turn { from, onto }) else panic("a car is taking a turn that isn't allowed")
 }
 
-pub fn driving_pose(way: Way, along: F64) -> Pose {
-  center = way.track.pose_at(along)
-  Pose { ..center, place: center.beside(F64(way.kind.half_width) / 2.0) }
+// `aside` is how far a car has pulled over from the middle of its side of the road.
+pub fn driving_pose(way: Way, along: F64, aside: F64 = 0.0) -> Pose {
+  place = way.track.place_beside(along, F64(way.kind.half_width) / 2.0 + aside)
+  Pose { ..way.track.pose_at(along), place }
 }
 
 // Whether a way starts at a bridge that its road goes through with no need to steer.

@@ -42,6 +42,14 @@ pub fn Track.pose_at(self, distance: F64) -> Pose {
   Pose { place: @place_at(distance), heading: heading.unit() }
 }
 
+// The place to the right of the track. Where the track folds back on itself, this draws in and
+// comes out on the other side, instead of hopping across.
+pub fn Track.place_beside(self, distance: F64, rightward: F64) -> Vector {
+  (from, to) = (max(distance - 30.0, 0.0), min(distance + 30.0, @length()))
+  if to <= from { return @place_at(distance) }
+  @place_at(distance) + (@place_at(to) - @place_at(from)).turned_right() * (rightward / (to - from))
+}
+
 pub fn Track.between(self, from: F64, to: F64) -> Track {
   var points: List<Vector> = [@place_at(from)]
   for i, point in @points {
