@@ -90,7 +90,7 @@ aside h2 { margin: 0; font-size: 1rem; font-weight: 700 }
   .toolbar button { padding-inline: 0.45rem }
   .toolbar button span { position: absolute; width: 1px; overflow: hidden; clip-path: inset(50%) }
   h1 { padding-inline: 0.7rem; font-size: 0.95rem }
-  .notice { height: 3.6rem; font-size: 0.85rem }
+  .notice { height: 4.6rem; font-size: 0.85rem }
 }
 
 @page { size: landscape; margin: 10mm }
