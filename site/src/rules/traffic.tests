@@ -148,6 +148,11 @@ test "whichever trips they're on, cars keep their places and goals when a shortc
       expect place.distance_to(was) < if is_in_the_way { 500.0 } else { 2.0 }
     }
 
+    // A car that's already turning out of its village has to go on that way.
+    is_leaving = car.is_turning(after.lines)
+      and not is_in_a_village(town.network.ways[car.legs[0]].track.end().place)
+    if is_leaving { continue }
+
     changes_village = is_in_a_village(from) and is_in_a_village(to) and changes_side(from, to)
     if changes_village and has_a_northern_end(from, to) { expect car.roads_ahead().has(shortcut) }
   }
