@@ -40,6 +40,9 @@ pub fn Bounds.around(points: [Point]) -> Bounds {
   bounds
 }
 
+pub fn Bounds.width(self) -> Int { @right - @left }
+pub fn Bounds.height(self) -> Int { @bottom - @top }
+
 pub fn Bounds.has(self, point: Point) -> Bool {
   @left <= point.x <= @right and @top <= point.y <= @bottom
 }

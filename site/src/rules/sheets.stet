@@ -35,9 +35,10 @@ fn area_of(row: Int, column: Int, count: PerSide) -> Bounds {
   }
 }
 
-fn name_of(row: Int, column: Int) -> Text { "{"ABCDEF"[row..row + 1]}{column + 1}" }
+pub fn letter_of(row: Int) -> Str { "ABCDEFGHIJKLMNOPQRST"[row..row + 1] }
+pub fn name_of(row: Int, column: Int) -> Text { "{letter_of(row)}{column + 1}" }
 
-fn neighbors_of(row: Int, column: Int, count: PerSide) -> Text {
+pub fn neighbors_of(row: Int, column: Int, count: Int) -> Text {
   var sides = List<Text>()
   if column > 0 { sides.push("← {name_of(row, column - 1)}") }
   if row > 0 { sides.push("↑ {name_of(row - 1, column)}") }
