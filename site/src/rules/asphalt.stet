@@ -107,6 +107,26 @@ pub fn clears_road(corners: [Point], road: Road, road_bounds: Bounds) -> Bool {
   true
 }
 
+// The same for a rectangle and many patches, which is quick where they're far away.
+pub fn clears_all(area: Bounds, all: [Patch]) -> Bool {
+  claim if result {
+    every patch in all { is_off(area.corners(), patch) }
+  }
+
+  corners = area.corners()
+  bounds = Bounds.around(corners)
+  for patch in all {
+    patch_bounds = Bounds.around([patch.from, patch.to])
+    if bounds.is_apart_from(patch_bounds, patch.radius) {
+      proof apart_is_off(corners, bounds, patch, patch_bounds)
+    } else if not clears(corners, patch) {
+      return false
+    }
+  }
+
+  true
+}
+
 proof fn apart_is_off(corners: [Point], bounds: Bounds, patch: Patch, patch_bounds: Bounds) {
   require every corner in corners { bounds.has(corner) }
   require patch_bounds.has(patch.from), patch_bounds.has(patch.to)

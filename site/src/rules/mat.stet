@@ -43,6 +43,15 @@ pub fn Bounds.around(points: [Point]) -> Bounds {
 pub fn Bounds.width(self) -> Int { @right - @left }
 pub fn Bounds.height(self) -> Int { @bottom - @top }
 
+pub fn Bounds.corners(self) -> List<Point> {
+  [
+    Point { x: @left, y: @top },
+    Point { x: @right, y: @top },
+    Point { x: @right, y: @bottom },
+    Point { x: @left, y: @bottom },
+  ]
+}
+
 pub fn Bounds.has(self, point: Point) -> Bool {
   @left <= point.x <= @right and @top <= point.y <= @bottom
 }
