@@ -1,8 +1,7 @@
 // The dialog that prints the town. Its preview is the very thing that goes to the printer, where
 // printing.css gives each sheet a page.
 import widgets/dialog
-import ./picture/scenery { Scenery }
-import ./picture/streets { Bridges }
+import ./picture/scenery { StillTown }
 import ./plan
 import ./rules/mat
 import ./rules/roads { RoadKind }
@@ -55,8 +54,7 @@ view Paper(sheet: Sheet) {
       viewBox="{@area.left} {@area.top} {@area.right - @area.left} {@area.bottom - @area.top}"
       aria-hidden="true"
     >
-      <Scenery town={plan.built} plants={plan.plants} area={@area}/>
-      <Bridges network={plan.built.network}/>
+      <StillTown town={plan.built} plants={plan.plants} area={@area}/>
     </svg>
     <figcaption><b>{sheet.name}</b><span>{sheet.neighbors}</span></figcaption>
   </figure>

@@ -41,3 +41,11 @@ test "the grass is green until ink is to be saved" {
   tab.click("Leave the grass white, to save ink")
   expect tab.count(css(".saves-ink .grass")) == 4
 }
+
+test "a sheet leaves out the roads and bridges that are far from it" {
+  tab = preview()
+  tab.click("36 sheets")
+  (corner, by_bridge) = (".paper:nth-child(1)", ".paper:nth-child(29)")
+  expect 0 < tab.count(css("{corner} .asphalt path")) < tab.count(css(".stage .asphalt path")) / 2
+  expect (tab.count(css("{corner} .bridge")), tab.count(css("{by_bridge} .bridge"))) == (0, 1)
+}

@@ -4,35 +4,37 @@ import ../rules/lots { Lot }
 import ../rules/mat { Bounds, Point }
 import ../rules/town { Town }
 import ./paths
-import ./streets { Streets }
+import ./sight
+import ./streets { Bridges, Streets }
 
-// The houses and trees that are well outside `area` are left out.
+// The town as it's printed, without cars.
+pub view StillTown(town: Town, plants: Greenery, area: Bounds = mat.whole) {
+  <Scenery town={town} plants={plants} area={area}/>
+  <Bridges network={town.network} area={area}/>
+}
+
+// Whatever is well outside `area` is left out.
 pub view Scenery(town: Town, plants: Greenery, area: Bounds = mat.whole) {
-  live shown = town.lots.filter(lot => reaches(Point.near(lot.house.place), area))
+  live shown = town.lots.filter(lot => sight.reaches([Point.near(lot.house.place)], area))
 
   <rect class="grass" width={mat.width} height={mat.height} rx="220"/>
   <rect class="stitches" x="90" y="90" width={mat.width - 180} height={mat.height - 180} rx="150"/>
-  for number, block in town.blocks key number {
+  for number, block in town.blocks.filter(it => not area.is_apart_from(it.bounds, 0)) key number {
     <path class="block" d={paths.line(block.outline)}/>
   }
   for lot in @shown key Point.near(lot.house.place) {
     <path class="lot lawn-{whim(lot) % 3}" d={paths.polygon(lot.corners)}/>
   }
-  for pond in plants.ponds key pond { <use class="pond" href="#pond" x={pond.x} y={pond.y}/> }
-  <Streets network={town.network}/>
+  for pond in plants.ponds.filter(it => sight.reaches([it], area)) key pond { <use class="pond" href="#pond" x={pond.x} y={pond.y}/> }
+  <Streets network={town.network} area={area}/>
   for lot in @shown key Point.near(lot.house.place) {
     <g class="house paint-{whim(lot) % 5}" transform={paths.placement(lot.house)}>
       <use href="#house-{design(town, lot)}"/>
     </g>
   }
-  for tree in plants.trees {
-    if not reaches(tree.point, area) { continue }
+  for tree in plants.trees.filter(it => sight.reaches([it.point], area)) {
     <use class="tree" href="#tree-{tree.variety}" x={tree.point.x} y={tree.point.y}/>
   }
-}
-
-fn reaches(point: Point, area: Bounds) -> Bool {
-  not area.is_apart_from(Bounds.around([point]), 600)
 }
 
 // A number that looks random, and stays the same for as long as the house stays where it is.

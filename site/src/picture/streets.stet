@@ -1,26 +1,35 @@
 // Draws roads a layer at a time, so that their asphalt runs together where they meet.
+import ../rules/mat { Bounds }
 import ../rules/network { Junction, Network, way_back }
 import ../rules/roads { RoadKind, sidewalk }
 import ../rules/track { Track }
 import ./paths
+import ./sight
 
-pub view Streets(network: Network) {
-  <g class="sidewalks"><Surface network={network} margin={sidewalk}/></g>
-  <g class="asphalt"><Surface network={network} margin={0}/></g>
-  for number, road in network.roads key number {
-    if marked_part(network, 2 * number) is some(part) { <Markings line={part} kind={road.kind}/> }
+// The roads that are well outside `area` are left out. The rest are drawn whole, so that their
+// dashes fall in the same places on every sheet.
+pub view Streets(network: Network, area: Bounds) {
+  live shown = sight.part_of(network, area)
+
+  <g class="sidewalks"><Surface network={network} shown={@shown} margin={sidewalk}/></g>
+  <g class="asphalt"><Surface network={network} shown={@shown} margin={0}/></g>
+  for number in @shown.roads {
+    if marked_part(network, 2 * number) is some(part) {
+      <Markings line={part} kind={network.roads[number].kind}/>
+    }
   }
-  for junction in network.junctions key junction.point {
+  for junction in @shown.junctions key junction.point {
     if junction.kind == :roundabout { <Island junction={junction}/> }
     if junction.kind == :crossing { <path class="zebra" d={zebras(network, junction)}/> }
   }
 }
 
-view Surface(network: Network, margin: Int) {
-  for number, road in network.roads key number {
+view Surface(network: Network, shown: sight.Part, margin: Int) {
+  for number in shown.roads {
+    road = network.roads[number]
     <path d={paths.line(road.line())} stroke-width={2 * (road.kind.half_width + margin)}/>
   }
-  for junction in network.junctions key junction.point {
+  for junction in shown.junctions key junction.point {
     <circle cx={junction.point.x} cy={junction.point.y} r={paved_radius(junction) + margin}/>
   }
 }
@@ -52,8 +61,8 @@ view Island(junction: Junction) {
 }
 
 // These are drawn apart from the streets, so that cars can pass between the two.
-pub view Bridges(network: Network) {
-  for junction in network.junctions key junction.point {
+pub view Bridges(network: Network, area: Bounds = mat.whole) {
+  for junction in sight.part_of(network, area).junctions key junction.point {
     if deck(network, junction) is some((line, kind)) {
       (center, width) = (paths.line(line.points), 2 * kind.half_width)
       <g class="bridge">
