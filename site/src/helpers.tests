@@ -1,5 +1,7 @@
 // Steps and questions for the page tests, in the mat's own units.
-import test_tabs { BrowserTab, css, open_tab }
+import json
+import test_tabs { BrowserTab, css, open_blank_tab, open_tab }
+import ./rules/helpers { Strokes, sketched }
 
 pub const mat_target = css("#mat")
 
@@ -39,4 +41,28 @@ pub fn numbers_in(tab: BrowserTab, selector: Str, name: Str) -> List<F64> {
 // A pixel is about 15 units wide.
 pub fn are_near(found: [F64], wanted: [Int]) -> Bool {
   found.size == wanted.size and every i in 0..found.size { found[i].is_near(F64(wanted[i]), 20.0) }
+}
+
+// Opens the page on a town of straight strokes, with no pointer's rounding in it.
+pub fn town_of(strokes: Strokes) -> BrowserTab {
+  tab = open_blank_tab()
+  tab.store(:local, "town", `{"roads":` + json.encode(sketched(strokes)) + "}")
+  tab.visit("/")
+  tab.click("Pause")
+  tab
+}
+
+pub fn open_print(tab: BrowserTab, size: Str) {
+  tab.click("Print")
+  tab.click(size)
+}
+
+pub fn summary(tab: BrowserTab) -> Text { tab.texts(css("#chosen"))[0] }
+
+// The names of the sheets that would be printed, in order.
+pub fn printed(tab: BrowserTab) -> Text {
+  tab.set_printing(true)
+  names = tab.texts(css(".play-page .name")).join(" ")
+  tab.set_printing(false)
+  names
 }

@@ -3,7 +3,13 @@
 .saves-ink { --grass: white; --fence: #84c262 }
 
 @media screen {
-  .printing { width: min(44rem, 100vw - 1rem); max-width: none }
+  /* It's hung from the top, or a longer sentence would move the sheets under a finger. */
+  .printing { width: min(44rem, 100vw - 1rem); max-width: none; margin-top: 1rem }
+  .pages { display: none }
+  #printed-size { margin: 0.75rem 0 }
+  #refusal { color: var(--primary-text); font-weight: 600 }
+  .verdict { min-height: 2lh; margin: 0.5rem 0 }
+  .verdict p { margin: 0 }
   .segmented { flex-wrap: wrap }
   .sheets { display: grid; grid-template-columns: repeat(var(--per-side), 1fr); gap: 4px; width: min(100%, 75dvh); margin: 1rem auto }
   .paper { box-shadow: 0 1px 3px #0005 }

@@ -1,41 +1,94 @@
-// The dialog that prints the town. Its preview is the very thing that goes to the printer, where
-// printing.css gives each sheet a page.
+// The dialog that prints the town. For the whole mat, its preview is the very thing that goes to
+// the printer, where printing.css gives each sheet a page. A play size has pages of its own.
 import widgets/dialog
+import ./picture/paths
 import ./picture/scenery { StillTown }
 import ./plan
+import ./play_pages { PlayPage }
+import ./print_choices
+import ./rules/batch { Batch }
 import ./rules/mat
+import ./rules/play_sizes { PlaySize }
 import ./rules/roads { RoadKind }
 import ./rules/sheets { PerSide, Sheet }
 
 const choices: List<PerSide> = [1, 2, 3, 4, 6]
 
-var per_side: PerSide = 2
 var saves_ink = false
 
 pub view PrintDialog(on.close) {
   <dialog.Dialog class="printing light" aria-label="Print your town" on.close={on.close()}>
-    <div class="settings stack">
-      <h2>"Print your town"</h2>
-      <div class="segmented" role="group" aria-label="Number of sheets">
-        for choice in choices {
-          <button aria-pressed={@per_side == choice} on.click={@per_side = choice}>
-            {(choice * choice).with_noun("sheet", "sheets")}
-          </button>
+    <div class="settings stack"><h2>"Print your town"</h2><Sizes/></div>
+    <div class.saves-ink={@saves_ink}>
+      match print_choices.layout {
+        :whole_mat(per_side) => <WholeMat per_side={per_side}/>
+        :play(size) => if print_choices.chosen is some(chosen) {
+          <ForPlay key={size} chosen={chosen}/>
         }
-      </div>
-      <p id="printed-size">{size_of(@per_side)}</p>
-    </div>
-    <div class="sheets" class.saves-ink={@saves_ink} style.--per-side={@per_side}>
-      for sheet in sheets.cut(@per_side) { <Paper sheet={sheet}/> }
+      }
     </div>
     <div class="settings row">
       <label>
         <input type="checkbox" checked={edit @saves_ink}/>"Leave the grass white, to save ink"
       </label>
       <button class="end" on.click={on.close()}>"Close"</button>
-      <button class="primary" autofocus on.click={Window.print()}>"Print these"</button>
+      <button
+        class="primary"
+        autofocus
+        disabled={print_choices.chosen?.refusal() is not none}
+        on.click={Window.print()}
+      >
+        "Print these"
+      </button>
     </div>
   </dialog.Dialog>
+}
+
+view Sizes() {
+  <div class="segmented" role="group" aria-label="Number of sheets">
+    for choice in choices {
+      <button
+        aria-pressed={print_choices.layout == :whole_mat(choice)}
+        on.click={print_choices.set_layout(:whole_mat(choice))}
+      >
+        {(choice * choice).with_noun("sheet", "sheets")}
+      </button>
+    }
+  </div>
+  <div class="segmented" role="group" aria-label="Play sizes">
+    for size in PlaySize.all {
+      <button
+        aria-pressed={print_choices.layout == :play(size)}
+        on.click={print_choices.set_layout(:play(size))}
+      >
+        {size.label}
+      </button>
+    }
+  </div>
+}
+
+view WholeMat(per_side: PerSide) {
+  <p class="settings" id="printed-size">{size_of(per_side)}</p>
+  <div class="sheets" style.--per-side={per_side}>
+    for sheet in sheets.cut(per_side) { <Paper sheet={sheet}/> }
+  </div>
+}
+
+view ForPlay(chosen: Batch) {
+  <div class="settings">
+    <p id="printed-size">"Lanes will be {chosen.size.lane_mm()} mm wide."</p>
+    <div class="verdict" role="status">
+      <p id="chosen">{chosen.summary()}</p>
+      if chosen.refusal() is some(sentence) { <p id="refusal">{sentence}</p> }
+    </div>
+  </div>
+  <div class="pages">
+    if chosen.refusal() is some(sentence) {
+      <p>{sentence}</p>
+    } else {
+      for cell in chosen.cells key cell { <PlayPage size={chosen.size} cell={cell}/> }
+    }
+  </div>
 }
 
 fn size_of(count: PerSide) -> Text {
@@ -50,10 +103,7 @@ view Paper(sheet: Sheet) {
   live area = sheet.area
 
   <figure class="paper">
-    <svg
-      viewBox="{@area.left} {@area.top} {@area.right - @area.left} {@area.bottom - @area.top}"
-      aria-hidden="true"
-    >
+    <svg viewBox={paths.view_box(@area)} aria-hidden="true">
       <StillTown town={plan.built} plants={plan.plants} area={@area}/>
     </svg>
     <figcaption><b>{sheet.name}</b><span>{sheet.neighbors}</span></figcaption>

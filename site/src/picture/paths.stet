@@ -1,5 +1,5 @@
 // The text of SVG's attributes.
-import ../rules/mat { Point }
+import ../rules/mat { Bounds, Point }
 import ../rules/track { Pose }
 import ../rules/vector { Vector }
 
@@ -14,3 +14,5 @@ pub fn placement(pose: Pose) -> Text {
   degrees = pose.heading.angle().to_degrees()
   "translate({pose.place.x.round()} {pose.place.y.round()}) rotate({degrees.round() + 0.0})"
 }
+
+pub fn view_box(area: Bounds) -> Text { "{area.left} {area.top} {area.width()} {area.height()}" }
