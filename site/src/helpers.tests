@@ -66,3 +66,10 @@ pub fn printed(tab: BrowserTab) -> Text {
   tab.set_printing(false)
   names
 }
+
+pub fn drag_sheets(tab: BrowserTab, from: Str, to: Str) {
+  tab.hover(from)
+  tab.pointer_down()
+  tab.hover(to)
+  tab.pointer_up()
+}

@@ -7,14 +7,16 @@
   .printing { width: min(44rem, 100vw - 1rem); max-width: none; margin-top: 1rem }
   .pages { display: none }
   #printed-size { margin: 0.75rem 0 }
-  #refusal { color: var(--primary-text); font-weight: 600 }
-  .verdict { min-height: 2lh; margin: 0.5rem 0 }
-  .verdict p { margin: 0 }
+  .stack { --gap: 0.5rem }
   .segmented { flex-wrap: wrap }
   .sheets { display: grid; grid-template-columns: repeat(var(--per-side), 1fr); gap: 4px; width: min(100%, 75dvh); margin: 1rem auto }
   .paper { box-shadow: 0 1px 3px #0005 }
   figcaption { position: absolute; top: 0; left: 0; margin: 0; padding: 0 0.3rem; background: white; color: var(--ink); font-size: 0.7rem }
   figcaption span { display: none }
+}
+
+@media screen and (max-width: 30rem) {
+  .printing { padding: 0.75rem 0.5rem }
 }
 
 @media print {

@@ -11,6 +11,7 @@ import ./rules/mat
 import ./rules/play_sizes { PlaySize }
 import ./rules/roads { RoadKind }
 import ./rules/sheets { PerSide, Sheet }
+import ./sheet_picker { SheetPicker }
 
 const choices: List<PerSide> = [1, 2, 3, 4, 6]
 
@@ -76,11 +77,10 @@ view WholeMat(per_side: PerSide) {
 
 view ForPlay(chosen: Batch) {
   <div class="settings">
-    <p id="printed-size">"Lanes will be {chosen.size.lane_mm()} mm wide."</p>
-    <div class="verdict" role="status">
-      <p id="chosen">{chosen.summary()}</p>
-      if chosen.refusal() is some(sentence) { <p id="refusal">{sentence}</p> }
-    </div>
+    <p id="printed-size">
+      "Lanes will be {chosen.size.lane_mm()} mm wide. Tap a sheet to add or drop it, or drag across a rectangle."
+    </p>
+    <SheetPicker chosen={chosen}/>
   </div>
   <div class="pages">
     if chosen.refusal() is some(sentence) {

@@ -25,7 +25,9 @@ pub view Scenery(town: Town, plants: Greenery, area: Bounds = mat.whole) {
   for lot in @shown key Point.near(lot.house.place) {
     <path class="lot lawn-{whim(lot) % 3}" d={paths.polygon(lot.corners)}/>
   }
-  for pond in plants.ponds.filter(it => sight.reaches([it], area)) key pond { <use class="pond" href="#pond" x={pond.x} y={pond.y}/> }
+  for pond in plants.ponds.filter(it => sight.reaches([it], area)) key pond {
+    <use class="pond" href="#pond" x={pond.x} y={pond.y}/>
+  }
   <Streets network={town.network} area={area}/>
   for lot in @shown key Point.near(lot.house.place) {
     <g class="house paint-{whim(lot) % 5}" transform={paths.placement(lot.house)}>

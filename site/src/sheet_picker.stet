@@ -1,0 +1,107 @@
+// The whole town under a play size's grid, where sheets are chosen.
+import extra/gestures
+import ./picture/paths
+import ./picture/scenery { StillTown }
+import ./plan
+import ./print_choices
+import ./rules/batch { Batch }
+import ./rules/choices
+import ./rules/mat
+import ./rules/play_sizes { Cell, Line, PlaySize }
+import ./rules/sheets
+
+// `to` is none until the pointer has gone to another sheet.
+data Drag { from: Cell, to: Cell? = none }
+
+// Give it a new key for each size.
+pub view SheetPicker(chosen: Batch) {
+  var pointers = gestures.Pointers.new()
+  var drag: Drag? = none
+
+  live size = chosen.size
+
+  // A drag is only shown until it's let go, so that no pages are drawn on the way.
+  live shown = if @drag is some(Drag { from, to: some(to) }) {
+    Batch(@size, choices.rectangle(@size, from, to), print_choices.of_town)
+  } else {
+    chosen
+  }
+
+  live lit = Set.of(@shown.cells)
+
+  // A second finger drops the drag, and leaves the browser to zoom.
+  fn press(event: PointerEvent) {
+    if event.button != 0 { return }
+    @pointers.press(event)
+    @drag = if @pointers.count() == 1 { Drag { from: cell_under(event, @size) } } else { none }
+  }
+
+  fn move(event: PointerEvent) {
+    if @pointers.move(event) is none { return }
+    cell = cell_under(event, @size)
+    if edit @drag is some(it) and (cell != it.from or it.to is not none) { it.to = cell }
+  }
+
+  fn lift(event: PointerEvent) {
+    @pointers.lift(event)
+    Drag { from, to } = @drag.take() else return
+    match to {
+      some(corner) => print_choices.choose_rectangle(@size, from, corner)
+      none => print_choices.toggle(@size, from)
+    }
+  }
+
+  fn cancel(event: PointerEvent) {
+    @pointers.cancel(event)
+    @drag = none
+  }
+
+  <div class="picker" style.--per-side={@size.per_side}>
+    <div class="numbers" aria-hidden="true">
+      for column in 1..=@size.per_side { <span>"{column}"</span> }
+    </div>
+    <div class="letters" aria-hidden="true">
+      for row in 0..@size.per_side { <span>{sheets.letter_of(row)}</span> }
+    </div>
+    <div class="map">
+      <svg viewBox={paths.view_box(mat.whole)} aria-hidden="true">
+        <StillTown town={plan.built} plants={plan.plants}/>
+      </svg>
+      <div
+        id="grid"
+        role="group"
+        aria-label="Sheets to print"
+        on.pointerdown={press(event)}
+        on.pointermove={move(event)}
+        on.pointerup={lift(event)}
+        on.pointercancel={cancel(event)}
+      >
+        for cell in @size.cells() key cell {
+          <button class="plain" aria-label={cell.name()} aria-pressed={@lit.has(cell)}></button>
+        }
+      </div>
+    </div>
+  </div>
+  <div class="verdict">
+    <div role="status">
+      <p id="chosen">{@shown.summary()}</p>
+      if @shown.refusal() is some(sentence) {
+        <p id="refusal">{sentence}</p>
+      } else if print_choices.is_by_hand {
+        <p class="muted">"This choice stays as it is when the roads change."</p>
+      } else {
+        <p class="muted">"This choice follows the roads."</p>
+      }
+    </div>
+    <button on.click={print_choices.follow_town(@size)}>"Just the town"</button>
+  </div>
+}
+
+// A drag that leaves the grid keeps to the nearest sheet.
+fn cell_under(event: PointerEvent, size: PlaySize) -> Cell {
+  Cell { row: line_at(event.y / event.height, size), column: line_at(event.x / event.width, size) }
+}
+
+fn line_at(share: F64, size: PlaySize) -> Line {
+  (share * F64(size.per_side)).floor().to_int_clamped(0, size.per_side - 1)
+}
