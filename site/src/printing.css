@@ -6,7 +6,7 @@
   /* It's hung from the top, or a longer sentence would move the sheets under a finger. */
   .printing { width: min(44rem, 100vw - 1rem); max-width: none; margin-top: 1rem }
   .pages { display: none }
-  #printed-size { margin: 0.75rem 0 }
+  #printed-size { margin: 0.75rem 0 0 }
   .stack { --gap: 0.5rem }
   .segmented { flex-wrap: wrap }
   .sheets { display: grid; grid-template-columns: repeat(var(--per-side), 1fr); gap: 4px; width: min(100%, 75dvh); margin: 1rem auto }

@@ -77,9 +77,7 @@ view WholeMat(per_side: PerSide) {
 
 view ForPlay(chosen: Batch) {
   <div class="settings">
-    <p id="printed-size">
-      "Lanes will be {chosen.size.lane_mm()} mm wide. Tap a sheet to add or drop it, or drag across a rectangle."
-    </p>
+    <p id="printed-size">"Lanes will be {chosen.size.lane_mm()} mm wide."</p>
     <SheetPicker chosen={chosen}/>
   </div>
   <div class="pages">

@@ -1,3 +1,9 @@
+/* The hint about keys takes the other's place while the keyboard is on the grid. */
+.hints { display: grid; margin: 0 0 0.5rem }
+.hints span { grid-area: 1 / 1 }
+#grid-keys, .hints:has(+ .picker :focus-visible) .by-pointer { visibility: hidden }
+.hints:has(+ .picker :focus-visible) #grid-keys { visibility: visible }
+
 .picker {
   display: grid;
   grid-template: ". numbers" auto "letters map" auto / auto minmax(0, 1fr);
@@ -30,6 +36,7 @@
 #grid button { min-width: 0; min-height: 0; padding: 0; border-radius: 0; box-shadow: inset 0 0 0 0.5px #3d3128aa; transition: none }
 #grid [aria-pressed="true"] { background: none }
 #grid [aria-pressed="false"] { background: #2b262099 }
+#grid :focus-visible { z-index: 1; outline: 3px solid white; outline-offset: -1px; box-shadow: 0 0 0 4px var(--ink) }
 
 .verdict { display: flex; align-items: start; gap: 0.75rem; min-height: 3lh; margin: 0.75rem 0 0.25rem }
 .verdict div { flex: 1 }

@@ -163,3 +163,37 @@ test "a second finger or a canceled touch chooses nothing" {
   tab.tap("A1")
   expect lit_count(tab) == 1
 }
+
+fn press_all(tab: BrowserTab, keys: [Str]) {
+  for key in keys { tab.press(key) }
+}
+
+test "the keyboard does all that a pointer does, and the grid is one stop for Tab" {
+  tab = one_lane()
+  expect not tab.is_visible(css("#grid-keys"))
+  press_all(tab, ["tab", "tab"])
+  expect tab.is_focused("G3") and tab.is_visible(css("#grid-keys"))
+  press_all(tab, ["up", "enter", "down", "right", "right", "right", "space"])
+  expect printed(tab) == "F3 G3 G4 G5"
+
+  tab.focus("G6")
+  press_all(tab, ["shift+up", "shift+up", "shift+left", "shift+down"])
+  expect printed(tab) == "F5 F6 G5 G6"
+  tab.focus("F5")
+  press_all(tab, ["right", "shift+right"])
+  expect printed(tab) == "F6 F7"
+
+  tab.focus("F7")
+  press_all(tab, ["tab", "enter"])
+  expect tab.is_focused("Just the town") and printed(tab) == "G3 G4 G5 G6"
+}
+
+test "the arrows stop at the grid's edges, whichever size came before" {
+  tab = one_lane()
+  tab.click("O15")
+  press_all(tab, ["right", "down"])
+  expect tab.is_focused("O15")
+  tab.click("Game pieces")
+  press_all(tab, ["tab", "tab", "tab", "left", "left", "up", "up", "up", "up", "up"])
+  expect tab.is_focused("A1")
+}
