@@ -7,13 +7,12 @@ import ./plan
 import ./play_pages { PlayPage }
 import ./print_choices
 import ./rules/batch { Batch }
+import ./rules/choices
 import ./rules/mat
 import ./rules/play_sizes { PlaySize }
 import ./rules/roads { RoadKind }
 import ./rules/sheets { PerSide, Sheet }
 import ./sheet_picker { SheetPicker }
-
-const choices: List<PerSide> = [1, 2, 3, 4, 6]
 
 var saves_ink = false
 
@@ -47,7 +46,7 @@ pub view PrintDialog(on.close) {
 
 view Sizes() {
   <div class="segmented" role="group" aria-label="Number of sheets">
-    for choice in choices {
+    for choice in choices.whole_mat_sides {
       <button
         aria-pressed={print_choices.layout == :whole_mat(choice)}
         on.click={print_choices.set_layout(:whole_mat(choice))}

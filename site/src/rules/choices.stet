@@ -1,11 +1,24 @@
 // The size to print at, and which sheets are chosen at each play size.
+import json { Json }
 import ./play_sizes { Cell, PlaySize }
 import ./sheets { PerSide }
 
+// The whole mat can be printed with this many sheets along each side.
+pub const whole_mat_sides: List<PerSide> = [1, 2, 3, 4, 6]
+
 pub type Layout = whole_mat(PerSide) | play(PlaySize)
+pub Layout is Json
 
 // A size that isn't in `by_hand` follows the town.
 pub data Choices { layout: Layout = :whole_mat(2), by_hand: Map<PlaySize, Set<Cell>> = Map() }
+pub Choices is Json
+
+// Reads what the browser has kept. It's none if that's damaged, or has a choice that isn't offered.
+pub fn from_text(text: Str) -> Choices? {
+  kept = try json.try_decode<Choices>(text)
+  if kept.layout is :whole_mat(per_side) and not whole_mat_sides.has(per_side) { return none }
+  if kept.by_hand.all((size, cells) => cells.all(cell => size.has(cell))) { kept } else { none }
+}
 
 pub fn Choices.chosen(self, size: PlaySize, of_town: [Cell]) -> Set<Cell> {
   claim every cell: Cell {

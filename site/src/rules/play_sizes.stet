@@ -1,4 +1,5 @@
 // The sizes that are big enough to play on. Each cuts the whole mat into a fixed grid of sheets.
+import json { Json }
 import ./mat { Bounds, Point }
 import ./roads { RoadKind }
 import ./sheets
@@ -14,8 +15,11 @@ pub table PlaySize | label: Str    | per_side: Int | units_per_mm: Int {
   wide_roads       | "Wide roads"  | 20            | 3
 }
 
+pub PlaySize is Json
+
 // A sheet's place in its grid, counted from the top left.
 pub data Cell { row: Line, column: Line }
+pub Cell is Json
 pub type Line = Int where 0 <= it < 20
 
 pub fn Cell.name(self) -> Text { sheets.name_of(@row, @column) }
