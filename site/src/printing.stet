@@ -6,6 +6,7 @@ import ./picture/scenery { StillTown }
 import ./plan
 import ./play_pages { PlayPage }
 import ./print_choices
+import ./print_guide { Guide }
 import ./rules/batch { Batch }
 import ./rules/choices
 import ./rules/mat
@@ -15,6 +16,7 @@ import ./rules/sheets { PerSide, Sheet }
 import ./sheet_picker { SheetPicker }
 
 var saves_ink = false
+var has_guide = true
 
 pub view PrintDialog(on.close) {
   <dialog.Dialog class="printing light" aria-label="Print your town" on.close={on.close()}>
@@ -31,6 +33,9 @@ pub view PrintDialog(on.close) {
       <label>
         <input type="checkbox" checked={edit @saves_ink}/>"Leave the grass white, to save ink"
       </label>
+      if print_choices.layout is :play(_) {
+        <label><input type="checkbox" checked={edit @has_guide}/>"Print the guide"</label>
+      }
       <button class="end" on.click={on.close()}>"Close"</button>
       <button
         class="primary"
@@ -83,6 +88,7 @@ view ForPlay(chosen: Batch) {
     if chosen.refusal() is some(sentence) {
       <p>{sentence}</p>
     } else {
+      if @has_guide { <Guide chosen={chosen}/> }
       for cell in chosen.cells key cell { <PlayPage size={chosen.size} cell={cell}/> }
     }
   </div>
