@@ -22,5 +22,5 @@ footer { grid-area: foot; display: flex; align-items: center; gap: 5mm }
 .seams { fill: none; stroke: black }
 text { stroke: white; stroke-width: 0.45em; stroke-linejoin: round; paint-order: stroke; font-weight: 700; text-anchor: middle; dominant-baseline: central }
 
-.bar { flex: none; width: 100mm; height: 5mm }
+.bar { flex: none; width: 100mm; height: 5mm; overflow: visible }
 .bar path { stroke: black; stroke-width: 0.3 }
