@@ -30,14 +30,8 @@ view Surface(network: Network, shown: sight.Part, margin: Int) {
     <path d={paths.line(road.line())} stroke-width={2 * (road.kind.half_width + margin)}/>
   }
   for junction in shown.junctions key junction.point {
-    <circle cx={junction.point.x} cy={junction.point.y} r={paved_radius(junction) + margin}/>
+    <circle cx={junction.point.x} cy={junction.point.y} r={junction.paved_radius() + margin}/>
   }
-}
-
-// An avenue that ends at a lane mustn't bulge out of the lane's far side.
-fn paved_radius(junction: Junction) -> Int {
-  if junction.kind != :crossing { return junction.radius }
-  junction.arms.map(arm => arm.kind.half_width).sorted()[junction.arms.size - 2]
 }
 
 view Markings(line: Track, kind: RoadKind) {

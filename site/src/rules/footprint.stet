@@ -1,10 +1,13 @@
 // Finds the town's sheets: those whose own part holds any road, sidewalk, junction or lot.
 import ./asphalt { Patch }
 import ./mat { Point }
+import ./network { Junction, Radius }
 import ./overlap { keeps_away }
 import ./play_sizes { Cell, PlaySize }
-import ./roads { sidewalk }
+import ./roads { Road, RoadKind, sidewalk }
+import ./shapes
 import ./town { Town }
+import ./vector { Vector }
 
 // Half the width of the line that's drawn round a lot.
 const fence = 7
@@ -33,17 +36,20 @@ pub fn sheets_of(town: Town, size: PlaySize) -> List<Cell> {
   found
 }
 
-// No place in the shape is on a road, a junction or their sidewalks, or on the fence of a lot.
+// No place in the shape is on a road, a junction or their sidewalks, or on the fence of a lot. An
+// avenue's first and last pieces have square ends, so this only covers a lane's width of those.
 spec fn is_bare(corners: [Point], town: Town) -> Bool {
   opaque
 
   (every road in town.network.roads {
     every end in 1..road.points.size {
-      keeps_away(corners, road.points[end - 1], road.points[end], road.kind.half_width + 40)
+      is_square = road.kind == :avenue and (end == 1 or end == road.points.size - 1)
+      reach = 40 + if is_square { 90 } else { road.kind.half_width }
+      keeps_away(corners, road.points[end - 1], road.points[end], reach)
     }
   })
     and (every junction in town.network.junctions {
-      keeps_away(corners, junction.point, junction.point, junction.radius + 40)
+      keeps_away(corners, junction.point, junction.point, junction.paved_radius() + 40)
     })
     and (every lot in town.lots {
       every i, corner in lot.corners {
@@ -56,31 +62,76 @@ spec fn is_bare(corners: [Point], town: Town) -> Bool {
 fn patches_of(town: Town) -> List<Patch> {
   claim has_all_of(result, town)
 
-  var all = town.network.junctions.map(junction => with_sidewalk(asphalt.disc_of(junction)))
+  var all = town.network.junctions.map(disc_of)
   for road in town.network.roads {
-    for end in 1..road.points.size { all.push(with_sidewalk(asphalt.patch_of(road, end))) }
+    for end in 1..road.points.size { all.push(piece_of(road, end)) }
   }
 
   for lot in town.lots {
-    for side in 0..lot.corners.size { all.push(fence_of(lot.corners, side)) }
+    for side in 0..lot.corners.size { all.push(side_of(lot.corners, side, fence)) }
+  }
+
+  all + town.network.roads.filter(road => road.kind == :avenue).flat_map(square_ends)
+}
+
+fn disc_of(junction: Junction) -> Patch {
+  Patch { from: junction.point, to: junction.point, radius: junction.paved_radius() + sidewalk }
+}
+
+// A patch is round at its ends. Where an avenue stops at a lane, that would reach across the lane
+// to a sheet of bare grass, so those pieces are narrowed, and `square_ends` has the rest of them.
+fn piece_of(road: Road, end: Size) -> Patch {
+  is_square = road.kind == :avenue and (end == 1 or end == road.points.size - 1)
+  kind = if is_square { RoadKind.lane } else { road.kind }
+  Patch { ..asphalt.patch_of(road, end), radius: kind.half_width + sidewalk }
+}
+
+// The outlines of a road's first and last pieces, and the bends that join them to the rest.
+fn square_ends(road: Road) -> List<Patch> {
+  reach = road.kind.half_width + sidewalk
+  var all = List<Patch>()
+  for points in [road.points, road.points.reversed()] {
+    (end, bend) = (points[0].vector(), points[1].vector())
+    aside = (bend - end).unit().turned_right() * F64(reach)
+    corners = on_the_mat([end - aside, end + aside, bend + aside, bend - aside])
+
+    // A radius of 1 makes up for rounding the corners.
+    for side in 0..corners.size { all.push(side_of(corners, side, 1)) }
+    if points.size > 2 {
+      all.push(Patch { from: points[1], to: points[1], radius: reach })
+    }
   }
 
   all
 }
 
-fn with_sidewalk(patch: Patch) -> Patch { Patch { ..patch, radius: patch.radius + sidewalk } }
+fn on_the_mat(shape: [Vector]) -> List<Point> {
+  edges = mat.whole.corners().map(corner => corner.vector())
+  var kept: List<Vector> = shape
+  for i, corner in edges {
+    kept = shapes.clipped(kept, corner, (edges[(i + 1) % 4] - corner).turned_right())
+  }
 
-fn fence_of(corners: [Point], side: Size) -> Patch {
-  Patch { from: corners[side], to: corners[(side + 1) % corners.size], radius: fence }
+  kept.map(Point.near)
+}
+
+fn side_of(corners: [Point], side: Size, radius: Radius) -> Patch {
+  Patch { from: corners[side], to: corners[(side + 1) % corners.size], radius }
 }
 
 spec fn has_all_of(all: [Patch], town: Town) -> Bool {
-  (every junction in town.network.junctions { all.has(with_sidewalk(asphalt.disc_of(junction))) })
+  (every junction in town.network.junctions {
+    any disc in all {
+      disc.from == junction.point
+        and disc.to == junction.point
+        and disc.radius == junction.paved_radius() + sidewalk
+    }
+  })
     and (every road in town.network.roads {
-      every end in 1..road.points.size { all.has(with_sidewalk(asphalt.patch_of(road, end))) }
+      every end in 1..road.points.size { all.has(piece_of(road, end)) }
     })
     and (every lot in town.lots {
-      every side in 0..lot.corners.size { all.has(fence_of(lot.corners, side)) }
+      every side in 0..lot.corners.size { all.has(side_of(lot.corners, side, fence)) }
     })
 }
 

@@ -1,9 +1,7 @@
 import ./helpers { Scribbles, road, scribbled, sketched }
 import ./pen
-import ./roads { Road }
 import ./sample
 import ./track { Track }
-import ./vector { Vector }
 
 fn names(all: List<Road>, size: PlaySize) -> Text {
   sheets_of(Town(all), size).map(cell => cell.name()).join(" ")
@@ -49,13 +47,30 @@ test "the sample town has 78 sheets for game pieces, and over 100 for toy cars" 
   expect sheets_of(town, :game_pieces).size == 78 and sheets_of(town, :toy_cars).size > 100
 }
 
-// Places all over the town, no more than 10 apart, and how far the town reaches from each.
+test "an avenue that stops at a lane doesn't reach the sheet beyond the lane" {
+  // The lane's far sidewalk ends 10 short of the seam at 4,800.
+  tee = [
+    road(:lane, [(3200, 4200), (3200, 4660), (3600, 4660)]),
+    road(:lane, [(4000, 4200), (4000, 4660), (3600, 4660)]),
+    road(:avenue, [(each(3600, 3900), 3300), (3600, 4660)]),
+  ]
+  expect names(tee, :game_pieces) == "D3 E3"
+}
+
+// Places all over the town as it's drawn, and how far it reaches from each.
+// A road has round bends and square ends.
 fn samples(town: Town) -> List<(Vector, Int)> {
-  var all = town.network.junctions.map(it => (it.point.vector(), it.radius + 40))
+  var all = town.network.junctions.map(it => (it.point.vector(), it.paved_radius() + 40))
   for it in town.network.roads {
-    all.append(
-      (it.line() + Track(it.line()).spaced(10.0)).map(place => (place, it.kind.half_width + 40))
-    )
+    (line, reach) = (it.line(), it.kind.half_width + 40)
+    all.append(line[1..line.size - 1].map(place => (place, reach)))
+    for i in 1..line.size {
+      (from, to) = (line[i - 1], line[i])
+      aside = (to - from).unit().turned_right() * F64(reach)
+      outline = [from + aside, to + aside, to - aside, from - aside, from + aside]
+      edges = List.filled_by(4, side => Track(outline[side..side + 2]).spaced(5.0))
+      all.append(edges.flat_map(edge => edge.map(place => (place, 0))))
+    }
   }
 
   for lot in town.lots {
@@ -72,14 +87,28 @@ test "a tape measure finds the same sheets" (scribbles: Scribbles, size: PlaySiz
   town = Town(scribbled(scribbles))
   (found, places) = (sheets_of(town, size), samples(town))
   (width, height) = (F64(14_400 / size.per_side), F64(9600 / size.per_side))
-  for cell in size.cells() {
-    (left, top) = (F64(cell.column) * width, F64(cell.row) * height)
-    var gap = F64.infinity()
-    for (place, reach) in places {
-      nearest = Vector(place.x.clamp(left, left + width), place.y.clamp(top, top + height))
-      gap = min(gap, nearest.distance_to(place) - F64(reach))
-    }
 
-    expect if found.has(cell) { gap < 3.0 } else { gap > -0.001 }
+  // How far each sheet is from the town, which is negative if the town reaches into it.
+  var gaps = List.filled(size.per_side * size.per_side, F64.infinity())
+  for (place, reach) in places {
+    for row in lines_near(place.y, height, size) {
+      for column in lines_near(place.x, width, size) {
+        across = (place.x - (F64(column) + 0.5) * width).abs() - width / 2.0
+        down = (place.y - (F64(row) + 0.5) * height).abs() - height / 2.0
+        gap = Vector(max(across, 0.0), max(down, 0.0)).length() + min(max(across, down), 0.0)
+        edit least = gaps[row * size.per_side + column]
+        least = min(least, gap - F64(reach))
+      }
+    }
   }
+
+  for i, cell in size.cells() {
+    expect if found.has(cell) { gaps[i] < 5.0 } else { gaps[i] > -0.001 }
+  }
+}
+
+// The row or the column that a place is in, and those on each side.
+fn lines_near(place: F64, step: F64, size: PlaySize) -> List<Int> {
+  middle = (place / step).floor().to_int_clamped(-1, 20)
+  [middle - 1, middle, middle + 1].filter(it => 0 <= it < size.per_side)
 }

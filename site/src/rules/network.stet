@@ -46,6 +46,12 @@ fn radius_of(kind: JunctionKind, arms: [Arm]) -> Radius {
   }
 }
 
+// How much of that is drawn. An avenue that ends at a lane mustn't bulge out of the lane's far side.
+pub fn Junction.paved_radius(self) -> Radius {
+  if @kind != :crossing { return @radius }
+  @arms.map(arm => arm.kind.half_width).sorted()[@arms.size - 2]
+}
+
 // Whether an arm is part of the upper road of a bridge, which is the wider of the two.
 pub fn Junction.is_raised(self, arm: Size) -> Bool {
   if @kind != :bridge { return false }
