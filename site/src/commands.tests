@@ -85,3 +85,11 @@ test "the help gives the angles at which roads merge and bridge" {
   expect tab.screen().contains("meets a road at under 22°. They merge")
   expect tab.screen().contains("the angle is under 45°")
 }
+
+test "the help explains the play sizes" {
+  tab = open_tab("/")
+  tab.press("?")
+  expect tab.screen()
+    .contains("30 mm wide for Game pieces, 45 mm wide for Toy cars, 60 mm wide for Wide roads")
+  expect tab.screen().contains("One go prints up to 100 sheets")
+}

@@ -1,7 +1,9 @@
 import widgets/dialog
 import widgets/shortcuts
 import ./commands
+import ./rules/batch { most_sheets }
 import ./rules/junctions { sharp_angle }
+import ./rules/play_sizes { PlaySize }
 import ./rules/survey { merging_angle }
 
 pub view HelpDialog(on.close) {
@@ -30,6 +32,16 @@ pub view HelpDialog(on.close) {
           " is for joining a highway, for joining at under {sharp_angle}°, for three or more arms of avenue, and for five or more roads."
         </p>
         <p><b>"A crossing"</b>" is for the rest. Tap any junction to learn why it's there."</p>
+        <h3>"Print it big enough to play on"</h3>
+        <p>
+          "Print has three play sizes. Lanes are {PlaySize.all.map(size => "{size.lane_mm()} mm wide for {size.label}").join(", ")}."
+        </p>
+        <p>
+          "The sheets that hold your roads and houses are chosen at first. Tap a sheet to add or drop it, or drag across a rectangle. Pinch to zoom in on a phone. By keyboard, the arrows move, Space adds or drops, and Shift with the arrows chooses a rectangle. Just the town goes back to following the roads."
+        </p>
+        <p>
+          "One go prints up to {most_sheets} sheets, after a guide. Trim each sheet's left and top margins, and glue it over its neighbors' flaps. Sheets from separate goes fit together, as long as the roads haven't changed."
+        </p>
       </div>
       <div>
         <h3>"Keys"</h3>
