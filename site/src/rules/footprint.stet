@@ -1,5 +1,6 @@
 // Finds the town's sheets: those whose own part holds any road, sidewalk, junction or lot.
 import ./asphalt { Patch }
+import ./lots { Lot }
 import ./mat { Point }
 import ./network { Junction, Radius }
 import ./overlap { keeps_away }
@@ -58,20 +59,41 @@ spec fn is_bare(corners: [Point], town: Town) -> Bool {
     })
 }
 
-// No sheet fits inside a lot, so a lot's fence is enough to find it by.
 fn patches_of(town: Town) -> List<Patch> {
   claim has_all_of(result, town)
 
-  var all = town.network.junctions.map(disc_of)
-  for road in town.network.roads {
-    for end in 1..road.points.size { all.push(piece_of(road, end)) }
+  avenues = town.network.roads.filter(road => road.kind == :avenue)
+  town.network.junctions.map(disc_of)
+    + pieces_of(town.network.roads)
+    + fences_of(town.lots)
+    + avenues.flat_map(square_ends)
+}
+
+fn pieces_of(all: [Road]) -> List<Patch> {
+  claim every road in all {
+    every end in 1..road.points.size { result.has(piece_of(road, end)) }
   }
 
-  for lot in town.lots {
-    for side in 0..lot.corners.size { all.push(side_of(lot.corners, side, fence)) }
+  var pieces = List<Patch>()
+  for road in all {
+    for end in 1..road.points.size { pieces.push(piece_of(road, end)) }
   }
 
-  all + town.network.roads.filter(road => road.kind == :avenue).flat_map(square_ends)
+  pieces
+}
+
+// No sheet fits inside a lot, so a lot's fence is enough to find it by.
+fn fences_of(all: [Lot]) -> List<Patch> {
+  claim every lot in all {
+    every side in 0..lot.corners.size { result.has(side_of(lot.corners, side, fence)) }
+  }
+
+  var sides = List<Patch>()
+  for lot in all {
+    for side in 0..lot.corners.size { sides.push(side_of(lot.corners, side, fence)) }
+  }
+
+  sides
 }
 
 fn disc_of(junction: Junction) -> Patch {
