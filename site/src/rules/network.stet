@@ -46,7 +46,8 @@ fn radius_of(kind: JunctionKind, arms: [Arm]) -> Radius {
   }
 }
 
-// How much of that is drawn. An avenue that ends at a lane mustn't bulge out of the lane's far side.
+// How much of that is drawn. An avenue that ends at a lane mustn't bulge out of the lane's far
+// side.
 pub fn Junction.paved_radius(self) -> Radius {
   if @kind != :crossing { return @radius }
   @arms.map(arm => arm.kind.half_width).sorted()[@arms.size - 2]
