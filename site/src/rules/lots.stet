@@ -6,6 +6,7 @@
 import ./asphalt { Patch }
 import ./blocks { Block }
 import ./ground { Ground }
+import ./landmarks { Landmark, LandmarkKind }
 import ./mat { Point }
 import ./network { Network, Way }
 import ./roads
@@ -17,7 +18,11 @@ import ./vector { Vector }
 pub data Address { way: Size, along: F64 }
 
 // The house's heading is the way that its front door faces.
-pub data Lot { address: Address, house: Pose, corners: List<Point> }
+pub data Lot { address: Address, house: Pose, corners: List<Point>, landmark: LandmarkKind? }
+
+pub fn Lot.has(self, place: Vector) -> Bool {
+  shapes.contains(@corners.map(corner => corner.vector()), place)
+}
 
 // A house fits in a circle of this radius.
 pub const house_radius = 150.0
@@ -36,7 +41,7 @@ const curb_gap = 8.0
 // How finely a street is searched for room.
 const step = 40.0
 
-pub fn propose(network: Network, blocks: [Block], ground: Ground) -> List<Lot> {
+pub fn propose(network: Network, blocks: [Block], ground: Ground, wanted: [Landmark] = []) -> List<Lot> {
   var addresses = List<Address>(), houses = List<Pose>()
   for number, way in network.ways {
     if way.kind == :highway { continue }
@@ -52,6 +57,7 @@ pub fn propose(network: Network, blocks: [Block], ground: Ground) -> List<Lot> {
     address: addresses[i],
     house: houses[i],
     corners: fenced(houses[i], houses, ground),
+    landmark: wanted.first_where(it => it.house == houses[i])?.kind,
   })
 }
 

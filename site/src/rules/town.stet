@@ -1,7 +1,8 @@
-// A town is its roads, and the blocks and lots that follow from them.
+// A town is its roads and landmarks, and the blocks and lots that follow from them.
 import ./asphalt
 import ./blocks { Block }
 import ./ground { Ground }
+import ./landmarks { Landmark }
 import ./lots { Lot }
 import ./mat { Bounds, Point }
 import ./network { Network, road_of }
@@ -48,18 +49,22 @@ pub proof fn lots_stay_off_the_asphalt(town: Town, corners: [Point]) {
   }
 }
 
-pub fn Town.new(take roads: List<Road>) -> Town {
+pub fn Town.new(take roads: List<Road>, wanted: [Landmark] = []) -> Town {
   claim result.network.roads == old roads
 
   network = Network(roads)
   enclosed = blocks.enclosed_by(network)
   bounds = network.roads.map(road => Bounds.around(road.points))
   var built = List<Lot>()
-  for lot in lots.propose(network, enclosed, Ground(network)) {
+  for lot in lots.propose(network, enclosed, Ground(network), wanted) {
     if touches_its_street(lot, network) and is_clear(lot, network, bounds) { built.push(lot) }
   }
 
   Town { network, blocks: enclosed, lots: built }
+}
+
+pub fn Town.landmarks(self) -> List<Landmark> {
+  @lots.filter_map(lot => Landmark { kind: try lot.landmark, house: lot.house })
 }
 
 // A highway isn't a street, since nobody can pull out onto one.

@@ -1,0 +1,34 @@
+// Schools, fire stations and hospitals. Houses follow from the roads, but these are saved with
+// them.
+import ./lots { Lot }
+import ./track { Pose }
+
+pub table LandmarkKind | noun: Str {
+  school               | "school"
+  fire_station         | "fire station"
+  hospital             | "hospital"
+}
+
+// `house` is exactly where the house that it replaced stood, and the way that it faced.
+pub data Landmark { kind: LandmarkKind, house: Pose }
+
+// What a tap makes of a building. None is an ordinary house.
+table next(kind: LandmarkKind?) -> LandmarkKind? {
+  none                => :school
+  some(:school)       => :fire_station
+  some(:fire_station) => :hospital
+  some(:hospital)     => none
+}
+
+// The landmarks after a tap on one lot.
+pub fn after_tap(before: [Landmark], lot: Lot) -> List<Landmark> {
+  var after: List<Landmark> = before
+  kind = next(lot.landmark) else return after.filter(it => it.house != lot.house)
+  tapped = Landmark { kind, house: lot.house }
+  match after.find_where(it => it.house == lot.house) {
+    some(number) => after[number] = tapped
+    none => after.push(tapped)
+  }
+
+  after
+}
