@@ -6,7 +6,6 @@ import ./network { Junction, Radius }
 import ./overlap { keeps_away }
 import ./play_sizes { Cell, PlaySize }
 import ./roads { Road, RoadKind, sidewalk }
-import ./shapes
 import ./town { Town }
 import ./vector { Vector }
 
@@ -115,7 +114,7 @@ fn square_ends(road: Road) -> List<Patch> {
   for points in [road.points, road.points.reversed()] {
     (end, bend) = (points[0].vector(), points[1].vector())
     aside = (bend - end).unit().turned_right() * F64(reach)
-    corners = on_the_mat([end - aside, end + aside, bend + aside, bend - aside])
+    corners = mat.cut_to_fit([end - aside, end + aside, bend + aside, bend - aside]).map(Point.near)
 
     // A radius of 1 makes up for rounding the corners.
     for side in 0..corners.size { all.push(side_of(corners, side, 1)) }
@@ -125,16 +124,6 @@ fn square_ends(road: Road) -> List<Patch> {
   }
 
   all
-}
-
-fn on_the_mat(shape: [Vector]) -> List<Point> {
-  edges = mat.whole.corners().map(corner => corner.vector())
-  var kept: List<Vector> = shape
-  for i, corner in edges {
-    kept = shapes.clipped(kept, corner, (edges[(i + 1) % 4] - corner).turned_right())
-  }
-
-  kept.map(Point.near)
 }
 
 fn side_of(corners: [Point], side: Size, radius: Radius) -> Patch {

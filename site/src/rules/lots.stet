@@ -3,12 +3,16 @@
 //
 // Houses are spaced along each street. Each one's lot is then the ground that's nearer to it than
 // to any other house, which gives square fences along a street and mitered ones at a corner.
+//
+// The spacing takes no notice of landmarks, so making one shifts no house. A landmark takes over the
+// house that's in exactly its place. If there's none, the houses that would crowd it are left out.
 import ./asphalt { Patch }
 import ./blocks { Block }
 import ./ground { Ground }
 import ./landmarks { Landmark, LandmarkKind }
 import ./mat { Point }
 import ./network { Network, Way }
+import ./plots { Plot }
 import ./roads
 import ./shapes
 import ./track { Pose }
@@ -29,19 +33,44 @@ pub const house_radius = 150.0
 
 // From the curb to the middle of a house, and from there to the back fence.
 pub const setback = 225.0
-const back_yard = 400.0
+pub const back_yard = 400.0
 
 const frontage = 380.0
-const least_spacing = 2.0 * house_radius + 20.0
+
+// How far a lot may reach to each side of its house.
+pub const side_yard = frontage * 0.9
+
+pub const least_spacing = 2.0 * house_radius + 20.0
 const least_gap_to_road = house_radius + F64(roads.sidewalk) + 10.0
 
 // A lot stops this short of the curb, so that rounding its corners can't put it on the road.
-const curb_gap = 8.0
+pub const curb_gap = 8.0
 
 // How finely a street is searched for room.
-const step = 40.0
+pub const step = 40.0
 
 pub fn propose(network: Network, blocks: [Block], ground: Ground, wanted: [Landmark] = []) -> List<Lot> {
+  spaced = spaced_houses(network, blocks, ground)
+  standing = wanted.filter(it => ground.has_room(it.house.place, house_radius))
+  strays = plots_of_strays(standing, spaced.map(((_, house)) => house), network, ground)
+  kept = spaced.filter(((_, house)) => not strays.any(plot => plot.is_crowded_by(house)))
+  houses = kept.map(((_, house)) => house) + strays.map(plot => plot.landmark.house)
+
+  kept.map(((address, house)) => Lot {
+    address,
+    house,
+    corners: fenced(house, houses, ground),
+    landmark: wanted.first_where(it => it.house == house)?.kind,
+  })
+    + strays.map(plot => Lot {
+      address: plot.address,
+      house: plot.landmark.house,
+      corners: own_part(plot.shape, plot.landmark.house, houses).map(Point.near),
+      landmark: plot.landmark.kind,
+    })
+}
+
+fn spaced_houses(network: Network, blocks: [Block], ground: Ground) -> List<(Address, Pose)> {
   var addresses = List<Address>(), houses = List<Pose>()
   for number, way in network.ways {
     if way.kind == :highway { continue }
@@ -53,12 +82,19 @@ pub fn propose(network: Network, blocks: [Block], ground: Ground, wanted: [Landm
     }
   }
 
-  List.filled_by(houses.size, i => Lot {
-    address: addresses[i],
-    house: houses[i],
-    corners: fenced(houses[i], houses, ground),
-    landmark: wanted.first_where(it => it.house == houses[i])?.kind,
-  })
+  List.filled_by(houses.size, i => (addresses[i], houses[i]))
+}
+
+// A stray is a landmark that isn't in the place of one of the houses.
+fn plots_of_strays(all: [Landmark], houses: [Pose], network: Network, ground: Ground) -> List<Plot> {
+  places = all.map(it => it.house.place)
+  var found = List<Plot>()
+  for i, landmark in all {
+    if houses.has(landmark.house) { continue }
+    found.push(plots.find(landmark, places[..i] + places[i + 1..], network, ground) else continue)
+  }
+
+  found
 }
 
 // The house that could stand this far along a way. A sharp corner has no frontage for one.
@@ -98,8 +134,9 @@ fn spread(from: F64, to: F64) -> List<F64> {
   List.filled_by(gaps + 1, i => from + (to - from) * F64(i) / F64(gaps))
 }
 
-fn fenced(house: Pose, houses: [Pose], ground: Ground) -> List<Point> {
-  var shape = widest_lot(house)
+// The part of a shape that's nearer to this house than to any other.
+fn own_part(whole: [Vector], house: Pose, houses: [Pose]) -> List<Vector> {
+  var shape: List<Vector> = whole
   for other in houses {
     away = house.place - other.place
     if 0.0 < away.length() < 3.0 * back_yard {
@@ -107,6 +144,11 @@ fn fenced(house: Pose, houses: [Pose], ground: Ground) -> List<Point> {
     }
   }
 
+  shape
+}
+
+fn fenced(house: Pose, houses: [Pose], ground: Ground) -> List<Point> {
+  var shape = own_part(widest_lot(house), house, houses)
   var corners = shape.map(Point.near)
   for patch in ground.near(house.place) {
     // A lot that only just clears a road might not, once a later cut has been rounded.
@@ -122,7 +164,7 @@ fn fenced(house: Pose, houses: [Pose], ground: Ground) -> List<Point> {
 fn widest_lot(house: Pose) -> List<Vector> {
   gate = house.place + house.heading * (setback - curb_gap)
   back = house.place - house.heading * back_yard
-  side = house.heading.turned_right() * frontage * 0.9
+  side = house.heading.turned_right() * side_yard
   [gate - side, gate, gate + side, back + side, back - side]
 }
 

@@ -1,6 +1,7 @@
 // The mat and the points on it. Roads and lots have whole coordinates, so that the rules about them
 // are decided exactly, with no rounding.
 import json { Json }
+import ./shapes
 import ./vector { Vector }
 
 pub const width = 14_400
@@ -25,6 +26,17 @@ pub fn Point.vector(self) -> Vector { Vector(F64(@x), F64(@y)) }
 pub data Bounds { left: Across, top: Down, right: Across, bottom: Down }
 
 pub const whole = Bounds { left: 0, top: 0, right: width, bottom: height }
+
+// The part of a convex polygon that's on the mat.
+pub fn cut_to_fit(shape: [Vector]) -> List<Vector> {
+  edges = whole.corners().map(corner => corner.vector())
+  var kept: List<Vector> = shape
+  for i, corner in edges {
+    kept = shapes.clipped(kept, corner, (edges[(i + 1) % 4] - corner).turned_right())
+  }
+
+  kept
+}
 
 pub fn Bounds.around(points: [Point]) -> Bounds {
   claim every point in points { result.has(point) }
