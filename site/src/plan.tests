@@ -202,3 +202,49 @@ test "Undo doesn't skip a change that this tab never heard of, from a page that 
   tab.reload()
   expect roads_shown(tab) == [some("M900 900L2000 950"), some("180")] and tab.is_disabled("Undo")
 }
+
+test "a town that was saved before there were landmarks opens, with its steps to undo" {
+  lane = `{"kind":"lane","points":[{"x":900,"y":900},{"x":2000,"y":950}]}`
+  points = List.filled_by(7, i => "\{\"x\":{7200 + 100 * i},\"y\":4800\}").join(",")
+  tab = open_blank_tab()
+  tab.store(:local, "town", `{"roads":[` + lane + `,{"kind":"lane","points":[` + points + "]}]}")
+  tab.store(:local, "steps", `{"lead_to":2956075336,"towns":[[` + lane + "]]}")
+  tab.visit("/")
+  expect road_count(tab) == 2
+  tab.click("Undo")
+  expect roads_shown(tab) == [some("M900 900L2000 950"), some("180")] and tab.is_disabled("Undo")
+}
+
+// A lane through the middle of the mat, with a school beside it.
+const lane_with_school =
+  `{"roads":[{"kind":"lane","points":[{"x":6000,"y":4800},{"x":8000,"y":4800}]}],`
+    + `"landmarks":[{"kind":"school","house":{"place":{"x":7000.25,"y":5115},"heading":{"x":-0.0,"y":-1}}}]}`
+
+fn school_mat() -> BrowserTab {
+  tab = open_blank_tab()
+  tab.store(:local, "town", lane_with_school)
+  tab.visit("/")
+  tab
+}
+
+test "a landmark goes with its street in one step, and only Undo brings it back" {
+  tab = school_mat()
+  expect census(tab) == "1 0 0 0"
+  press_all(tab, ["e", "enter", "enter"])
+  press_all(tab, ["1", "enter", "left", "left", "left", "left", "enter"])
+  expect road_count(tab) == 1 and census(tab) == "0 0 0 0"
+  tab.reload()
+  for _ in 0..2 { tab.click("Undo") }
+  expect census(tab) == "1 0 0 0" and tab.is_disabled("Undo")
+}
+
+test "Undo doesn't skip a change to a landmark that this tab never heard of" {
+  tab = school_mat()
+  draw_row(tab)
+  tab.reload()
+  expect tab.is_enabled("Undo")
+  town = tab.stored(:local, "town") else panic("no town was kept")
+  tab.store(:local, "town", town.replace("school", "hospital"), is_heard: false)
+  tab.reload()
+  expect census(tab) == "1 0 0 0" and tab.is_disabled("Undo")
+}

@@ -1,5 +1,6 @@
 // Schools, fire stations and hospitals. Houses follow from the roads, but these are saved with
 // them.
+import json { Json }
 import ./lots { Lot }
 import ./track { Pose }
 
@@ -9,8 +10,11 @@ pub table LandmarkKind | noun: Str {
   hospital             | "hospital"
 }
 
+pub LandmarkKind is Json
+
 // `house` is exactly where the house that it replaced stood, and the way that it faced.
 pub data Landmark { kind: LandmarkKind, house: Pose }
+pub Landmark is Json
 
 // What a tap makes of a building. None is an ordinary house.
 table next(kind: LandmarkKind?) -> LandmarkKind? {

@@ -4,8 +4,9 @@
 // Houses are spaced along each street. Each one's lot is then the ground that's nearer to it than
 // to any other house, which gives square fences along a street and mitered ones at a corner.
 //
-// The spacing takes no notice of landmarks, so making one shifts no house. A landmark takes over the
-// house that's in exactly its place. If there's none, the houses that would crowd it are left out.
+// The spacing takes no notice of landmarks, so making one shifts no house. A landmark takes over
+// the house that's in exactly its place. If there's none, the houses that would crowd it are left
+// out.
 import ./asphalt { Patch }
 import ./blocks { Block }
 import ./ground { Ground }
@@ -49,7 +50,12 @@ pub const curb_gap = 8.0
 // How finely a street is searched for room.
 pub const step = 40.0
 
-pub fn propose(network: Network, blocks: [Block], ground: Ground, wanted: [Landmark] = []) -> List<Lot> {
+pub fn propose(
+  network: Network,
+  blocks: [Block],
+  ground: Ground,
+  wanted: [Landmark] = [],
+) -> List<Lot> {
   spaced = spaced_houses(network, blocks, ground)
   standing = wanted.filter(it => ground.has_room(it.house.place, house_radius))
   strays = plots_of_strays(standing, spaced.map(((_, house)) => house), network, ground)
@@ -86,7 +92,12 @@ fn spaced_houses(network: Network, blocks: [Block], ground: Ground) -> List<(Add
 }
 
 // A stray is a landmark that isn't in the place of one of the houses.
-fn plots_of_strays(all: [Landmark], houses: [Pose], network: Network, ground: Ground) -> List<Plot> {
+fn plots_of_strays(
+  all: [Landmark],
+  houses: [Pose],
+  network: Network,
+  ground: Ground,
+) -> List<Plot> {
   places = all.map(it => it.house.place)
   var found = List<Plot>()
   for i, landmark in all {

@@ -1,4 +1,4 @@
-// Roads are all that a town saves. Its junctions, lots and traffic are worked out from them.
+// A town saves only its roads and landmarks. Its junctions, lots and traffic are worked out.
 import json { Json }
 import ./mat { Point }
 import ./vector { Vector }

@@ -1,10 +1,12 @@
 // A line that's been measured, so that a place on it can be found by its distance from the start.
+import json { Json }
 import ./vector { Vector }
 
 pub type Track { pub readonly points: List<Vector>, pub readonly distances: List<F64> }
 
 // A place, and the direction that something there faces.
 pub data Pose { place: Vector, heading: Vector }
+pub Pose is Json
 
 pub fn Pose.beside(self, rightward: F64) -> Vector { @place + @heading.turned_right() * rightward }
 

@@ -1,6 +1,9 @@
+import json { Json }
+
 // A position or a direction on the mat, with y pointing down.
 pub data Vector { x: F64 = 0.0, y: F64 = 0.0 }
 pub Vector is vector
+pub Vector is Json
 
 pub fn Vector.new(x: F64, y: F64) -> Vector { Vector { x, y } }
 pub fn Vector.at_angle(radians: F64) -> Vector { Vector(radians.cos(), radians.sin()) }
