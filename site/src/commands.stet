@@ -11,6 +11,7 @@ pub const all: List<Command<Action>> = [
   Command { id: :pick(:lane), label: "Lane", keys: "1" },
   Command { id: :pick(:avenue), label: "Avenue", keys: "2" },
   Command { id: :pick(:highway), label: "Highway", keys: "3" },
+  Command { id: :pick(:landmark), label: "Landmark", keys: "l" },
   Command { id: :pick(:eraser), label: "Eraser", keys: "e" },
   Command { id: :pick(:mover), label: "Move", keys: "m" },
   Command { id: :abandon, label: "Drop the stroke", keys: "escape" },

@@ -13,6 +13,7 @@ pub table Tool | label: Str | paves: RoadKind? {
   lane         | "Lane"     | :lane
   avenue       | "Avenue"   | :avenue
   highway      | "Highway"  | :highway
+  landmark     | "Landmark" | none
   eraser       | "Eraser"   | none
   mover        | "Move"     | none
 }
@@ -98,7 +99,10 @@ pub fn move(event: PointerEvent) {
 
 pub fn lift(event: PointerEvent) {
   is_tap = @pointers.lift(event)
-  if is_tap and @rubbed.is_empty() {
+  if is_tap and @tool == :landmark and not @trail.is_empty() {
+    plan.tap_lot(@trail[0])
+    abandon()
+  } else if is_tap and @rubbed.is_empty() {
     explain(camera.place_under(event))
   } else if not @trail.is_empty() {
     finish()
@@ -139,7 +143,9 @@ fn show_nib(place: Vector) {
 
 fn lower_or_lift(place: Vector) {
   show_nib(place)
-  if @trail.is_empty() {
+  if @tool == :landmark {
+    plan.tap_lot(place)
+  } else if @trail.is_empty() {
     reach(place)
   } else if @trail.size == 1 and @rubbed.is_empty() {
     explain(place)

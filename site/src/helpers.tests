@@ -25,6 +25,36 @@ pub fn stroke(tab: BrowserTab, tool: Str, corners: [(Int, Int)]) {
   tab.pointer_up()
 }
 
+pub fn tap(tab: BrowserTab, x: Int, y: Int, times: Int = 1) {
+  tab.point_at(mat_target, F64(x), F64(y))
+  for _ in 0..times {
+    tab.pointer_down()
+    tab.pointer_up()
+  }
+}
+
+// A first visit, with the cars paused and Landmark in hand.
+pub fn holding_landmark() -> BrowserTab {
+  tab = open_tab("/")
+  tab.click("Pause")
+  tab.click("Landmark")
+  tab
+}
+
+// The kind, place and heading of each landmark in a picture, such as "school translate(…) rotate(…)".
+pub fn landmarks_in(tab: BrowserTab, picture: Str = ".stage") -> List<Text> {
+  var found = List<Text>()
+  for kind in ["school", "fire_station", "hospital"] {
+    house = ".house:has([href='#landmark-{kind}'])"
+    for nth in 1..=tab.count(css("{picture} {house}")) {
+      pose = tab.attribute(css("{picture} :nth-child({nth} of {house})"), "transform")
+      found.push("{kind} {pose else "nowhere"}")
+    }
+  }
+
+  found
+}
+
 pub fn notice(tab: BrowserTab) -> Text { tab.texts(css("#notice"))[0] }
 pub fn road_count(tab: BrowserTab) -> Int { tab.count(css(".stage .asphalt path")) }
 

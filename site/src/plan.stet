@@ -17,6 +17,7 @@ pub Plan is Json
 
 const sample_hint = "It's a long way round between these villages. Draw them a shortcut!"
 const blank_hint = "Pick a pen, and drag across the mat to draw a road."
+const no_lot_hint = "To make a landmark, tap a house or a shop."
 
 // The towns are frozen so that the history is cheap to copy.
 type History = undo.History<Frozen<Plan>>
@@ -99,6 +100,12 @@ pub fn erase(numbers: Set<Size>) {
   before = copy @built
   change_roads(pen.erase(@saved.value.roads, numbers))
   announce(news.of_rubbing(numbers.size, before, @built))
+}
+
+pub fn tap_lot(place: Vector) {
+  lot = @built.lots.first_where(it => it.has(place)) else return announce(no_lot_hint)
+  tapped = landmarks.after_tap(@built.landmarks(), lot)
+  change_to(Plan { ..@saved.value, landmarks: tapped })
 }
 
 pub fn clear() {

@@ -11,6 +11,7 @@ svg {
 
 #mat { touch-action: none; cursor: crosshair; will-change: transform }
 #mat:focus:not(:focus-visible) { outline: none }
+#mat.holding-landmark { cursor: pointer }
 #mat.holding-eraser { cursor: cell }
 #mat.holding-mover { cursor: grab }
 

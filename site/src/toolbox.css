@@ -30,7 +30,13 @@
 .highway .swatch-line { stroke: #ffd044; stroke-width: 2.2; stroke-dasharray: none }
 
 @media (orientation: portrait) {
-  .pens { grid-template-columns: repeat(5, 1fr) }
+  .pens { grid-template-columns: repeat(6, 1fr) }
   .tool { flex-direction: column; justify-content: center; gap: 0.2rem; grid-column: auto; padding: 0.35rem 0; font-size: 0.8rem }
   .tool small { display: none }
+}
+
+@media (orientation: portrait) and (max-width: 30rem) {
+  .pens { gap: 0.2rem }
+  .tool { font-size: 0.7rem }
+  .swatch { width: 2rem }
 }

@@ -13,6 +13,9 @@ pub view Pens() {
         on.click={hand.pick(tool)}
       >
         match tool {
+          :landmark => <svg class="swatch" viewBox="-160 -175 320 336" aria-hidden="true">
+            <use href="#landmark-school" transform="rotate(90)"/>
+          </svg>
           :eraser => <Icon name={icons.eraser}/>
           :mover => <Icon name={icons.hand}/>
           else => <Swatch/>
@@ -26,10 +29,11 @@ pub view Pens() {
 }
 
 table purpose(tool: Tool) -> Str? {
-  :lane    => "Slow, with houses"
-  :avenue  => "Quicker, with shops"
-  :highway => "Fastest, with bridges"
-  else     => none
+  :lane     => "Slow, with houses"
+  :avenue   => "Quicker, with shops"
+  :highway  => "Fastest, with bridges"
+  :landmark => "Schools and more"
+  else      => none
 }
 
 const squiggle = "M6 30C22 32 22 12 46 12"

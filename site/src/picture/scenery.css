@@ -6,6 +6,10 @@
 .lawn-0 { fill: var(--grass, #bfe28f) }
 .lawn-1 { fill: var(--grass, #b0db82) }
 .lawn-2 { fill: var(--grass, #cfe79a) }
+.yard-school { fill: var(--grass, #f6c9a0) }
+.yard-fire_station { fill: var(--grass, #c5c8ce) }
+.yard-hospital { fill: var(--grass, #b4def5) }
+.driveway { stroke: #efe6d2; stroke-width: 70 }
 
 .paint-0 { --roof: #dc4f3d; --wall: #fff4dc }
 .paint-1 { --roof: #3c76c4; --wall: #ffffff }

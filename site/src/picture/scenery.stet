@@ -3,6 +3,7 @@ import ../rules/greenery { Greenery }
 import ../rules/lots { Lot }
 import ../rules/mat { Bounds, Point }
 import ../rules/town { Town }
+import ../rules/vector { Vector }
 import ./paths
 import ./sight
 import ./streets { Bridges, Streets }
@@ -23,7 +24,12 @@ pub view Scenery(town: Town, plants: Greenery, area: Bounds = mat.whole) {
     <path class="block" d={paths.line(block.outline)}/>
   }
   for lot in @shown key Point.near(lot.house.place) {
-    <path class="lot lawn-{whim(lot) % 3}" d={paths.polygon(lot.corners)}/>
+    if lot.landmark is some(kind) {
+      <path class="lot yard-{kind.name}" d={paths.polygon(lot.corners)}/>
+      <path class="driveway" d={paths.line([lot.house.place, curb_of(town, lot)])}/>
+    } else {
+      <path class="lot lawn-{whim(lot) % 3}" d={paths.polygon(lot.corners)}/>
+    }
   }
   for pond in plants.ponds.filter(it => sight.reaches([it], area)) key pond {
     <use class="pond" href="#pond" x={pond.x} y={pond.y}/>
@@ -31,12 +37,22 @@ pub view Scenery(town: Town, plants: Greenery, area: Bounds = mat.whole) {
   <Streets network={town.network} area={area}/>
   for lot in @shown key Point.near(lot.house.place) {
     <g class="house paint-{whim(lot) % 5}" transform={paths.placement(lot.house)}>
-      <use href="#house-{design(town, lot)}"/>
+      if lot.landmark is some(kind) {
+        <use href="#landmark-{kind.name}"/>
+      } else {
+        <use href="#house-{design(town, lot)}"/>
+      }
     </g>
   }
   for tree in plants.trees.filter(it => sight.reaches([it.point], area)) {
     <use class="tree" href="#tree-{tree.variety}" x={tree.point.x} y={tree.point.y}/>
   }
+}
+
+// A landmark's driveway isn't part of its sticker, since its street can change while it stays put.
+fn curb_of(town: Town, lot: Lot) -> Vector {
+  way = town.network.ways[lot.address.way]
+  way.track.pose_at(lot.address.along).beside(F64(way.kind.half_width))
 }
 
 // A number that looks random, and stays the same for as long as the house stays where it is.

@@ -3,7 +3,7 @@
 // As on a real play mat, a house is seen from the front, lying with its door toward the street.
 pub view Stickers() {
   <svg class="stickers" aria-hidden="true">
-    <defs><Houses/><Plants/><Vehicles/></defs>
+    <defs><Houses/><Landmarks/><Plants/><Vehicles/></defs>
   </svg>
 }
 
@@ -39,6 +39,42 @@ view Houses() {
 view Door() {
   <path class="garden-path" d="M-22 108H22L28 192H-28Z"/>
   <path class="roof" d="M-21 105V58a21 21 0 0 1 42 0V105Z"/>
+}
+
+// Each has an outline and a sign of its own, so they can be told apart in black and white too. They
+// fit in plots.building_radius.
+view Landmarks() {
+  <g id="landmark-school" class="school" transform="rotate(-90)">
+    <path class="wall" d="M-110 -6H110V82H-110Z"/>
+    <path class="roof" d="M-136 0L-104 -52H104L136 0Z"/>
+    <path class="wall" d="M-44 0V-92H44V0Z"/>
+    <path class="roof" d="M-58 -88L0 -136L58 -88Z"/>
+    <circle class="clock" cy="-45" r="31"/>
+    <path class="hands" d="M0 -65V-45H16"/>
+    <path
+      class="letters"
+      d="M-86 64L-64 18L-42 64M-78 50H-50M-16 40H2a11 11 0 0 0 0 -22H-16V64H5a12 12 0 0 0 0 -24M84 25a23 23 0 1 0 0 32"
+    />
+  </g>
+  <g id="landmark-fire_station" class="fire-station" transform="rotate(-90)">
+    <path class="wall" d="M-100 94V-34H-58V-62H58V-34H100V94Z"/>
+    <path class="roof" d="M-122 -42H-58V-20H-122ZM58 -42H122V-20H58Z"/>
+    <path class="garage" d="M-84 94V40a26 26 0 0 1 26 -26H-36a26 26 0 0 1 26 26V94Z"/>
+    <path class="garage" d="M10 94V40a26 26 0 0 1 26 -26H58a26 26 0 0 1 26 26V94Z"/>
+    <path class="slats" d="M-84 46h74M-84 70h74M10 46h74M10 70h74"/>
+    <path
+      class="flame"
+      d="M0 -4C-50 -4 -58 -56 -34 -92Q-28 -76 -18 -72Q-22 -112 6 -137Q8 -108 30 -88C60 -58 50 -4 0 -4Z"
+    />
+    <path d="M0 -12C-26 -12 -26 -42 0 -68C26 -42 26 -12 0 -12Z" fill="#f4701f"/>
+  </g>
+  <g id="landmark-hospital" class="hospital" transform="rotate(-90)">
+    <path class="wall" d="M-116 -26H116V76H-116Z"/>
+    <path class="roof" d="M-126 -44H126V-22H-126Z"/>
+    <path class="wall" d="M-74 -116H74V100H-74Z"/>
+    <path d="M-20 -98H20V-60H58V-20H20V18H-20V-20H-58V-60H-20Z" fill="#e0262b"/>
+    <path class="window" d="M-36 40H0V100H-36ZM0 40H36V100H0ZM-104 0h18v44h-18ZM86 0h18v44h-18Z"/>
+  </g>
 }
 
 view Plants() {

@@ -1,0 +1,145 @@
+import test_tabs { BrowserTab, css, open_blank_tab, open_tab }
+import ./helpers {
+  begin_stroke, census, holding_landmark, landmarks_in, mat_target, notice, stroke, tap,
+}
+
+with test_tabs
+
+const by_the_avenue = "translate(8823 8363) rotate(88)"
+
+fn attributes(tab: BrowserTab, part: Str, name: Str) -> List<Text?> {
+  List.filled_by(
+    tab.count(css(".stage {part}")),
+    i => tab.attribute(css(".stage :nth-child({i + 1} of {part})"), name),
+  )
+}
+
+fn poses(tab: BrowserTab) -> List<Text?> {
+  attributes(tab, ".house", "transform") + attributes(tab, ".car", "transform")
+}
+
+test "four taps make a school, a fire station, a hospital and the house, and nothing else moves" {
+  set_time_limit(120s)
+  tab = holding_landmark()
+  (before, sticker) = (poses(tab), css(".stage .house[transform='{by_the_avenue}'] use"))
+  house = tab.attribute(sticker, "href")
+  for kind in ["school", "fire_station", "hospital"] {
+    tap(tab, 8823, 8363)
+    expect landmarks_in(tab) == ["{kind} {by_the_avenue}"] and census(tab) == "131 11 2 1"
+  }
+
+  expect poses(tab) == before
+
+  // This is the far corner of the back yard.
+  tap(tab, 8650, 8010)
+  expect tab.attribute(sticker, "href") == house and landmarks_in(tab).is_empty()
+  expect poses(tab) == before and census(tab) == "131 11 2 1"
+}
+
+test "two landmarks stay put when a lane shuffles their village, and after a reload" {
+  set_time_limit(120s)
+  tab = holding_landmark()
+  tap(tab, 1211, 7870)
+  tap(tab, 1228, 7541, times: 2)
+  both = landmarks_in(tab)
+  expect both.size == 2 and both[0].starts_with("school translate(1211 7870)")
+  expect both[1].starts_with("fire_station translate(1228 7541)")
+
+  stroke(tab, "Lane", [(1900, 5600), (1900, 6450)])
+  fences = attributes(tab, ".lot", "d")
+  expect landmarks_in(tab) == both and census(tab).ends_with(" 12 2 1")
+  tab.reload()
+  expect landmarks_in(tab) == both and attributes(tab, ".lot", "d") == fences
+}
+
+test "a hospital stands alone when its block is opened, until it's tapped once more" {
+  set_time_limit(120s)
+  tab = holding_landmark()
+  tap(tab, 8823, 8363, times: 3)
+  stroke(tab, "Eraser", [(10_000, 6700)])
+  expect landmarks_in(tab) == ["hospital {by_the_avenue}"] and census(tab).starts_with("121 ")
+  expect tab.count(css(".lot.yard-hospital")) == 1
+
+  tab.click("Landmark")
+  tap(tab, 8823, 8363)
+  expect landmarks_in(tab).is_empty() and census(tab).starts_with("120 ")
+  tab.click("Undo")
+  expect landmarks_in(tab) == ["hospital {by_the_avenue}"] and census(tab).starts_with("121 ")
+}
+
+test "each tap is a step to undo, even after a reload" {
+  set_time_limit(120s)
+  tab = holding_landmark()
+  tap(tab, 8823, 8363, times: 3)
+  tab.reload()
+  for kind in ["hospital", "fire_station", "school"] {
+    expect landmarks_in(tab) == ["{kind} {by_the_avenue}"]
+    tab.click("Undo")
+  }
+
+  expect landmarks_in(tab).is_empty() and census(tab) == "131 11 2 1" and tab.is_disabled("Undo")
+  tab.click("Redo")
+  expect landmarks_in(tab) == ["school {by_the_avenue}"]
+}
+
+test "a second tab shows a school, which Blank mat clears and Undo brings back" {
+  set_time_limit(120s)
+  (tab, other) = (holding_landmark(), holding_landmark())
+  tap(tab, 1211, 7870)
+  school = landmarks_in(tab)
+  expect school.size == 1 and landmarks_in(other) == school
+
+  tab.click("Blank mat")
+  expect landmarks_in(tab).is_empty() and landmarks_in(other).is_empty()
+  tab.click("Sample town")
+  expect landmarks_in(tab).is_empty()
+  for _ in 0..2 { tab.click("Undo") }
+  expect landmarks_in(tab) == school and census(tab) == "131 11 2 1"
+}
+
+test "Landmark changes nothing by a tap on the grass or a road, a drag or a dropped press" {
+  set_time_limit(120s)
+  tab = holding_landmark()
+  (x, y) = each((7200, 2000), (5000, 8650), (7200, 8750))
+  tap(tab, x, y)
+  expect notice(tab) == "To make a landmark, tap a house or a shop."
+
+  stroke(tab, "Landmark", [(1211, 7870), (2705, 7753)])
+  stroke(tab, "Landmark", [(1211, 7870), (2705, 7753), (1211, 7870)])
+  begin_stroke(tab, [(1211, 7870)])
+  tab.press("escape")
+  tab.pointer_up()
+  expect landmarks_in(tab).is_empty() and census(tab) == "131 11 2 1" and tab.is_disabled("Undo")
+  expect tab.attribute(mat_target, "viewBox") == "0 0 14400 9600"
+}
+
+test "a school can be made with the keyboard alone" {
+  tab = open_tab("/")
+  tab.focus(mat_target)
+  for key in ["p", "l"] + List<Str>.filled(8, "right") + List<Str>.filled(18, "down") {
+    tab.press(key)
+  }
+
+  tab.press("enter")
+  expect landmarks_in(tab) == ["school {by_the_avenue}"]
+}
+
+test "one finger makes a school, and two only zoom" {
+  set_time_limit(120s)
+  tab = open_blank_tab()
+  tab.add_touch_screen()
+  tab.visit("/")
+  for button in ["Pause", "Landmark"] { tab.tap(button) }
+  (floor, house) = (css(".stage"), tab.bounding_box(css(".house[transform='{by_the_avenue}']")))
+  corner = tab.bounding_box(floor)
+  (x, y) = (house.x + house.width / 2.0 - corner.x, house.y + house.height / 2.0 - corner.y)
+  tab.finger_down(floor, x, y)
+  tab.finger_down(floor, 100.0, 100.0, finger: 2)
+  tab.finger_up(finger: 2)
+  tab.finger_up()
+  expect landmarks_in(tab).is_empty()
+
+  tab.finger_down(floor, x, y)
+  tab.finger_up()
+  expect landmarks_in(tab) == ["school {by_the_avenue}"]
+}
