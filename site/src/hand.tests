@@ -23,8 +23,13 @@ test "four taps make a school, a fire station, a hospital and the house, and not
   tab = holding_landmark()
   (before, sticker) = (poses(tab), css(".stage .house[transform='{by_the_avenue}'] use"))
   house = tab.attribute(sticker, "href")
-  for kind in ["school", "fire_station", "hospital"] {
+  for (kind, news) in [
+    ("school", "A school has come to town."),
+    ("fire_station", "The school is now a fire station."),
+    ("hospital", "The fire station is now a hospital."),
+  ] {
     tap(tab, 8823, 8363)
+    expect notice(tab) == news
     expect landmarks_in(tab) == ["{kind} {by_the_avenue}"] and census(tab) == "131 11 2 1"
   }
 
@@ -32,6 +37,7 @@ test "four taps make a school, a fire station, a hospital and the house, and not
 
   // This is the far corner of the back yard.
   tap(tab, 8650, 8010)
+  expect notice(tab) == "A hospital has gone."
   expect tab.attribute(sticker, "href") == house and landmarks_in(tab).is_empty()
   expect poses(tab) == before and census(tab) == "131 11 2 1"
 }
@@ -59,6 +65,7 @@ test "a hospital stands alone when its block is opened, until it's tapped once m
   stroke(tab, "Eraser", [(10_000, 6700)])
   expect landmarks_in(tab) == ["hospital {by_the_avenue}"] and census(tab).starts_with("121 ")
   expect tab.count(css(".lot.yard-hospital")) == 1
+    and notice(tab) == "Rubbed out 1 stretch of road."
 
   tab.click("Landmark")
   tap(tab, 8823, 8363)
@@ -142,4 +149,25 @@ test "one finger makes a school, and two only zoom" {
   tab.finger_down(floor, x, y)
   tab.finger_up()
   expect landmarks_in(tab) == ["school {by_the_avenue}"]
+}
+
+test "the news tells of a landmark that a road takes away, and of Undo, Redo and other tabs" {
+  set_time_limit(120s)
+  (tab, other) = (holding_landmark(), holding_landmark())
+  tap(tab, 8823, 8363)
+  expect notice(other) == "The town was changed in another tab. A school has come to town."
+
+  stroke(tab, "Lane", [(8823, 7400), (8823, 8700)])
+  expect notice(tab).contains(". A school has gone, since a landmark needs room beside a lane")
+  expect notice(other) == "The town was changed in another tab. A school has gone."
+  expect landmarks_in(tab).is_empty()
+  for (button, news) in [
+    ("Undo", "Undone. A school has come to town."),
+    ("Redo", "Redone. A school has gone."),
+    ("Undo", "Undone. A school has come to town."),
+    ("Blank mat", "A blank mat. Undo brings the old town back. A school has gone."),
+  ] {
+    tab.click(button)
+    expect notice(tab) == news
+  }
 }

@@ -28,6 +28,9 @@ live saved =
 var history = history_before(@saved.value)
 var latest_news: Text? = none
 
+// The landmarks that the news has told of. Another tab's change doesn't say what was there before.
+var known_landmarks = copy @saved.value.landmarks
+
 // The numbers of the roads that the last change added, if it was a stroke.
 pub var newest = Set<Size>()
 
@@ -58,10 +61,16 @@ fn forget_history() {
   @history.clear()
   kept_steps.leave_to_another_tab()
   @newest.clear()
-  announce("The town was changed in another tab.")
+  report("The town was changed in another tab.")
 }
 
 pub fn announce(text: Str) { @latest_news = text }
+
+// Announces a change, along with any landmarks that came or went in it.
+fn report(text: Str) {
+  announce((text + news.of_landmarks(@known_landmarks, @saved.value.landmarks)).trim())
+  @known_landmarks = @saved.value.landmarks
+}
 
 // The town has first claim on the browser's room, and the steps get what's left.
 fn save(town: Plan) {
@@ -82,6 +91,7 @@ fn change_roads(roads: List<Road>) {
   change_to(Plan { ..@saved.value, roads })
   left = @built.landmarks()
   if left.size < @saved.value.landmarks.size { save(Plan { roads, landmarks: left }) }
+  @known_landmarks = left
 }
 
 pub fn draw(stroke: [Vector], kind: RoadKind) {
@@ -106,11 +116,12 @@ pub fn tap_lot(place: Vector) {
   lot = @built.lots.first_where(it => it.has(place)) else return announce(no_lot_hint)
   tapped = landmarks.after_tap(@built.landmarks(), lot)
   change_to(Plan { ..@saved.value, landmarks: tapped })
+  report("")
 }
 
 pub fn clear() {
   change_to(Plan { roads: [] })
-  announce("A blank mat. Undo brings the old town back.")
+  report("A blank mat. Undo brings the old town back.")
 }
 
 pub fn show_sample() {
@@ -122,12 +133,12 @@ pub fn step_back() {
   var town = Frozen.of(@saved.value)
   if not @history.undo(edit town) { return }
   save(town.value)
-  announce("Undone.")
+  report("Undone.")
 }
 
 pub fn step_forward() {
   var town = Frozen.of(@saved.value)
   if not @history.redo(edit town) { return }
   save(town.value)
-  announce("Redone.")
+  report("Redone.")
 }

@@ -1,5 +1,6 @@
 // The sentences that tell someone what their stroke did, and why a junction is what it is.
 import ./junctions { JunctionKind }
+import ./landmarks { Landmark, LandmarkKind }
 import ./network { Junction, Network }
 import ./pen { Drawn, Refusal }
 import ./roads { RoadKind }
@@ -39,7 +40,7 @@ pub fn of_stroke(kind: RoadKind, drawn: Drawn, before: Town, after: Town) -> Tex
     "New {kind.name}, adding {gained}."
   }
 
-  sentences += of_lost_turns(before.network, after.network)
+  sentences += of_lost_landmarks(before, after) + of_lost_turns(before.network, after.network)
   if not mended.is_empty() { sentences += " {mended}." }
   if after.lots.is_empty() {
     sentences += " Close a loop of lanes or avenues, and houses move in."
@@ -50,7 +51,36 @@ pub fn of_stroke(kind: RoadKind, drawn: Drawn, before: Town, after: Town) -> Tex
 
 pub fn of_rubbing(stretches: Int, before: Town, after: Town) -> Text {
   "Rubbed out {stretches.with_noun("stretch", "stretches")} of road."
+    + of_lost_landmarks(before, after)
     + of_lost_turns(before.network, after.network)
+}
+
+// Sentences to add, about the landmarks that have come or gone, if any have.
+pub fn of_landmarks(before: [Landmark], after: [Landmark]) -> Text {
+  (gone, come) = (before.filter(it => not after.has(it)), after.filter(it => not before.has(it)))
+  if gone is [was] and come is [now] and was.house == now.house {
+    return " The {was.kind.noun} is now a {now.kind.noun}."
+  }
+
+  told(gone, "gone") + told(come, "come to town")
+}
+
+// A change to the roads can take landmarks away, and never adds one.
+fn of_lost_landmarks(before: Town, after: Town) -> Text {
+  left = after.landmarks()
+  told(
+    before.landmarks().filter(it => not left.has(it)),
+    "gone, since a landmark needs room beside a lane or an avenue",
+  )
+}
+
+fn told(all: [Landmark], what: Str) -> Text {
+  if all.is_empty() { return "" }
+  if all is [one] { return " A {one.kind.noun} has {what}." }
+  listed = counted(
+    LandmarkKind.all.map(kind => (all.count(it => it.kind == kind), kind.noun, kind.plural))
+  )
+  " {listed} have {what}."
 }
 
 // A sentence to add, about the crossings and roundabouts that have become bridges, if any have.

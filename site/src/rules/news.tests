@@ -87,3 +87,15 @@ test "tracing any small part of a stretch says how to change it, unless the pen 
 
   panic("the stroke wasn't refused")
 }
+
+test "the eraser's news counts the landmarks that it leaves with no street" {
+  ring = [road(:lane, [(2000, 2000), (4000, 2000), (4000, 4000), (2000, 4000), (2000, 2000)])]
+  (lots, kinds) = (Town(ring).lots, [LandmarkKind.hospital, :school, :school])
+  before = Town(ring, List.filled_by(3, i => Landmark { kind: kinds[i], house: lots[i].house }))
+  expect of_rubbing(1, before, Town([], before.landmarks()))
+    == "Rubbed out 1 stretch of road. 2 schools and 1 hospital have gone, since a landmark needs room beside a lane or an avenue."
+
+  (all, none_at_all) = (before.landmarks(), List<Landmark>())
+  expect of_landmarks(all, all.reversed()) == "" and of_landmarks(none_at_all, none_at_all) == ""
+  expect of_landmarks(all[..1], all[1..2]) == " A hospital has gone. A school has come to town."
+}
