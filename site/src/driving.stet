@@ -26,10 +26,16 @@ pub fn set_level(choice: Level) {
   @flow.fill(choice.spacing)
 }
 
-task follow_the_roads {
-  restart on plan.built.network.roads
+// A landmark that comes or goes can change the stops, and leave the roads as they were.
+task follow_the_town {
+  restart on plan.built.network.roads, plan.built.lots
 
-  @flow = @flow.moved_to(plan.built)
+  if plan.built.network.roads == @flow.router.network.roads {
+    @flow.call_at(plan.built)
+  } else {
+    @flow = @flow.moved_to(plan.built)
+  }
+
   @flow.top_up(@level.spacing)
 }
 

@@ -1,5 +1,5 @@
 import test_tabs { BrowserTab, css, open_blank_tab, open_tab, wait }
-import ./helpers { blank_mat, numbers_in, stroke }
+import ./helpers { blank_mat, census, mat_target, numbers_in, school_mat, stroke }
 
 with test_tabs
 
@@ -141,4 +141,26 @@ test "at rush hour, a lane in the far corner moves no car, and nor do Undo and R
   tab.click("Undo")
   tab.click("Drive")
   expect drawn.size == 95 and test_tabs.becomes_true(20s, () => figures(tab)[0] == "93")
+}
+
+fn cars_at_the_school(tab: BrowserTab) -> List<Text> {
+  placements(tab)
+    .filter_map(it => it)
+    .filter(it => it.starts_with("translate(7000 ") or it.starts_with("translate(6999 "))
+}
+
+test "a car parks at a landmark that Undo has brought back" {
+  set_time_limit(120s)
+  tab = school_mat()
+  tab.focus(mat_target)
+  for key in ["l", "down", "down", "enter", "enter", "enter"] { tab.press(key) }
+  expect census(tab) == "0 0 0 0"
+  tab.reload()
+  tab.set_frame_rate(20)
+  for button in ["Rush hour", "Undo"] { tab.click(button) }
+  expect test_tabs.becomes_true(120s, () => {
+    stood = cars_at_the_school(tab)
+    wait(500ms)
+    cars_at_the_school(tab).any(car => stood.has(car) and car.ends_with("rotate(0)"))
+  })
 }

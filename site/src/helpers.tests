@@ -82,6 +82,18 @@ pub fn town_of(strokes: Strokes) -> BrowserTab {
   tab
 }
 
+// A lane through the middle of the mat, with a school beside it.
+const lane_with_school =
+  `{"roads":[{"kind":"lane","points":[{"x":4000,"y":4800},{"x":7400,"y":4800}]}],`
+    + `"landmarks":[{"kind":"school","house":{"place":{"x":7000.25,"y":5115},"heading":{"x":-0.0,"y":-1}}}]}`
+
+pub fn school_mat() -> BrowserTab {
+  tab = open_blank_tab()
+  tab.store(:local, "town", lane_with_school)
+  tab.visit("/")
+  tab
+}
+
 pub fn open_print(tab: BrowserTab, size: Str) {
   tab.click("Print")
   tab.click(size)

@@ -1,5 +1,5 @@
 import test_tabs { BrowserTab, css, open_blank_tab, open_tab }
-import ./helpers { blank_mat, census, mat_target, road_count, stroke }
+import ./helpers { blank_mat, census, mat_target, road_count, school_mat, stroke }
 
 with test_tabs
 
@@ -213,18 +213,6 @@ test "a town that was saved before there were landmarks opens, with its steps to
   expect road_count(tab) == 2
   tab.click("Undo")
   expect roads_shown(tab) == [some("M900 900L2000 950"), some("180")] and tab.is_disabled("Undo")
-}
-
-// A lane through the middle of the mat, with a school beside it.
-const lane_with_school =
-  `{"roads":[{"kind":"lane","points":[{"x":6000,"y":4800},{"x":8000,"y":4800}]}],`
-    + `"landmarks":[{"kind":"school","house":{"place":{"x":7000.25,"y":5115},"heading":{"x":-0.0,"y":-1}}}]}`
-
-fn school_mat() -> BrowserTab {
-  tab = open_blank_tab()
-  tab.store(:local, "town", lane_with_school)
-  tab.visit("/")
-  tab
 }
 
 test "a landmark goes with its street in one step, and only Undo brings it back" {

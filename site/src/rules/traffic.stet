@@ -35,6 +35,18 @@ pub fn Traffic.new(town: Town) -> Traffic {
   Traffic { stops: trips.stops(town, lines), router, lines }
 }
 
+// Takes up the stops of a town that has these same roads.
+pub fn Traffic.call_at(edit self, town: Town) {
+  require town.network.roads == @router.network.roads
+
+  // No car moves, or changes its route.
+  claim identical(@fleet, old @fleet)
+    and identical(@router, old @router)
+    and identical(@lines, old @lines)
+
+  @stops = trips.stops(town, @lines)
+}
+
 pub fn Traffic.pose_of(self, car: Car) -> Pose { car.pose(@router.network, @lines) }
 
 // What each way is expected to take, with the queues as they are now.

@@ -2,6 +2,7 @@ import ./helpers {
   Scribble, Scribbles, Strokes, after_scribble, crossroads, road, rubbed_by, scribbled, sketched,
   through,
 }
+import ./landmarks { Landmark }
 import ./mat { Point }
 import ./network { Junction }
 import ./roads { Road, RoadKind }
@@ -613,4 +614,27 @@ test "spare cars all leave, but only once they've parked" {
   }
 
   expect traffic.fleet.size == 4
+}
+
+test "cars call at a landmark that stands alone, for just as long as it's there" {
+  lane = [road(:lane, [(1000, 4000), (9000, 4000)])]
+  house = Pose { place: Vector(8000.0, 4315.0), heading: Vector(0.0, -1.0) }
+  (with_school, without) = (Town(lane, [Landmark { kind: :school, house }]), Town(lane))
+  var traffic = filled(without, 800.0)
+  for (town, is_there) in [(with_school, true), (without, false)] {
+    traffic.call_at(town)
+
+    // The trips that are under way end first.
+    run(edit traffic, 60)
+    var has_called = false
+    for _ in 0..300 {
+      run(edit traffic, 1)
+      has_called = has_called
+        or traffic.fleet.any(
+          car => car.is_parked() and car.goal == Address { way: 0, along: 7000.0 }
+        )
+    }
+
+    expect has_called == is_there
+  }
 }
