@@ -1,18 +1,11 @@
 import test_tabs { BrowserTab, css, open_blank_tab, open_tab }
 import ./helpers {
-  begin_stroke, census, holding_landmark, landmarks_in, mat_target, notice, stroke, tap,
+  attributes, begin_stroke, census, holding_landmark, landmarks_in, mat_target, notice, stroke, tap,
 }
 
 with test_tabs
 
 const by_the_avenue = "translate(8823 8363) rotate(88)"
-
-fn attributes(tab: BrowserTab, part: Str, name: Str) -> List<Text?> {
-  List.filled_by(
-    tab.count(css(".stage {part}")),
-    i => tab.attribute(css(".stage :nth-child({i + 1} of {part})"), name),
-  )
-}
 
 fn poses(tab: BrowserTab) -> List<Text?> {
   attributes(tab, ".house", "transform") + attributes(tab, ".car", "transform")

@@ -41,7 +41,16 @@ pub fn holding_landmark() -> BrowserTab {
   tab
 }
 
-// The kind, place and heading of each landmark in a picture, such as "school translate(…) rotate(…)".
+// One attribute of each of these parts of the town on the screen.
+pub fn attributes(tab: BrowserTab, part: Str, name: Str) -> List<Text?> {
+  List.filled_by(
+    tab.count(css(".stage {part}")),
+    i => tab.attribute(css(".stage :nth-child({i + 1} of {part})"), name),
+  )
+}
+
+// The kind, place and heading of each landmark in a picture, such as "school translate(…)
+// rotate(…)".
 pub fn landmarks_in(tab: BrowserTab, picture: Str = ".stage") -> List<Text> {
   var found = List<Text>()
   for kind in ["school", "fire_station", "hospital"] {

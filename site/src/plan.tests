@@ -1,5 +1,8 @@
 import test_tabs { BrowserTab, css, open_blank_tab, open_tab }
-import ./helpers { blank_mat, census, mat_target, road_count, school_mat, stroke }
+import ./helpers {
+  attributes, blank_mat, census, landmarks_in, mat_target, road_count, school_mat, stroke, town_of,
+}
+import ./rules/roads { RoadKind }
 
 with test_tabs
 
@@ -235,4 +238,65 @@ test "Undo doesn't skip a change to a landmark that this tab never heard of" {
   tab.store(:local, "town", town.replace("school", "hospital"), is_heard: false)
   tab.reload()
   expect census(tab) == "1 0 0 0" and tab.is_disabled("Undo")
+}
+
+fn town_shown(tab: BrowserTab) -> List<Text?> {
+  roads_shown(tab)
+    + attributes(tab, ".lot", "d")
+    + attributes(tab, ".house", "transform")
+    + landmarks_in(tab).map(it => some(it))
+}
+
+type Play = tap | tap_next_door | join_from_outside | draw_over | rub_out | undo | redo | reload
+type Plays = List<Play> where it.size <= 8
+
+// The keyboard's pen starts on a house, and each of these brings it back there.
+table keys_of(play: Play) -> Str {
+  :tap               => "l enter"
+  :tap_next_door     => "l right right enter left left"
+  :join_from_outside => "1 up up enter up up up enter down down down down down"
+  :draw_over         => "2 up enter down down down enter up up"
+  :rub_out           => "e down down down down enter enter up up up up"
+  :undo              => "ctrl+z"
+  :redo              => "ctrl+shift+z"
+  :reload            => ""
+}
+
+test "Undo, Redo and a reload each show the town exactly as it was, landmarks included" (
+  plays: Plays,
+) {
+  corners = [(6800, 4450), (8100, 4450), (8100, 5600), (6800, 5600), (6800, 4450)]
+  tab = town_of(List.filled_by(4, i => (RoadKind.lane, [corners[i], corners[i + 1]])))
+  var past: List<List<Text?>> = [town_shown(tab)], future = List<List<Text?>>()
+  press_all(tab, ["l", "enter"])
+  expect landmarks_in(tab).size == 1
+
+  var before = town_shown(tab)
+  for play in plays {
+    if play == :reload { tab.reload() } else { press_all(tab, keys_of(play).split(' ').list()) }
+
+    after = town_shown(tab)
+    match play {
+      :undo => if past.pop() is some(town) {
+        expect after == town
+        future.push(before)
+      }
+      :redo => if future.pop() is some(town) {
+        expect after == town
+        past.push(before)
+      }
+      :reload => {
+        expect after == before
+        future.clear()
+      }
+      else => if after != before {
+        past.push(before)
+        future.clear()
+      }
+    }
+
+    expect tab.is_disabled("Undo") == past.is_empty()
+      and tab.is_disabled("Redo") == future.is_empty()
+    before = after
+  }
 }

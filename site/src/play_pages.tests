@@ -1,5 +1,8 @@
 import test_tabs { BoundingBox, BrowserTab, css, open_tab }
-import ./helpers { blank_mat, numbers_in, open_print, printed, stroke, summary, town_of }
+import ./helpers {
+  blank_mat, drag_sheets, holding_landmark, landmarks_in, numbers_in, open_print, printed, stroke,
+  summary, tap, town_of,
+}
 
 with test_tabs
 
@@ -128,4 +131,38 @@ test "the grass can be left white on these pages too" {
   expect tab.count(css(".saves-ink .play-page .grass")) == 0
   tab.click("Leave the grass white, to save ink")
   expect tab.count(css(".saves-ink .play-page .grass")) == 4
+}
+
+test "a hospital that stands alone is among the town's sheets, and is printed at every size" {
+  set_time_limit(120s)
+  tab = holding_landmark()
+  tap(tab, 8823, 8363, times: 3)
+  stroke(tab, "Eraser", [(10_000, 6700)])
+  hospital = landmarks_in(tab)
+  expect hospital.size == 1
+
+  open_print(tab, "Toy cars")
+  expect ["M10", "N10"].all(sheet => tab.attribute(sheet, "aria-pressed") == "true")
+  drag_sheets(tab, "M9", "N10")
+  expect printed(tab) == "M9 M10 N9 N10"
+  tab.set_printing(true)
+  for sheet in ["M9", "M10", "N9", "N10"] {
+    expect landmarks_in(tab, on(sheet, "")) == hospital
+    expect numbers_in(tab, on(sheet, ".yard-hospital"), "d")
+      == numbers_in(tab, ".stage .yard-hospital", "d")
+  }
+
+  tab.set_printing(false)
+  for (size, sheet) in [("Game pieces", "I7"), ("Wide roads", "R13")] {
+    tab.click(size)
+    drag_sheets(tab, "A1", "A2")
+    tab.click(sheet)
+    tab.set_printing(true)
+    expect landmarks_in(tab, on(sheet, "")) == hospital
+    tab.set_printing(false)
+  }
+
+  tab.click("4 sheets")
+  tab.set_printing(true)
+  expect landmarks_in(tab, ".paper:nth-child(4)") == hospital
 }

@@ -4,10 +4,10 @@ import json { Json }
 import ./lots { Lot }
 import ./track { Pose }
 
-pub table LandmarkKind | noun: Str | plural: Str {
-  school               | "school" | "schools"
+pub table LandmarkKind | noun: Str      | plural: Str {
+  school               | "school"       | "schools"
   fire_station         | "fire station" | "fire stations"
-  hospital             | "hospital" | "hospitals"
+  hospital             | "hospital"     | "hospitals"
 }
 
 pub LandmarkKind is Json
