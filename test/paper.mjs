@@ -117,6 +117,29 @@ async function drawBigTown() {
   }
 }
 
+// The middles of the buildings, on the screen.
+const buildings = (selector) => inPage((selector) => [...document.querySelectorAll(selector)].map((house) => {
+  const place = new DOMPoint(0, 0).matrixTransform(house.getScreenCTM());
+  return [place.x, place.y];
+}), selector);
+
+const landmarks = () => buildings(".stage .house:has([href^='#landmark'])");
+
+// They're made on every fifth house, and then a stroke shuffles the houses around some of them.
+async function addLandmarks() {
+  await click("Landmark");
+  const houses = (await buildings(".stage .house")).filter((_, i) => i % 5 === 0);
+  await timed(`Making ${houses.length} landmarks`, async () => {
+    for (const [i, house] of houses.entries()) for (let tap = 0; tap <= i % 3; tap++) await sweep([house]);
+  });
+  assert.deepEqual(await landmarks(), houses);
+
+  await click("Lane");
+  await timed("A stroke among them", () => draw([3000, 3000], [11_000, 6500]));
+  const left = await landmarks();
+  assert.ok(left.length > houses.length / 2 && left.every((it) => houses.some((house) => `${house}` === `${it}`)));
+}
+
 async function timed(what, steps) {
   const start = performance.now();
   await steps();
@@ -155,6 +178,7 @@ try {
 
   await click("Close");
   await drawBigTown();
+  await addLandmarks();
   await click("Print");
   await timed("In a town of 100 strokes, choosing Wide roads", () => click("Wide roads"));
   await timed("Dragging over 100 sheets", () => drag("F6", "O15"));
