@@ -26,6 +26,18 @@ table next(kind: LandmarkKind?) -> LandmarkKind? {
 
 // The landmarks after a tap on one lot.
 pub fn after_tap(before: [Landmark], lot: Lot) -> List<Landmark> {
+  // No other landmark comes, goes or changes.
+  claim every it in before { it.house == lot.house or is_among(it, result) }
+  claim every it in result { identical(it.house, lot.house) or is_among(it, before) }
+
+  // A house becomes a school, then a fire station, then a hospital, and then there's no landmark.
+  claim match lot.landmark {
+    none => is_among(Landmark { kind: :school, house: lot.house }, result)
+    some(:school) => is_among(Landmark { kind: :fire_station, house: lot.house }, result)
+    some(:fire_station) => is_among(Landmark { kind: :hospital, house: lot.house }, result)
+    some(:hospital) => every it in result { it.house != lot.house }
+  }
+
   var after: List<Landmark> = before
   kind = next(lot.landmark) else return after.filter(it => it.house != lot.house)
   tapped = Landmark { kind, house: lot.house }
@@ -35,4 +47,16 @@ pub fn after_tap(before: [Landmark], lot: Lot) -> List<Landmark> {
   }
 
   after
+}
+
+pub spec fn is_among(landmark: Landmark, all: [Landmark]) -> Bool {
+  any it in all { identical(it, landmark) }
+}
+
+// If the lot has a landmark, it's one of these, in exactly its place and facing exactly its way.
+pub spec fn is_as_wanted(lot: Lot, wanted: [Landmark]) -> Bool {
+  kind = lot.landmark else return true
+  any it in wanted {
+    it.kind == kind and (it.house == lot.house or identical(it.house, lot.house))
+  }
 }

@@ -56,6 +56,8 @@ pub fn propose(
   ground: Ground,
   wanted: [Landmark] = [],
 ) -> List<Lot> {
+  claim every lot in result { landmarks.is_as_wanted(lot, wanted) }
+
   spaced = spaced_houses(network, blocks, ground)
   standing = wanted.filter(it => ground.has_room(it.house.place, house_radius))
   strays = plots_of_strays(standing, spaced.map(((_, house)) => house), network, ground)
@@ -98,6 +100,8 @@ fn plots_of_strays(
   network: Network,
   ground: Ground,
 ) -> List<Plot> {
+  claim every plot in result { landmarks.is_among(plot.landmark, all) }
+
   places = all.map(it => it.house.place)
   var found = List<Plot>()
   for i, landmark in all {

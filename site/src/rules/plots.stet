@@ -32,6 +32,8 @@ data Gate { address: Address, pose: Pose }
 
 // `others` has the places of the other landmarks. It's none if no street can be reached.
 pub fn find(landmark: Landmark, others: [Vector], network: Network, ground: Ground) -> Plot? {
+  claim if result is some(plot) { identical(plot.landmark, landmark) }
+
   place = landmark.house.place
   front = place + landmark.house.heading * lots.setback
   for gate in gates_near(place, network).sorted_by(it => it.pose.place.distance_to(front)) {

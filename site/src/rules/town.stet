@@ -52,6 +52,9 @@ pub proof fn lots_stay_off_the_asphalt(town: Town, corners: [Point]) {
 pub fn Town.new(take roads: List<Road>, wanted: [Landmark] = []) -> Town {
   claim result.network.roads == old roads
 
+  // Whatever the roads are, no landmark is moved, turned, changed or made up.
+  claim every lot in result.lots { landmarks.is_as_wanted(lot, wanted) }
+
   network = Network(roads)
   enclosed = blocks.enclosed_by(network)
   bounds = network.roads.map(road => Bounds.around(road.points))
