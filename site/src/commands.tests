@@ -93,3 +93,10 @@ test "the help explains the play sizes" {
     .contains("30 mm wide for Game pieces, 45 mm wide for Toy cars, 60 mm wide for Wide roads")
   expect tab.screen().contains("One go prints up to 100 sheets")
 }
+
+test "the help explains landmarks" {
+  tab = open_tab("/")
+  tab.press("?")
+  expect tab.screen().contains("make it a school. Tap again for a fire station, then a hospital")
+  expect tab.screen().contains("It only goes if a road runs over it")
+}

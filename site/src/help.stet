@@ -18,6 +18,13 @@ pub view HelpDialog(on.close) {
         <p>"Drag a pen across the mat. Overshoots are trimmed, and near misses are joined."</p>
         <p>"Enclose a block, and houses move in along its lanes and avenues."</p>
         <p>"To change a road's kind, trace it from junction to junction with another pen."</p>
+        <h3>"Landmarks"</h3>
+        <p>
+          "With Landmark, tap a house or a shop to make it a school. Tap again for a fire station, then a hospital, and once more to give the ground back to houses. By keyboard, move onto it with the arrows and press Enter."
+        </p>
+        <p>
+          "A landmark stays put while you draw and rub out, and houses make room for it. It only goes if a road runs over it, or it's left with no lane or avenue. Undo brings it back."
+        </p>
         <h3>"Where roads meet"</h3>
         <p>
           <b>"A shared stretch"</b>
@@ -40,7 +47,7 @@ pub view HelpDialog(on.close) {
           "The sheets that hold your roads and houses are chosen at first. Tap a sheet to add or drop it, or drag across a rectangle. Pinch to zoom in on a phone. By keyboard, the arrows move, Space adds or drops, and Shift with the arrows chooses a rectangle. Just the town goes back to following the roads."
         </p>
         <p>
-          "One go prints up to {most_sheets} sheets, after a guide. Trim each sheet's left and top margins, and glue it over its neighbors' flaps. Sheets from separate goes fit together, as long as the roads haven't changed."
+          "One go prints up to {most_sheets} sheets, after a guide. Trim each sheet's left and top margins, and glue it over its neighbors' flaps. Sheets from separate goes fit together, as long as the town hasn't changed."
         </p>
       </div>
       <div>
