@@ -1,7 +1,8 @@
 import ./helpers { Scribbles, road, scribbled, sketched }
+import ./landmarks { Landmark }
 import ./pen
 import ./sample
-import ./track { Track }
+import ./track { Pose, Track }
 
 fn names(all: List<Road>, size: PlaySize) -> Text {
   sheets_of(Town(all), size).map(cell => cell.name()).join(" ")
@@ -55,6 +56,12 @@ test "an avenue that stops at a lane doesn't reach the sheet beyond the lane" {
     road(:avenue, [(each(3600, 3900), 3300), (3600, 4660)]),
   ]
   expect names(tee, :game_pieces) == "D3 E3"
+}
+
+test "a landmark's lot that stretches to its street can't hide a whole sheet inside it" {
+  house = Pose { place: Vector(3978.0, 4080.0), heading: Vector(-1.0, 0.0) }
+  town = Town([road(:lane, [(3450, 3000), (3450, 5000)])], [Landmark { kind: :school, house }])
+  expect town.lots.size == 1 and sheets_of(town, :wide_roads).any(cell => cell.name() == "I6")
 }
 
 // Places all over the town as it's drawn, and how far it reaches from each.

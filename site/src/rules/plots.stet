@@ -86,8 +86,11 @@ fn serves(gate: Pose, place: Vector) -> Bool {
 }
 
 fn off_the_roads(place: Vector, gate: Pose, ground: Ground) -> List<Vector>? {
-  front = place + gate.heading * (gate.place - place).dot(gate.heading)
-  back = place - gate.heading * back_yard
+  ahead = (gate.place - place).dot(gate.heading)
+  front = place + gate.heading * ahead
+
+  // A lot that stretches forward gives up as much at the back, so that no sheet can fit inside it.
+  back = front - gate.heading * (min(ahead, lots.setback) + back_yard)
   side = gate.heading.turned_right() * lots.side_yard
   var shape = mat.cut_to_fit([front - side, gate.place, front + side, back + side, back - side])
   if not shape.has(gate.place) { return none }
