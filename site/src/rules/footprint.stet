@@ -7,7 +7,6 @@ import ./overlap { keeps_away }
 import ./play_sizes { Cell, PlaySize }
 import ./roads { Road, RoadKind, sidewalk }
 import ./town { Town }
-import ./vector { Vector }
 
 // Half the width of the line that's drawn round a lot.
 const fence = 7

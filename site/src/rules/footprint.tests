@@ -3,6 +3,7 @@ import ./landmarks { Landmark }
 import ./pen
 import ./sample
 import ./track { Pose, Track }
+import ./vector { Vector }
 
 fn names(all: List<Road>, size: PlaySize) -> Text {
   sheets_of(Town(all), size).map(cell => cell.name()).join(" ")
