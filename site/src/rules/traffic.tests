@@ -188,6 +188,27 @@ test "even at rush hour, every car gets somewhere" {
   expect arrived.size == traffic.fleet.size
 }
 
+// On average, the share of the cars that are queuing, from the second minute on.
+fn share_queuing(take traffic: Traffic, minutes: Int) -> F64 {
+  run(edit traffic, 60)
+  var queuing = 0, all = 0
+  for _ in 60..60 * minutes {
+    run(edit traffic, 1)
+    queuing += traffic.fleet.count(car => car.is_queuing)
+    all += traffic.fleet.size
+  }
+
+  F64(queuing) / F64(all)
+}
+
+test "an avenue that joins the sample's close to a roundabout doesn't jam the town" {
+  set_time_limit(120s)
+  (from, to, spacing) =
+    each(((5000, 7000), (5000, 8650), 800.0), ((6500, 8200), (8200, 5400), 1800.0))
+  roads = pen.draw(sample.villages, through([from, to]), :avenue).roads
+  expect 0.0 < share_queuing(filled(Town(roads), spacing), minutes: 10) <= 1.0 / 3.0
+}
+
 data Jam {
   longest_wait: Int = 0,  // The most seconds that any car stands still.
   biggest_pile: Int = 0,  // The most cars that are ever on one spot.
