@@ -30,6 +30,26 @@ test "a car that has waited gets its turn, and one that has waited too long push
   expect room_of_first(:lane, [Car { ..late, waited: 7.0 }, car(4, 2900.0, 7)]) == F64.infinity()
 }
 
+// Each other car is put at every tenth of its turn. The tape measure is finer than a turn's points.
+test "at any junction, a car gives way to one that's in its path, and never to one that's clear" {
+  router = Router(Network(crossroads(each(RoadKind.lane, RoadKind.avenue), :avenue)))
+  lines = Steering(router)
+  turns = router.turns.filter(turn => turn.from % 2 == 0)
+  own = each(turns)
+  waiting = car(own.from, lines.spans[own.from].stop_line - 100.0, own.onto)
+  path = copy lines.through(own.from, own.onto)
+  for turn in turns.filter(it => it.from != own.from) {
+    theirs = lines.through(turn.from, turn.onto)
+    ahead = List.filled_by(100, i => theirs.length() * F64(i + 1) / 100.0)
+    for i in 0..100 by 10 {
+      other = car(turn.from, lines.spans[turn.from].stop_line + ahead[i], turn.onto)
+      stops = room_ahead([waiting, other], router.network, lines)[0] < 100.0
+      if ahead[i..].all(it => path.approach(theirs.place_at(it)).gap > 80.0) { expect not stops }
+      if path.between(0.0, 200.0).approach(theirs.place_at(ahead[i])).gap < 50.0 { expect stops }
+    }
+  }
+}
+
 test "however long it has waited, a car stays out of a full road that's going to clear" {
   router = Router(Network(crossroads(each(RoadKind.all), :lane)))
   lines = Steering(router)

@@ -9,6 +9,7 @@ import ./roads { Road, RoadKind }
 import ./steering { Span }
 import ./pen
 import ./sample
+import ./track { Track }
 import ./vector { Vector }
 
 fn filled(town: Town, spacing: F64) -> Traffic {
@@ -188,17 +189,22 @@ test "even at rush hour, every car gets somewhere" {
   expect arrived.size == traffic.fleet.size
 }
 
-// On average, the share of the cars that are queuing, from the second minute on.
-fn share_queuing(take traffic: Traffic, minutes: Int) -> F64 {
+// On average from the second minute on, the shares of the cars that are queuing, and that are
+// heading for a road that the sample doesn't have.
+data Shares { queuing: F64, on_new_roads: F64 }
+
+fn shares_in(roads: [Road], spacing: F64, minutes: Int) -> Shares {
+  new_roads = pen.added(sample.villages, roads)
+  var traffic = filled(Town(roads), spacing), queuing = 0, users = 0, all = 0
   run(edit traffic, 60)
-  var queuing = 0, all = 0
   for _ in 60..60 * minutes {
     run(edit traffic, 1)
     queuing += traffic.fleet.count(car => car.is_queuing)
+    users += traffic.fleet.count(car => car.roads_ahead().any(it => new_roads.has(it)))
     all += traffic.fleet.size
   }
 
-  F64(queuing) / F64(all)
+  Shares { queuing: F64(queuing) / F64(all), on_new_roads: F64(users) / F64(all) }
 }
 
 test "an avenue that joins the sample's close to a roundabout doesn't jam the town" {
@@ -206,7 +212,27 @@ test "an avenue that joins the sample's close to a roundabout doesn't jam the to
   (from, to, spacing) =
     each(((5000, 7000), (5000, 8650), 800.0), ((6500, 8200), (8200, 5400), 1800.0))
   roads = pen.draw(sample.villages, through([from, to]), :avenue).roads
-  expect 0.0 < share_queuing(filled(Town(roads), spacing), minutes: 10) <= 1.0 / 3.0
+  expect 0.0 < shares_in(roads, spacing, minutes: 10).queuing <= 1.0 / 3.0
+}
+
+type Percent = Int where 0 <= it <= 100
+type Degrees = Int where 0 <= it < 360
+type SideLength = Int where 700 <= it <= 2000
+
+test "wherever it joins, a side road that few cars use doesn't jam the sample at rush hour" (
+  street: u8,
+  along: Percent,
+  bearing: Degrees,
+  length: SideLength,
+  kind: RoadKind,
+) {
+  set_time_limit(120s)
+  center = Track(sample.villages[Int(street) % sample.villages.size].line())
+  mouth = center.place_at(center.length() * F64(along) / 100.0)
+  tip = mouth + Vector.at_angle(F64(bearing).to_radians()) * F64(length)
+  roads = pen.draw(sample.villages, [tip, mouth], kind).roads catch _ { return }
+  shares = shares_in(roads, 800.0, minutes: 4)
+  if shares.on_new_roads < 0.05 { expect 0.0 < shares.queuing <= 1.0 / 3.0 }
 }
 
 data Jam {
