@@ -2,6 +2,7 @@
 import ./cars { Car }
 import ./network { Network }
 import ./steering { Steering }
+import ./track { Track }
 
 // From the middle of one car to the middle of the next, in a queue.
 pub const headway = 195.0
@@ -83,21 +84,27 @@ fn room_left_by(other: Car, car: Car, network: Network, lines: Steering) -> F64 
 
 fn goes_first(other: Car, car: Car, network: Network, lines: Steering) -> Bool {
   way = network.ways[car.way]
-  match network.junctions[way.to].kind {
-    :crossing => {
-      has_waited_longer = other.waited > max(car.waited, fair_wait)
-      (other.is_turning(lines) or has_waited_longer) and paths_meet(other, car, lines)
-    }
+  has_priority = match network.junctions[way.to].kind {
+    :crossing => other.is_turning(lines) or other.waited > max(car.waited, fair_wait)
     :roundabout => {
       entrance = steering.driving_pose(way, lines.spans[car.way].stop_line + 140.0).place
       other.is_turning(lines) and other.pose(network, lines).place.distance_to(entrance) < 260.0
     }
     :bridge | :bend | :dead_end => false
   }
+
+  has_priority and paths_meet(other, car, lines)
 }
 
+// Only what's left of each turn counts. A car that has gone past, or that turns off first, may be
+// held up for a long time, and waiting for it would spread its queue to every arm.
 fn paths_meet(one: Car, other: Car, lines: Steering) -> Bool {
-  own = lines.through(one.way, one.legs.first() else return false)
-  theirs = lines.through(other.way, other.legs.first() else return false)
+  own = rest_of_turn(one, lines) else return false
+  theirs = rest_of_turn(other, lines) else return false
   own.points.any(place => theirs.points.any(it => it.distance_to(place) < 75.0))
+}
+
+fn rest_of_turn(car: Car, lines: Steering) -> Track? {
+  turn = lines.through(car.way, try car.legs.first())
+  turn.between(car.along - lines.spans[car.way].stop_line, turn.length())
 }
