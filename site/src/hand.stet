@@ -2,11 +2,10 @@
 import extra/gestures
 import ./camera
 import ./plan
+import ./rules/eraser { Rub }
 import ./rules/mat { Point }
 import ./rules/news
-import ./rules/pen
 import ./rules/roads { RoadKind }
-import ./rules/track { Track }
 import ./rules/vector { Vector }
 
 pub table Tool | label: Str | paves: RoadKind? {
@@ -23,8 +22,11 @@ pub var tool = Tool.lane
 // Where the tool has been since it was put down. It's empty while the tool is lifted.
 pub var trail = List<Vector>()
 
+// It's none unless the eraser is down.
+var rub: Rub? = none
+
 // The numbers of the roads that will go when the eraser is lifted.
-pub var rubbed = Set<Size>()
+pub live rubbed = @rub?.stretches() else Set<Size>()
 
 // Where the keyboard has moved the tool to. It's none while a pointer is in use.
 pub var nib: Vector? = none
@@ -38,7 +40,7 @@ pub fn pick(choice: Tool) {
 
 pub fn abandon() {
   @trail.clear()
-  @rubbed.clear()
+  @rub = none
 }
 
 // The roads are numbered afresh at every change, such as an undo or another tab's stroke.
@@ -49,15 +51,13 @@ task abandon_if_overtaken {
 }
 
 fn reach(place: Vector) {
-  if @tool == :eraser { rub(@trail.last() else place, place) }
-  @trail.push(place)
-}
-
-// A quick sweep can jump right over a road between two events.
-fn rub(from: Vector, to: Vector) {
-  for place in Track([from, to]).spaced(150.0) {
-    if pen.road_at(plan.built.network.roads, place) is some(number) { @rubbed.add(number) }
+  if @tool == :eraser {
+    var longer = @rub else Rub.at(place, plan.built.network)
+    if @trail.last() is some(from) { longer.sweep(from, place, plan.built.network) }
+    @rub = longer
   }
+
+  @trail.push(place)
 }
 
 fn finish() {

@@ -1,4 +1,6 @@
 // Small towns for the tests to share.
+import ./eraser { Rub }
+import ./network { Network }
 import ./pen
 import ./roads { Road, RoadKind }
 import ./track { Track }
@@ -85,8 +87,13 @@ pub fn after_scribble(roads: [Road], scribble: Scribble, area: Area) -> List<Roa
 // The eraser only goes to the second corner, since a longer sweep would seldom leave anything.
 pub fn rubbed_by(roads: [Road], scribble: Scribble, area: Area) -> Set<Size> {
   if scribble.tool != :eraser { return Set<Size>() }
-  sweep = trail_of(Scribble { ..scribble, more: [] }, area)
-  Set.of(sweep.filter_map(place => pen.road_at(roads, place)))
+  rubbed_along(Network(roads), trail_of(Scribble { ..scribble, more: [] }, area))
+}
+
+pub fn rubbed_along(network: Network, trail: [Vector]) -> Set<Size> {
+  var rub = Rub.at(trail[0], network)
+  for i in 1..trail.size { rub.sweep(trail[i - 1], trail[i], network) }
+  rub.stretches()
 }
 
 pub fn scribbled(scribbles: Scribbles) -> List<Road> {
