@@ -68,9 +68,8 @@ fn finish() {
 
 fn explain(place: Vector) {
   abandon()
-  nearby = plan.built.network.junctions.filter(
-    it => it.point.vector().distance_to(place) < F64(it.radius + 150)
-  )
+  nearby =
+    plan.built.network.junctions.filter(it => it.point.vector().distance_to(place) < it.reach())
   match nearby.min_by(it => it.point.vector().distance_to(place)) {
     some(junction) => plan.announce(news.of_junction(junction))
     none => plan.announce("Drag a pen to draw a road, or tap a junction to learn why it's there.")

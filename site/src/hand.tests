@@ -3,6 +3,7 @@ import ./helpers {
   attributes, begin_stroke, census, holding_landmark, landmarks_in, mat_target, notice, stroke, tap,
 }
 import ./picture/paths
+import ./rules/helpers as towns { road_at }
 import ./rules/pen
 import ./rules/sample
 import ./rules/vector { Vector }
@@ -172,8 +173,7 @@ test "the news tells of a landmark that a road takes away, and of Undo, Redo and
 // Sweeps the eraser over the sample, and expects just the stretches under `wanted` to turn pink
 // and to go. Nothing else may turn pink on the way.
 fn expect_rubs_out(tab: BrowserTab, sweep: [(Int, Int)], wanted: [(Int, Int)]) {
-  numbers =
-    Set.of(wanted.filter_map(((x, y)) => pen.road_at(sample.villages, Vector(F64(x), F64(y)))))
+  numbers = Set.of(wanted.filter_map(((x, y)) => road_at(sample.villages, Vector(F64(x), F64(y)))))
   lines = numbers.keys().map(it => some(paths.line(sample.villages[it].line())))
   for i, (x, y) in sweep {
     tab.point_at(mat_target, F64(x), F64(y))

@@ -31,6 +31,11 @@ pub fn crossroads(across: RoadKind, down: RoadKind) -> List<Road> {
   ]
 }
 
+// The number of the stretch that a tap of the eraser would take.
+pub fn road_at(roads: [Road], place: Vector) -> Size? {
+  Rub.at(place, Network(roads)).stretches().keys().first()
+}
+
 pub type Strokes = List<(RoadKind, List<(Int, Int)>)>
 
 pub fn sketched(strokes: Strokes) -> List<Road> {

@@ -53,6 +53,9 @@ pub fn Junction.paved_radius(self) -> Radius {
   @arms.map(arm => arm.kind.half_width).sorted()[@arms.size - 2]
 }
 
+// A pointer that's within this of a junction's middle is taken to be at the junction.
+pub fn Junction.reach(self) -> F64 { F64(@radius + 150) }
+
 // Whether an arm is part of the upper road of a bridge, which is the wider of the two.
 pub fn Junction.is_raised(self, arm: Size) -> Bool {
   if @kind != :bridge { return false }

@@ -86,13 +86,6 @@ fn repave(edit roads: List<Road>, line: Track, kind: RoadKind, may_narrow: Bool)
   repaved
 }
 
-// The number of the stretch that's under a place.
-pub fn road_at(roads: [Road], place: Vector) -> Size? {
-  gaps = roads.map(road => Track(road.line()).approach(place).gap - F64(road.kind.half_width))
-  nearest = try gaps.min()
-  if nearest > 80.0 { none } else { gaps.find(nearest) }
-}
-
 pub fn erase(before: [Road], numbers: Set<Size>) -> List<Road> {
   var roads = List<Road>()
   for number, road in before {

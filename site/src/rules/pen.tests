@@ -1,4 +1,4 @@
-import ./helpers { Scribble, Scribbles, rubbed_by, scribbled, through }
+import ./helpers { Scribble, Scribbles, road_at, rubbed_by, scribbled, through }
 import ./junctions { JunctionKind }
 import ./network { Network }
 

@@ -1,5 +1,5 @@
 import ./greenery
-import ./helpers { Scribble, Scribbles, after_scribble, road, scribbled, through }
+import ./helpers { Scribble, Scribbles, after_scribble, road, road_at, scribbled, through }
 import ./landmarks
 import ./lots { Lot }
 import ./pen
@@ -19,7 +19,7 @@ fn schools_at(roads: [Road], places: [Vector]) -> List<Landmark> {
 }
 
 fn rubbed_at(roads: [Road], place: Vector) -> List<Road> {
-  pen.erase(roads, Set.of([pen.road_at(roads, place) else panic("there's no road there")]))
+  pen.erase(roads, Set.of([road_at(roads, place) else panic("there's no road there")]))
 }
 
 // Every building is on its own lot alone, and cars stop beside it.

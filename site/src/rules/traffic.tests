@@ -1,6 +1,6 @@
 import ./helpers {
-  Scribble, Scribbles, Strokes, after_scribble, crossroads, road, rubbed_by, scribbled, sketched,
-  through,
+  Scribble, Scribbles, Strokes, after_scribble, crossroads, road, road_at, rubbed_by, scribbled,
+  sketched, through,
 }
 import ./landmarks { Landmark }
 import ./mat { Point }
@@ -89,7 +89,7 @@ test "when the roads change, even the first car avoids a queue" {
 // The sample with a road between its villages, and that road's number.
 fn with_shortcut() -> (Town, Size) {
   roads = pen.draw(sample.villages, through([(5300, 2600), (9200, 3100)]), :avenue).roads
-  (Town(roads), pen.road_at(roads, Vector(7250.0, 2850.0)) else panic("there's no shortcut"))
+  (Town(roads), road_at(roads, Vector(7250.0, 2850.0)) else panic("there's no shortcut"))
 }
 
 fn is_in_a_village(place: Vector) -> Bool { place.y < 5000.0 }
@@ -487,7 +487,7 @@ fn biggest_huddle(traffic: Traffic) -> Int {
 test "at rush hour, cars use the whole of a racetrack, and don't pile up in its pit lane" {
   set_time_limit(120s)
   town = Town(racetrack())
-  pit_lane = pen.road_at(town.network.roads, Vector(7200.0, 1000.0)) else panic("there's no lane")
+  pit_lane = road_at(town.network.roads, Vector(7200.0, 1000.0)) else panic("there's no lane")
   expect town.network.count(:roundabout) == 1 and town.lots.is_empty()
 
   var traffic = Traffic { ..Traffic(town), rng: random.new(each(1..=4)) }
@@ -504,7 +504,7 @@ test "six seconds into a first visit, 17 of the 44 cars head for a new avenue" {
   var traffic = filled(Town(sample.villages), 1800.0)
   run(edit traffic, 6)
   roads = pen.draw(sample.villages, through([(5400, 2600), (9100, 3100)]), :avenue).roads
-  avenue = pen.road_at(roads, Vector(7250.0, 2850.0)) else panic("there's no avenue")
+  avenue = road_at(roads, Vector(7250.0, 2850.0)) else panic("there's no avenue")
   traffic = traffic.moved_to(Town(roads))
   traffic.fill(1800.0)
   expect (traffic.demand()[avenue], traffic.fleet.size) == (17, 44)
