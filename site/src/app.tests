@@ -1,6 +1,7 @@
 import test_tabs { css, open_blank_tab, open_tab }
 import ./helpers {
-  are_near, begin_stroke, blank_mat, census, mat_target, notice, numbers_in, road_count, stroke,
+  are_near, attributes, begin_stroke, blank_mat, census, mat_target, notice, numbers_in, road_count,
+  stroke, town_of,
 }
 import ./rules/shapes
 import ./rules/vector { Vector }
@@ -215,4 +216,40 @@ test "tracing too little of a stretch with another pen says to trace all of it" 
   expect notice(tab) == "That's only part of a stretch. Trace the whole stretch to change its kind."
   stroke(tab, "Lane", [(2000, 4800), (5000, 4800)])
   expect notice(tab) == "There's a road there already." and tab.stored(:local, "town") == town
+}
+
+test "a lane that's traced 300 past the end of an avenue's stretch repaves it, with no stub" {
+  set_time_limit(120s)
+  tab = open_tab("/")
+  tab.click("Pause")
+  avenues = css(".stage .asphalt path[stroke-width='270']")
+  (lines, avenue_count) = (attributes(tab, ".asphalt path", "d"), tab.count(avenues))
+  stroke(tab, "Lane", [(2740, 2728), (2700, 600)])
+  expect notice(tab).ends_with(" 1 stretch repaved.")
+  expect attributes(tab, ".asphalt path", "d").all(it => lines.has(it)) and road_count(tab) == 24
+  expect tab.count(avenues) == avenue_count - 1
+  expect tab.attribute(css(".stage .asphalt path[d^='M2700 900'][d$='L2740 2728']"), "stroke-width")
+    == "180"
+  tab.click("Undo")
+  expect tab.count(avenues) == avenue_count
+}
+
+test "a highway that's traced past both its ends becomes an avenue, and then a lane" {
+  set_time_limit(120s)
+  tab = town_of([
+    (:lane, [(4000, 2000), (4000, 7000)]),
+    (:lane, [(9000, 2000), (9000, 7000)]),
+    (:highway, [(4000, 4500), (9000, 4500)]),
+  ])
+
+  for (tool, width, news) in [
+    ("Avenue", "270", "1 stretch repaved."),
+    ("Avenue", "270", "There's a road there already."),
+    ("Lane", "180", "1 stretch repaved."),
+  ] {
+    stroke(tab, tool, [(3600, 4500), (9400, 4500)])
+    expect notice(tab).contains(news) and road_count(tab) == 5
+    traced = css(".stage .asphalt path[d^='M4000 4500'][d$='L9000 4500']")
+    expect tab.attribute(traced, "stroke-width") == width
+  }
 }
