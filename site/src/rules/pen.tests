@@ -1,4 +1,4 @@
-import ./helpers { Scribble, Scribbles, road_at, rubbed_by, scribbled, through }
+import ./helpers { Scribble, Scribbles, road, road_at, rubbed_by, scribbled, through }
 import ./junctions { JunctionKind }
 import ./network { Network }
 
@@ -70,7 +70,7 @@ test "a highway that slants along a lane shares a stretch between two roundabout
   add(edit roads, :lane, [(800, 2400), (13_600, 2400)])
   add(edit roads, :highway, [(1800, 500), (12_600, 4300)])
   expect found(roads, :bridge) == [] and found(roads, :roundabout).map(it => it.1) == [2400, 2400]
-  expect roads.map(road => road.kind.name).sorted().join(" ") == "highway highway highway lane lane"
+  expect roads.map(it => it.kind.name).sorted().join(" ") == "highway highway highway lane lane"
 }
 
 test "a road that passes close to a crossing is led through it" {
@@ -221,13 +221,56 @@ test "tracing a stretch with another pen repaves just that stretch" {
   add(edit roads, :avenue, [(5000, 1000), (5000, 7000)])
   kind = each(RoadKind.lane, RoadKind.highway)
   expect add(edit roads, kind, [(1100, 4050), (4900, 3950)]).repaved == 1
-  expect roads.size == 4 and roads.count(road => road.kind == kind) == 1
+  expect roads.size == 4 and roads.count(it => it.kind == kind) == 1
+}
+
+type Overshoot = Int where 0 <= it <= 480
+type Aside = Int where -60 <= it <= 60
+type Slant = Int where -30 <= it <= 30
+
+// A street that a stretch ends at, which goes both ways from there or only one.
+data EndStreet { kind: RoadKind, slant: Slant, is_corner: Bool, overshoot: Overshoot }
+
+fn outcome(roads: [Road], stroke: [Vector], kind: RoadKind) -> (List<Road>, Int, Refusal?) {
+  drawn = draw(roads, stroke, kind) catch refusal { return (roads, 0, refusal) }
+  (drawn.roads, drawn.repaved, none)
+}
+
+test "any pen changes a stretch that it traces in the same way, however its ends overshoot" (
+  west: EndStreet,
+  east: EndStreet,
+  street: RoadKind,
+  kind: RoadKind,
+  aside: Aside,
+) {
+  var roads: List<Road> = [road(street, [(4000, 4500), (9000, 4500)])]
+  for (x, end) in [(4000, west), (9000, east)] {
+    roads.push(road(end.kind, [(x, 4500), (x + 35 * end.slant, 2500)]))
+    if not end.is_corner {
+      roads.push(road(end.kind, [(x, 4500), (x - 35 * end.slant, 6500)]))
+    }
+  }
+
+  y = 4500 + aside
+  exact = outcome(roads, through([(4000, y), (9000, y)]), kind)
+  expect exact.0[0].kind == kind and exact.0[1..] == roads[1..]
+  expect exact.2 == if kind == street { Refusal.already_there } else { none }
+  expect outcome(roads, through([(4000 - west.overshoot, y), (9000 + east.overshoot, y)]), kind)
+    == exact
+}
+
+test "a stroke that traces a stretch and also builds new road widens it, but doesn't narrow it" {
+  var roads = high_street(:avenue)
+  add(edit roads, :lane, [(9000, 1000), (9000, 7000)])
+  (kind, repaved) = each((RoadKind.lane, 0), (RoadKind.highway, 1))
+  expect add(edit roads, kind, [(1000, 4000), (9800, 4000)]).repaved == repaved
+  expect found(roads, :dead_end).has((9800, 4000, 1))
 }
 
 test "a lane that shares part of a highway doesn't narrow it" {
   var roads = high_street(:highway)
   add(edit roads, :lane, [(3000, 1000), (3000, 4000), (7000, 4000), (7000, 7000)])
-  expect found(roads, :roundabout).size == 2 and roads.count(road => road.kind == :highway) == 3
+  expect found(roads, :roundabout).size == 2 and roads.count(it => it.kind == :highway) == 3
 }
 
 test "erasing a side street takes its junction away too" {
