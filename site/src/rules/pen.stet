@@ -23,16 +23,17 @@ pub fn draw(before: [Road], stroke: [Vector], kind: RoadKind) -> Drawn {
     splicing.merge_all(edit roads)
   }
 
-  only_traces = roads == before
-  trimmed = tidying.trim_overshoots(edit roads, line)
-  splicing.merge_all(edit roads)
-  var joined = tidying.join_near_misses(edit roads, line)
-  tidying.drop_doubles(edit roads, before)
+  var only_traces = roads == before
+  var (trimmed, joined) = tidy(edit roads, line, before)
 
-  // A join close to another road's end leaves a stub of that road.
-  tidying.trim_overshoots(edit roads, line)
-  tidying.fuse_junctions(edit roads, line)
-  tidying.drop_twins(edit roads)
+  // If tidying has left nothing of what was paved, it was only an overshoot.
+  if not only_traces and survey.alongside(before, line, kind).has(true) {
+    var unpaved: List<Road> = before
+    (_, joined_anyway) = tidy(edit unpaved, line, before)
+    only_traces = not covers_new_ground(roads, unpaved + before)
+    if only_traces { (roads, joined) = (unpaved, joined_anyway) }
+  }
+
   repaved = repave(edit roads, line, kind, may_narrow: only_traces)
   splicing.merge_all(edit roads)
 
@@ -54,6 +55,21 @@ pub fn draw(before: [Road], stroke: [Vector], kind: RoadKind) -> Drawn {
   }
 
   Drawn { roads, trimmed, joined, repaved, linked }
+}
+
+// Returns how many overshoots it trimmed, and how many near misses it joined.
+fn tidy(edit roads: List<Road>, line: Track, before: [Road]) -> (Int, Int) {
+  var trimmed = tidying.trim_loose_overshoots(edit roads, before, line)
+  trimmed += tidying.trim_overshoots(edit roads, line)
+  splicing.merge_all(edit roads)
+  joined = tidying.join_near_misses(edit roads, line)
+  tidying.drop_doubles(edit roads, before)
+
+  // A join close to another road's end leaves a stub of that road.
+  tidying.trim_overshoots(edit roads, line)
+  tidying.fuse_junctions(edit roads, line)
+  tidying.drop_twins(edit roads)
+  (trimmed, joined)
 }
 
 // Cutting a road rounds the point of the cut, which moves it by a unit or so.

@@ -259,6 +259,19 @@ test "any pen changes a stretch that it traces in the same way, however its ends
     == exact
 }
 
+test "a flick at the end of a trace is trimmed, and doesn't stop it from narrowing the stretch" {
+  var roads = high_street(:avenue)
+  expect add(edit roads, :lane, [(1000, 4000), (8000, 4000), (8200, 4300)]).repaved == 1
+  expect roads == high_street(:lane)
+}
+
+test "an overshoot isn't joined back to the highway that it has just crossed" {
+  var roads = high_street()
+  add(edit roads, :highway, [(9000, 1000), (9000, 7000)])
+  expect add(edit roads, :avenue, [(1000, 4000), (each(9300, 9350), 4000)]).joined == 0
+  expect roads.size == 3
+}
+
 test "a stroke that traces a stretch and also builds new road widens it, but doesn't narrow it" {
   var roads = high_street(:avenue)
   add(edit roads, :lane, [(9000, 1000), (9000, 7000)])

@@ -40,6 +40,27 @@ pub fn trim_overshoots(edit roads: List<Road>, stroke: Track) -> ignorable Int {
   trimmed
 }
 
+// A stroke that traces a road and overshoots its junction leaves a piece that isn't joined to it.
+// That has to go before its ends are taken for near misses. Returns how many it trimmed.
+pub fn trim_loose_overshoots(edit roads: List<Road>, before: [Road], stroke: Track) -> Int {
+  tips = [stroke.start(), stroke.end()].map(pose => Point.near(pose.place))
+  var trimmed = 0
+  for tip in tips {
+    (number, piece) = road_to(roads, tip) else continue
+    root = piece.start()
+    if before.has(roads[number]) or tips.has(root) or survey.ends_at(roads, root) > 1 { continue }
+    ends = before.flat_map(road => road.ends())
+    passed = ends.min_by(end => end.vector().distance_to(root.vector())) else continue
+    is_short = piece.line().all(place => place.distance_to(passed.vector()) < overshoot)
+    if is_short and survey.ends_at(before, passed) >= 2 {
+      _ = roads.remove(number)
+      trimmed += 1
+    }
+  }
+
+  trimmed
+}
+
 // At a sharp angle, a stub can be longer than `overshoot` and still not get clear of the road that
 // it crossed.
 fn is_overshoot(roads: [Road], stub: Road) -> Bool {
