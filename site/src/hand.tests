@@ -72,6 +72,24 @@ test "a hospital stands alone when its block is opened, until it's tapped once m
   expect landmarks_in(tab) == ["hospital {by_the_avenue}"] and census(tab).starts_with("121 ")
 }
 
+test "a school between two others stays when it has to turn to another avenue, and after a reload" {
+  set_time_limit(120s)
+  tab = holding_landmark()
+  tap(tab, 11_362, 4488)
+  stroke(tab, "Avenue", [(10_500, 4000), (11_700, 6400)])
+  tab.click("Landmark")
+  tap(tab, 11_354, 4848)
+  tap(tab, 11_047, 4289)
+  schools = landmarks_in(tab).sorted()
+  expect schools.size == 3
+
+  stroke(tab, "Eraser", [(11_731, 4130)])
+  expect notice(tab) == "Rubbed out 1 stretch of road." and landmarks_in(tab).sorted() == schools
+  fences = attributes(tab, ".lot", "d")
+  tab.reload()
+  expect landmarks_in(tab).sorted() == schools and attributes(tab, ".lot", "d") == fences
+}
+
 test "each tap is a step to undo, even after a reload" {
   set_time_limit(120s)
   tab = holding_landmark()

@@ -101,6 +101,18 @@ test "a landmark outlasts an avenue that joins its lane from straight across" {
   expect_sound(town)
 }
 
+test "a school keeps its way to an avenue, though that passes nearer to two other schools" {
+  var wanted = schools_at(sample.villages, [at(11_362, 4488)])
+  roads = pen.draw(sample.villages, through([(10_500, 4000), (11_700, 6400)]), :avenue).roads
+  for place in [at(11_354, 4848), at(11_047, 4289)] {
+    wanted += schools_on(Town(roads, wanted).lots.filter(lot => lot.has(place)))
+  }
+
+  town = Town(rubbed_at(roads, at(11_731, 4130)), wanted)
+  expect wanted.size == 3 and wanted.all(it => town.landmarks().has(it))
+  expect_sound(town)
+}
+
 test "a lot that's no longer in a block stops at the edge of the mat" {
   by_the_edge = Landmark { ..school, house: Pose { place: at(300, 300), heading: at(3, 4).unit() } }
   town = Town([road(:lane, [(89, 852), (889, 252)])], [by_the_edge])
