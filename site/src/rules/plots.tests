@@ -164,6 +164,43 @@ fn has_no_room(landmark: Landmark, town: Town) -> Bool {
   })
 }
 
+type Along = Int where 0 <= it <= 1200
+type Depth = Int where 151 <= it <= 439
+
+// Where a school stands beside a straight street, measured from the curb, and how it's turned.
+data Stand { along: Along, depth: Depth, radians: u8 }
+type Huddle = List<Stand> where it.size <= 12
+
+test "however landmarks huddle by a street, each stays if no other is within 250 of its way there" (
+  stands: Huddle,
+  kind: RoadKind,
+) {
+  if kind == :highway { return }
+  curb = 4000 + kind.half_width
+
+  // Each is slid along the street until it has just as much room as a house.
+  var wanted = List<Landmark>()
+  for stand in stands {
+    var place = at(3000 + stand.along, curb + stand.depth)
+    while wanted.any(it => it.house.place.distance_to(place) < 320.0) { place += at(5, 0) }
+    wanted.push(Landmark {
+      kind: :school,
+      house: Pose { place, heading: Vector.at_angle(F64(stand.radians)) },
+    })
+  }
+
+  roads = [road(kind, [(1000, 4000), (13_000, 4000)])]
+  town = Town(roads, wanted)
+  expect_sound(town)
+  expect Town(roads, town.landmarks()).landmarks() == town.landmarks()
+  places = wanted.map(it => it.house.place)
+  for i, place in places {
+    gaps =
+      places.map(it => it.distance_to(it.nearest_on_segment(place, Vector(place.x, F64(curb)))))
+    if gaps.count(gap => gap < 250.0) == 1 { expect town.landmarks().has(wanted[i]) }
+  }
+}
+
 type More = List<(Scribble, u8)> where 1 <= it.size <= 3
 
 test "through any strokes and taps, a landmark stays put for as long as it has room" (
