@@ -6,9 +6,10 @@
 //
 // The spacing takes no notice of landmarks, so making one shifts no house. A landmark takes over
 // the house that's in exactly its place. If there's none, the houses that would crowd it are left
-// out.
+// out. Another landmark is kept, and the fence between the two is moved instead.
 import ./asphalt { Patch }
 import ./blocks { Block }
+import ./fences { Site }
 import ./ground { Ground }
 import ./landmarks { Landmark, LandmarkKind }
 import ./mat { Point }
@@ -61,19 +62,22 @@ pub fn propose(
   spaced = spaced_houses(network, blocks, ground)
   standing = wanted.filter(it => ground.has_room(it.house.place, house_radius))
   strays = plots_of_strays(standing, spaced.map(((_, house)) => house), network, ground)
-  kept = spaced.filter(((_, house)) => not strays.any(plot => plot.is_crowded_by(house)))
-  houses = kept.map(((_, house)) => house) + strays.map(plot => plot.landmark.house)
+  kept = spaced.filter(
+    ((_, house)) => not strays.any(plot => plot.is_crowded_by(house))
+      or wanted.any(it => it.house == house)
+  )
+  sites = kept.map(((_, house)) => site_of(house)) + strays.map(plot => plot.site())
 
   kept.map(((address, house)) => Lot {
     address,
     house,
-    corners: fenced(house, houses, ground),
+    corners: fenced(house, sites, ground),
     landmark: wanted.first_where(it => it.house == house)?.kind,
   })
     + strays.map(plot => Lot {
       address: plot.address,
       house: plot.landmark.house,
-      corners: own_part(plot.shape, plot.landmark.house, houses).map(Point.near),
+      corners: own_part(plot.shape, plot.site(), sites).map(Point.near),
       landmark: plot.landmark.kind,
     })
 }
@@ -102,14 +106,13 @@ fn plots_of_strays(
 ) -> List<Plot> {
   claim every plot in result { landmarks.is_among(plot.landmark, all) }
 
-  places = all.map(it => it.house.place)
-  var found = List<Plot>()
-  for i, landmark in all {
-    if houses.has(landmark.house) { continue }
-    found.push(plots.find(landmark, places[..i] + places[i + 1..], network, ground) else continue)
-  }
+  settled = all.filter(it => houses.has(it.house)).map(it => site_of(it.house))
+  plots.find_all(all.filter(it => not houses.has(it.house)), settled, network, ground)
+}
 
-  found
+// A house's gate is straight in front of it.
+pub fn site_of(house: Pose) -> Site {
+  Site { place: house.place, gate: house.place + house.heading * (setback - curb_gap) }
 }
 
 // The house that could stand this far along a way. A sharp corner has no frontage for one.
@@ -149,21 +152,21 @@ fn spread(from: F64, to: F64) -> List<F64> {
   List.filled_by(gaps + 1, i => from + (to - from) * F64(i) / F64(gaps))
 }
 
-// The part of a shape that's nearer to this house than to any other.
-fn own_part(whole: [Vector], house: Pose, houses: [Pose]) -> List<Vector> {
+// The part of a shape that's on one site's side of the fence with each of its neighbors.
+fn own_part(whole: [Vector], own: Site, sites: [Site]) -> List<Vector> {
   var shape: List<Vector> = whole
-  for other in houses {
-    away = house.place - other.place
-    if 0.0 < away.length() < 3.0 * back_yard {
-      shape = shapes.clipped(shape, house.place.toward(other.place, 0.5), away)
+  for other in sites {
+    if 0.0 < own.place.distance_to(other.place) < 3.0 * back_yard {
+      fence = fences.between(own, other) else fences.halfway(own, other)
+      shape = shapes.clipped(shape, fence.place, fence.heading)
     }
   }
 
   shape
 }
 
-fn fenced(house: Pose, houses: [Pose], ground: Ground) -> List<Point> {
-  var shape = own_part(widest_lot(house), house, houses)
+fn fenced(house: Pose, sites: [Site], ground: Ground) -> List<Point> {
+  var shape = own_part(widest_lot(house), site_of(house), sites)
   var corners = shape.map(Point.near)
   for patch in ground.near(house.place) {
     // A lot that only just clears a road might not, once a later cut has been rounded.
@@ -177,7 +180,7 @@ fn fenced(house: Pose, houses: [Pose], ground: Ground) -> List<Point> {
 
 // The gate is a corner too, so that a lot on the outside of a curve still reaches the sidewalk.
 fn widest_lot(house: Pose) -> List<Vector> {
-  gate = house.place + house.heading * (setback - curb_gap)
+  gate = site_of(house).gate
   back = house.place - house.heading * back_yard
   side = house.heading.turned_right() * side_yard
   [gate - side, gate, gate + side, back + side, back - side]

@@ -1,6 +1,7 @@
 // Finds the ground for a landmark that no longer stands just where a house would. The building
 // can't move, so its gate and its fence do.
 import ./asphalt { Patch }
+import ./fences { Site }
 import ./ground { Ground }
 import ./landmarks { Landmark }
 import ./lots { Address, back_yard, curb_gap, house_radius }
@@ -21,7 +22,7 @@ const reach = back_yard + F64(roads.sidewalk)
 // However close a road comes, the lot keeps this much around the building's middle.
 pub const building_radius = house_radius - curb_gap
 
-// A fence runs halfway between two buildings, and has to leave room for the gate.
+// A fence that runs halfway between two buildings has to leave room for the gate.
 const gate_room = 40.0
 
 // Cuts come closer to the curb than a gate does, so that they can pass it.
@@ -30,20 +31,54 @@ const cut_gap = 5.0
 // A place at a curb, whose heading points across the street.
 data Gate { address: Address, pose: Pose }
 
-// `others` has the places of the other landmarks. It's none if no street can be reached.
-pub fn find(landmark: Landmark, others: [Vector], network: Network, ground: Ground) -> Plot? {
+// A plot for each landmark that can have one. `settled` has the sites of all the other landmarks.
+pub fn find_all(
+  strays: [Landmark],
+  settled: [Site],
+  network: Network,
+  ground: Ground,
+) -> List<Plot> {
+  claim every plot in result { landmarks.is_among(plot.landmark, strays) }
+
+  // Until it has a gate, a landmark's site is just its building.
+  var sites = strays.map(it => Site { place: it.house.place, gate: it.house.place }) + settled
+  var found = List<Plot>()
+  for i, landmark in strays {
+    plot = find(landmark, sites[..i] + sites[i + 1..], network, ground) else continue
+    sites[i] = plot.site()
+    found.push(plot)
+  }
+
+  found
+}
+
+// It's none if no street can be reached without crossing the site of one of the `others`.
+fn find(landmark: Landmark, others: [Site], network: Network, ground: Ground) -> Plot? {
   claim if result is some(plot) { identical(plot.landmark, landmark) }
 
   place = landmark.house.place
+  neighbors = others.filter(it => it.place.distance_to(place) < 3.0 * reach)
+  if neighbors.any(it => it.place.distance_to(place) < lots.least_spacing) { return none }
+
+  // The best gate is the nearest to its door. One that's as close to a neighbor takes some of the
+  // neighbor's ground, so it's a last resort, and then the shortest way is best.
   front = place + landmark.house.heading * lots.setback
-  for gate in gates_near(place, network).sorted_by(it => it.pose.place.distance_to(front)) {
-    if others.any(other => crowds(other, place, gate.pose.place)) { continue }
+  gates = gates_near(place, network).sorted_by(gate => {
+    is_tight = neighbors.any(it => crowds(it.place, place, gate.pose.place))
+    (is_tight, gate.pose.place.distance_to(if is_tight { place } else { front }))
+  })
+
+  for gate in gates {
+    site = Site { place, gate: gate.pose.place }
+    if neighbors.any(it => fences.between(site, it) is none) { continue }
     shape = off_the_roads(place, gate.pose, ground) else continue
     return Plot { landmark, address: gate.address, gate: gate.pose.place, shape }
   }
 
   none
 }
+
+pub fn Plot.site(self) -> Site { Site { place: @landmark.house.place, gate: @gate } }
 
 pub fn Plot.is_crowded_by(self, house: Pose) -> Bool {
   crowds(house.place, @landmark.house.place, @gate)

@@ -113,6 +113,14 @@ test "a school keeps its way to an avenue, though that passes nearer to two othe
   expect_sound(town)
 }
 
+test "a landmark that's far back goes if another stands in its only way to the street" {
+  (x, stays) = each((3150, false), (3250, true))
+  ahead = Landmark { ..school, house: Pose { ..school.house, place: at(x, 2030) } }
+  town = Town([road(:lane, [(2000, 1777), (4000, 1777)])], [school, ahead])
+  expect town.landmarks() == if stays { [school, ahead] } else { [ahead] }
+  expect_sound(town)
+}
+
 test "a lot that's no longer in a block stops at the edge of the mat" {
   by_the_edge = Landmark { ..school, house: Pose { place: at(300, 300), heading: at(3, 4).unit() } }
   town = Town([road(:lane, [(89, 852), (889, 252)])], [by_the_edge])
@@ -132,9 +140,9 @@ test "any house could stay as a landmark, with its streets repaved or its block 
   roads = scribbled(scribbles)
   first = Town(roads)
   wanted = schools_on(first.lots)
-  (ground, places) = (Ground(first.network), wanted.map(it => it.house.place))
+  (ground, sites) = (Ground(first.network), wanted.map(it => lots.site_of(it.house)))
   for it in wanted {
-    expect find(it, places.filter(place => place != it.house.place), first.network, ground)
+    expect find(it, sites.filter(site => site.place != it.house.place), first.network, ground)
       is not none
   }
 
