@@ -98,5 +98,5 @@ test "the help explains landmarks" {
   tab = open_tab("/")
   tab.press("?")
   expect tab.screen().contains("make it a school. Tap again for a fire station, then a hospital")
-  expect tab.screen().contains("It only goes if a road runs over it")
+  expect tab.screen().contains("It only goes if a road or a new roundabout takes its room")
 }

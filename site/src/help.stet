@@ -23,7 +23,7 @@ pub view HelpDialog(on.close) {
           "With Landmark, tap a house or a shop to make it a school. Tap again for a fire station, then a hospital, and once more to give the ground back to houses. By keyboard, move onto it with the arrows and press Enter."
         </p>
         <p>
-          "A landmark stays put while you draw and rub out, and houses make room for it. It only goes if a road runs over it, or it's left with no lane or avenue. Undo brings it back."
+          "A landmark stays put while you draw and rub out, and houses make room for it. It only goes if a road or a new roundabout takes its room, or it's left with no way to a lane or an avenue. Only Undo brings it back."
         </p>
         <h3>"Where roads meet"</h3>
         <p>
