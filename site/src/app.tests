@@ -3,6 +3,7 @@ import ./helpers {
   are_near, attributes, begin_stroke, blank_mat, census, mat_target, notice, numbers_in, road_count,
   stroke, town_of,
 }
+import ./rules/mat { Point }
 import ./rules/shapes
 import ./rules/vector { Vector }
 
@@ -252,4 +253,20 @@ test "a highway that's traced past both its ends becomes an avenue, and then a l
     traced = css(".stage .asphalt path[d^='M4000 4500'][d$='L9000 4500']")
     expect tab.attribute(traced, "stroke-width") == width
   }
+}
+
+test "the news says that houses need a bigger loop, when the one that's closed is too small" {
+  set_time_limit(120s)
+  (radius, news) = each(
+    (300.0, "New lane. Houses need a bigger loop of lanes or avenues."),
+    (400.0, "New lane, adding 1 house."),
+  )
+  circle = List.filled_by(
+    37,
+    i => Vector(7200.0, 4800.0) + Vector.at_angle(F64(10 * i).to_radians()) * radius,
+  )
+  tab = blank_mat()
+  stroke(tab, "Lane", circle.map(Point.near).map(point => (point.x, point.y)))
+  expect notice(tab).replace(" 1 near miss joined.", "") == news
+  expect census(tab) == if radius == 300.0 { "0 0 0 0" } else { "1 0 0 0" }
 }
