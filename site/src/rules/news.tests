@@ -1,4 +1,5 @@
 import ./helpers { Scribbles, Strokes, crossroads, road, rubbed_by, sketched, through, trail_of }
+import ./roads { Road }
 
 // Whether there's now a bridge, this close to where there was a crossing or a roundabout.
 fn has_a_bridge_within(reach: F64, before: Town, after: Town) -> Bool {
@@ -35,6 +36,54 @@ test "in any town, the news says so just when a junction has become a bridge" (
     if is_told { expect has_a_bridge_within(400.0, before, after) }
     before = after
   }
+}
+
+// Whatever is left after taking off every dead end, again and again, is part of a loop.
+fn has_a_loop(all: [Road]) -> Bool {
+  var left: List<Road> = all
+  for _ in all {
+    left = left.filter(it => it.ends().all(end => survey.ends_at(left, end) >= 2))
+  }
+
+  not left.is_empty()
+}
+
+type Side = Int where 400 <= it <= 1100
+type Offset = Int where 0 <= it <= 2000
+
+// Three sides of a box, or all four.
+data Box { kind: RoadKind, x: Offset, y: Offset, width: Side, height: Side, is_closed: Bool }
+type Boxes = List<Box> where it.size <= 4
+
+test "with no houses, the news asks for a loop of streets, or a bigger one if there's one already" (
+  boxes: Boxes,
+) {
+  var before = Town([])
+  for box in boxes {
+    corners = [(0, 0), (1, 0), (1, 1), (0, 1), (0, 0)][..if box.is_closed { 5 } else { 4 }]
+    stroke = through(
+      corners.map(((x, y)) => (4000 + box.x + x * box.width, 4000 + box.y + y * box.height))
+    )
+    drawn = pen.draw(before.network.roads, stroke, box.kind) catch _ { continue }
+    after = Town(drawn.roads)
+    told = of_stroke(box.kind, drawn, before, after)
+    is_looped = has_a_loop(drawn.roads.filter(it => it.kind != :highway))
+    expect told.contains("Close a loop") == (after.lots.is_empty() and not is_looped)
+    expect told.contains("bigger loop") == (after.lots.is_empty() and is_looped)
+    before = after
+  }
+}
+
+test "a grid of lanes 600 apart has no houses, and the news says why" {
+  var grid: Strokes = []
+  for at in 3000..=4800 by 600 {
+    grid.extend([(:lane, [(at, 2000), (at, 5800)]), (:lane, [(2000, at), (5800, at)])])
+  }
+
+  before = Town(sketched(grid[1..]))
+  drawn = pen.draw(before.network.roads, through(grid[0].1), :lane)
+  expect of_stroke(:lane, drawn, before, Town(drawn.roads))
+    .ends_with(" Houses need a bigger loop of lanes or avenues.")
 }
 
 test "repaving a street as a highway tells of each junction that it bridges" {
