@@ -200,6 +200,20 @@ pub fn Network.count(self, kind: JunctionKind) -> Int {
   @junctions.count(junction => junction.kind == kind)
 }
 
+// A lane or an avenue closes a loop if others already connect its two ends.
+pub fn Network.has_a_loop_of_streets(self) -> Bool {
+  var groups = List<Size>.filled_by(@junctions.size, number => number)
+  for number in 0..@ways.size by 2 {
+    way = @ways[number]
+    if way.kind == :highway { continue }
+    (one, other) = (groups[way.from], groups[way.to])
+    if one == other { return true }
+    groups = groups.map(group => if group == one { other } else { group })
+  }
+
+  false
+}
+
 // How far along a way it gets clear of the junction that it starts at, and of the other roads
 // there.
 pub fn Network.mouth(self, way: Size) -> F64 {

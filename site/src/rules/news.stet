@@ -42,11 +42,17 @@ pub fn of_stroke(kind: RoadKind, drawn: Drawn, before: Town, after: Town) -> Tex
 
   sentences += of_lost_landmarks(before, after) + of_lost_turns(before.network, after.network)
   if not mended.is_empty() { sentences += " {mended}." }
-  if after.lots.is_empty() {
-    sentences += " Close a loop of lanes or avenues, and houses move in."
-  }
-
+  if after.lots.is_empty() { sentences += of_no_houses(after.network) }
   sentences
+}
+
+// A sentence to add, about what houses need.
+fn of_no_houses(network: Network) -> Str {
+  if network.has_a_loop_of_streets() {
+    " Houses need a bigger loop of lanes or avenues."
+  } else {
+    " Close a loop of lanes or avenues, and houses move in."
+  }
 }
 
 pub fn of_rubbing(stretches: Int, before: Town, after: Town) -> Text {

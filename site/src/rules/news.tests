@@ -74,6 +74,17 @@ test "with no houses, the news asks for a loop of streets, or a bigger one if th
   }
 }
 
+test "small loops count even if they lie so much on each other that they make no block" {
+  before = Town(sketched([
+    (:avenue, [(4004, 4000), (4404, 4000), (4404, 4400), (4004, 4400), (4004, 4000)]),
+    (:lane, [(4001, 4000), (4576, 4000), (4576, 4988), (4001, 4988), (4001, 4000)]),
+  ]))
+
+  stroke = through([(4000, 4000), (4949, 4000), (4949, 4400), (4000, 4400)])
+  drawn = pen.draw(before.network.roads, stroke, :highway)
+  expect of_stroke(:highway, drawn, before, Town(drawn.roads)).contains("bigger loop")
+}
+
 test "a grid of lanes 600 apart has no houses, and the news says why" {
   var grid: Strokes = []
   for at in 3000..=4800 by 600 {
