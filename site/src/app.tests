@@ -226,7 +226,7 @@ test "a lane that's traced 300 past the end of an avenue's stretch repaves it, w
   avenues = css(".stage .asphalt path[stroke-width='270']")
   (lines, avenue_count) = (attributes(tab, ".asphalt path", "d"), tab.count(avenues))
   stroke(tab, "Lane", [(2740, 2728), (2700, 600)])
-  expect notice(tab).ends_with(" 1 stretch repaved.")
+  expect notice(tab) == "New lane. 1 stretch repaved."
   expect attributes(tab, ".asphalt path", "d").all(it => lines.has(it)) and road_count(tab) == 24
   expect tab.count(avenues) == avenue_count - 1
   expect tab.attribute(css(".stage .asphalt path[d^='M2700 900'][d$='L2740 2728']"), "stroke-width")

@@ -29,9 +29,9 @@ pub fn draw(before: [Road], stroke: [Vector], kind: RoadKind) -> Drawn {
   // If tidying has left nothing of what was paved, it was only an overshoot.
   if not only_traces and survey.alongside(before, line, kind).has(true) {
     var unpaved: List<Road> = before
-    (_, joined_anyway) = tidy(edit unpaved, line, before)
+    mended = tidy(edit unpaved, line, before)
     only_traces = not covers_new_ground(roads, unpaved + before)
-    if only_traces { (roads, joined) = (unpaved, joined_anyway) }
+    if only_traces { (roads, trimmed, joined) = (unpaved, mended.0, mended.1) }
   }
 
   repaved = repave(edit roads, line, kind, may_narrow: only_traces)

@@ -231,9 +231,9 @@ type Slant = Int where -30 <= it <= 30
 // A street that a stretch ends at, which goes both ways from there or only one.
 data EndStreet { kind: RoadKind, slant: Slant, is_corner: Bool, overshoot: Overshoot }
 
-fn outcome(roads: [Road], stroke: [Vector], kind: RoadKind) -> (List<Road>, Int, Refusal?) {
-  drawn = draw(roads, stroke, kind) catch refusal { return (roads, 0, refusal) }
-  (drawn.roads, drawn.repaved, none)
+fn outcome(roads: [Road], stroke: [Vector], kind: RoadKind) -> (Drawn?, Refusal?) {
+  drawn = draw(roads, stroke, kind) catch refusal { return (none, refusal) }
+  (drawn, none)
 }
 
 test "any pen changes a stretch that it traces in the same way, however its ends overshoot" (
@@ -253,8 +253,8 @@ test "any pen changes a stretch that it traces in the same way, however its ends
 
   y = 4500 + aside
   exact = outcome(roads, through([(4000, y), (9000, y)]), kind)
-  expect exact.0[0].kind == kind and exact.0[1..] == roads[1..]
-  expect exact.2 == if kind == street { Refusal.already_there } else { none }
+  expect (exact.0?.roads else roads) == [Road { ..roads[0], kind }] + roads[1..]
+  expect exact.1 == if kind == street { Refusal.already_there } else { none }
   expect outcome(roads, through([(4000 - west.overshoot, y), (9000 + east.overshoot, y)]), kind)
     == exact
 }
