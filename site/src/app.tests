@@ -1,9 +1,9 @@
 import test_tabs { css, open_blank_tab, open_tab }
 import ./helpers {
-  are_near, attributes, begin_stroke, blank_mat, census, mat_target, notice, numbers_in, road_count,
+  are_near, attributes, begin_stroke, blank_mat, census, corners_of, notice, numbers_in, road_count,
   stroke, town_of,
 }
-import ./rules/mat { Point }
+import ./rules/helpers as towns { circle }
 import ./rules/shapes
 import ./rules/vector { Vector }
 
@@ -261,12 +261,8 @@ test "the news says that houses need a bigger loop, when the one that's closed i
     (300.0, "New lane. Houses need a bigger loop of lanes or avenues."),
     (400.0, "New lane, adding 1 house."),
   )
-  circle = List.filled_by(
-    37,
-    i => Vector(7200.0, 4800.0) + Vector.at_angle(F64(10 * i).to_radians()) * radius,
-  )
   tab = blank_mat()
-  stroke(tab, "Lane", circle.map(Point.near).map(point => (point.x, point.y)))
+  stroke(tab, "Lane", corners_of(circle(radius, 36)))
   expect notice(tab).replace(" 1 near miss joined.", "") == news
   expect census(tab) == if radius == 300.0 { "0 0 0 0" } else { "1 0 0 0" }
 }

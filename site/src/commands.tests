@@ -1,12 +1,13 @@
 import test_tabs { css, open_tab }
-import ./helpers { are_near, begin_stroke, blank_mat, mat_target, numbers_in, road_count, stroke }
+import ./helpers {
+  are_near, begin_stroke, blank_mat, mat_target, numbers_in, press_on_mat, road_count, stroke,
+}
 
 with test_tabs
 
 test "a road can be drawn, undone and redone with the keyboard alone" {
   tab = blank_mat()
-  tab.focus(mat_target)
-  for key in ["3", "up", "enter", "right", "right", "right", "right", "enter"] { tab.press(key) }
+  press_on_mat(tab, ["3", "up", "enter", "right", "right", "right", "right", "enter"])
   road = numbers_in(tab, ".asphalt path", "d")
   expect road[..2] + road[road.size - 2..] == [7200.0, 4600.0, 8000.0, 4600.0]
   expect tab.attribute(css(".asphalt path"), "stroke-width") == "380"

@@ -1,5 +1,5 @@
 import test_tabs { BrowserTab, css, open_blank_tab, open_tab, wait }
-import ./helpers { blank_mat, census, mat_target, numbers_in, school_mat, stroke }
+import ./helpers { blank_mat, census, numbers_in, press_on_mat, school_mat, stroke }
 
 with test_tabs
 
@@ -152,8 +152,7 @@ fn cars_at_the_school(tab: BrowserTab) -> List<Text> {
 test "a car parks at a landmark that Undo has brought back" {
   set_time_limit(120s)
   tab = school_mat()
-  tab.focus(mat_target)
-  for key in ["l", "down", "down", "enter", "enter", "enter"] { tab.press(key) }
+  press_on_mat(tab, ["l", "down", "down", "enter", "enter", "enter"])
   expect census(tab) == "0 0 0 0"
   tab.reload()
   tab.set_frame_rate(20)

@@ -1,12 +1,12 @@
 import test_tabs { BrowserTab, css, open_blank_tab, open_tab }
 import ./helpers {
-  attributes, begin_stroke, census, holding_landmark, landmarks_in, mat_target, notice, stroke, tap,
+  attributes, begin_stroke, census, holding, landmarks_in, mat_target, notice, press_on_mat, stroke,
+  tap,
 }
 import ./picture/paths
-import ./rules/helpers as towns { road_at }
+import ./rules/helpers as towns { at, road_at }
 import ./rules/pen
 import ./rules/sample
-import ./rules/vector { Vector }
 
 with test_tabs
 
@@ -18,7 +18,7 @@ fn poses(tab: BrowserTab) -> List<Text?> {
 
 test "four taps make a school, a fire station, a hospital and the house, and nothing else moves" {
   set_time_limit(120s)
-  tab = holding_landmark()
+  tab = holding("Landmark")
   (before, sticker) = (poses(tab), css(".stage .house[transform='{by_the_avenue}'] use"))
   house = tab.attribute(sticker, "href")
   for (kind, news) in [
@@ -42,7 +42,7 @@ test "four taps make a school, a fire station, a hospital and the house, and not
 
 test "two landmarks stay put when a lane shuffles their village, and after a reload" {
   set_time_limit(120s)
-  tab = holding_landmark()
+  tab = holding("Landmark")
   tap(tab, 1211, 7870)
   tap(tab, 1228, 7541, times: 2)
   both = landmarks_in(tab)
@@ -58,7 +58,7 @@ test "two landmarks stay put when a lane shuffles their village, and after a rel
 
 test "a hospital stands alone when its block is opened, until it's tapped once more" {
   set_time_limit(120s)
-  tab = holding_landmark()
+  tab = holding("Landmark")
   tap(tab, 8823, 8363, times: 3)
   stroke(tab, "Eraser", [(10_000, 6700)])
   expect landmarks_in(tab) == ["hospital {by_the_avenue}"] and census(tab).starts_with("121 ")
@@ -74,7 +74,7 @@ test "a hospital stands alone when its block is opened, until it's tapped once m
 
 test "a school between two others stays when it has to turn to another avenue, and after a reload" {
   set_time_limit(120s)
-  tab = holding_landmark()
+  tab = holding("Landmark")
   tap(tab, 11_362, 4488)
   stroke(tab, "Avenue", [(10_500, 4000), (11_700, 6400)])
   tab.click("Landmark")
@@ -92,7 +92,7 @@ test "a school between two others stays when it has to turn to another avenue, a
 
 test "each tap is a step to undo, even after a reload" {
   set_time_limit(120s)
-  tab = holding_landmark()
+  tab = holding("Landmark")
   tap(tab, 8823, 8363, times: 3)
   tab.reload()
   for kind in ["hospital", "fire_station", "school"] {
@@ -107,7 +107,7 @@ test "each tap is a step to undo, even after a reload" {
 
 test "a second tab shows a school, which Blank mat clears and Undo brings back" {
   set_time_limit(120s)
-  (tab, other) = (holding_landmark(), holding_landmark())
+  (tab, other) = (holding("Landmark"), holding("Landmark"))
   tap(tab, 1211, 7870)
   school = landmarks_in(tab)
   expect school.size == 1 and landmarks_in(other) == school
@@ -122,7 +122,7 @@ test "a second tab shows a school, which Blank mat clears and Undo brings back" 
 
 test "Landmark changes nothing by a tap on the grass or a road, a drag or a dropped press" {
   set_time_limit(120s)
-  tab = holding_landmark()
+  tab = holding("Landmark")
   (x, y) = each((7200, 2000), (5000, 8650), (7200, 8750))
   tap(tab, x, y)
   expect notice(tab) == "To make a landmark, tap a house or a shop."
@@ -138,11 +138,7 @@ test "Landmark changes nothing by a tap on the grass or a road, a drag or a drop
 
 test "a school can be made with the keyboard alone" {
   tab = open_tab("/")
-  tab.focus(mat_target)
-  for key in ["p", "l"] + List<Str>.filled(8, "right") + List<Str>.filled(18, "down") {
-    tab.press(key)
-  }
-
+  press_on_mat(tab, ["p", "l"] + List<Str>.filled(8, "right") + List<Str>.filled(18, "down"))
   tab.press("enter")
   expect landmarks_in(tab) == ["school {by_the_avenue}"]
 }
@@ -169,7 +165,7 @@ test "one finger makes a school, and two only zoom" {
 
 test "the news tells of a landmark that a road takes away, and of Undo, Redo and other tabs" {
   set_time_limit(120s)
-  (tab, other) = (holding_landmark(), holding_landmark())
+  (tab, other) = (holding("Landmark"), holding("Landmark"))
   tap(tab, 8823, 8363)
   expect notice(other) == "The town was changed in another tab. A school has come to town."
 
@@ -191,7 +187,7 @@ test "the news tells of a landmark that a road takes away, and of Undo, Redo and
 // Sweeps the eraser over the sample, and expects just the stretches under `wanted` to turn pink
 // and to go. Nothing else may turn pink on the way.
 fn expect_rubs_out(tab: BrowserTab, sweep: [(Int, Int)], wanted: [(Int, Int)]) {
-  numbers = Set.of(wanted.filter_map(((x, y)) => road_at(sample.villages, Vector(F64(x), F64(y)))))
+  numbers = Set.of(wanted.filter_map(((x, y)) => road_at(sample.villages, at(x, y))))
   lines = numbers.keys().map(it => some(paths.line(sample.villages[it].line())))
   for i, (x, y) in sweep {
     tab.point_at(mat_target, F64(x), F64(y))
@@ -206,15 +202,9 @@ fn expect_rubs_out(tab: BrowserTab, sweep: [(Int, Int)], wanted: [(Int, Int)]) {
     == Set.of(pen.erase(sample.villages, numbers).map(it => some(paths.line(it.line()))))
 }
 
-fn holding_eraser() -> BrowserTab {
-  tab = open_tab("/")
-  for button in ["Pause", "Eraser"] { tab.click(button) }
-  tab
-}
-
 test "a tap on a bridge's deck takes the upper road, and one beside it takes the lower" {
   set_time_limit(120s)
-  tab = holding_eraser()
+  tab = holding("Eraser")
   expect_rubs_out(tab, [(11_665, 6680)], [(10_000, 6700)])
   tab.click("Undo")
   expect_rubs_out(tab, [(11_680, 6000)], [(11_680, 6000)])
@@ -222,7 +212,7 @@ test "a tap on a bridge's deck takes the upper road, and one beside it takes the
 
 test "a sweep over a bridge, or under it, takes only the road that it follows" {
   set_time_limit(120s)
-  tab = holding_eraser()
+  tab = holding("Eraser")
   expect_rubs_out(tab, [(11_000, 6640), (12_400, 6760)], [(11_000, 6700), (12_400, 6800)])
   tab.click("Undo")
   expect_rubs_out(
@@ -234,7 +224,7 @@ test "a sweep over a bridge, or under it, takes only the road that it follows" {
 
 test "a sweep through a crossing, slow or quick, spares the avenue, and one across that takes it" {
   set_time_limit(120s)
-  tab = holding_eraser()
+  tab = holding("Eraser")
   steps = each(1, 45)
   sweep = List.filled_by(steps + 1, i => (1500 + 2700 * i / steps, 2838 - 218 * i / steps))
   expect_rubs_out(tab, sweep, [(1500, 2838), (4200, 2620)])

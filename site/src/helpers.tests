@@ -1,7 +1,9 @@
 // Steps and questions for the page tests, in the mat's own units.
 import json
 import test_tabs { BrowserTab, css, open_blank_tab, open_tab }
-import ./rules/helpers { Strokes, sketched }
+import ./rules/helpers { Strokes, four_sheets_long, sketched }
+import ./rules/mat { Point }
+import ./rules/vector { Vector }
 
 pub const mat_target = css("#mat")
 
@@ -25,6 +27,11 @@ pub fn stroke(tab: BrowserTab, tool: Str, corners: [(Int, Int)]) {
   tab.pointer_up()
 }
 
+// A line, as the corners of a stroke.
+pub fn corners_of(line: [Vector]) -> List<(Int, Int)> {
+  line.map(Point.near).map(point => (point.x, point.y))
+}
+
 pub fn tap(tab: BrowserTab, x: Int, y: Int, times: Int = 1) {
   tab.point_at(mat_target, F64(x), F64(y))
   for _ in 0..times {
@@ -33,11 +40,20 @@ pub fn tap(tab: BrowserTab, x: Int, y: Int, times: Int = 1) {
   }
 }
 
-// A first visit, with the cars paused and Landmark in hand.
-pub fn holding_landmark() -> BrowserTab {
+pub fn press_all(tab: BrowserTab, keys: [Str]) {
+  for key in keys { tab.press(key) }
+}
+
+pub fn press_on_mat(tab: BrowserTab, keys: [Str]) {
+  tab.focus(mat_target)
+  press_all(tab, keys)
+}
+
+// A first visit, with the cars paused and a tool in hand.
+pub fn holding(tool: Str) -> BrowserTab {
   tab = open_tab("/")
   tab.click("Pause")
-  tab.click("Landmark")
+  tab.click(tool)
   tab
 }
 
@@ -91,6 +107,8 @@ pub fn town_of(strokes: Strokes) -> BrowserTab {
   tab
 }
 
+pub fn one_lane() -> BrowserTab { town_of([(:lane, four_sheets_long)]) }
+
 // A lane through the middle of the mat, with a school beside it.
 const lane_with_school =
   `{"roads":[{"kind":"lane","points":[{"x":4000,"y":4800},{"x":7400,"y":4800}]}],`
@@ -107,6 +125,9 @@ pub fn open_print(tab: BrowserTab, size: Str) {
   tab.click("Print")
   tab.click(size)
 }
+
+// A length on paper, to the nearest tenth of a millimeter.
+pub fn mm(pixels: F64) -> F64 { (pixels / 96.0 * 254.0).round() / 10.0 }
 
 pub fn summary(tab: BrowserTab) -> Text { tab.texts(css("#chosen"))[0] }
 

@@ -1,6 +1,7 @@
 import test_tabs { BrowserTab, css, open_blank_tab, open_tab }
 import ./helpers {
-  attributes, blank_mat, census, landmarks_in, mat_target, road_count, school_mat, stroke, town_of,
+  attributes, blank_mat, census, landmarks_in, press_on_mat, road_count, school_mat, stroke,
+  town_of,
 }
 import ./rules/roads { RoadKind }
 
@@ -49,15 +50,10 @@ fn keyboard_mat() -> BrowserTab {
   tab
 }
 
-fn press_all(tab: BrowserTab, keys: [Str]) {
-  tab.focus(mat_target)
-  for key in keys { tab.press(key) }
-}
-
 // Draws a short lane that's 600 below the last one, or at the top of the mat if it's the first.
 fn draw_row(tab: BrowserTab) {
-  if road_count(tab) == 0 { press_all(tab, List<Str>.filled(22, "up")) }
-  press_all(tab, [
+  if road_count(tab) == 0 { press_on_mat(tab, List<Str>.filled(22, "up")) }
+  press_on_mat(tab, [
     "down", "down", "down", "enter", "right", "right", "right", "enter", "left", "left", "left",
   ])
 }
@@ -79,9 +75,9 @@ test "in two tabs, Undo goes back one town at a time, whenever they're reloaded"
     match step {
       :draw => {
         (pen, arrow) = ("{number % 3 + 1}", ["right", "down", "left", "up"][number % 4])
-        press_all(tab, [pen, "enter", arrow, arrow, arrow, "enter"])
+        press_on_mat(tab, [pen, "enter", arrow, arrow, arrow, "enter"])
       }
-      :rub_out => press_all(tab, ["e", "enter", "enter"])
+      :rub_out => press_on_mat(tab, ["e", "enter", "enter"])
       :clear => if not before.is_empty() { tab.click("Blank mat") }
       :undo => if past[own].pop() is some(town) {
         tab.click("Undo")
@@ -221,8 +217,8 @@ test "a town that was saved before there were landmarks opens, with its steps to
 test "a landmark goes with its street in one step, and only Undo brings it back" {
   tab = school_mat()
   expect census(tab) == "1 0 0 0"
-  press_all(tab, ["e", "enter", "enter"])
-  press_all(tab, ["1", "enter", "left", "left", "left", "left", "enter"])
+  press_on_mat(tab, ["e", "enter", "enter"])
+  press_on_mat(tab, ["1", "enter", "left", "left", "left", "left", "enter"])
   expect road_count(tab) == 1 and census(tab) == "0 0 0 0"
   tab.reload()
   for _ in 0..2 { tab.click("Undo") }
@@ -268,12 +264,12 @@ test "Undo, Redo and a reload each show the town exactly as it was, landmarks in
   corners = [(6800, 4450), (8100, 4450), (8100, 5600), (6800, 5600), (6800, 4450)]
   tab = town_of(List.filled_by(4, i => (RoadKind.lane, [corners[i], corners[i + 1]])))
   var past: List<List<Text?>> = [town_shown(tab)], future = List<List<Text?>>()
-  press_all(tab, ["l", "enter"])
+  press_on_mat(tab, ["l", "enter"])
   expect landmarks_in(tab).size == 1
 
   var before = town_shown(tab)
   for play in plays {
-    if play == :reload { tab.reload() } else { press_all(tab, keys_of(play).split(' ').list()) }
+    if play == :reload { tab.reload() } else { press_on_mat(tab, keys_of(play).split(' ').list()) }
 
     after = town_shown(tab)
     match play {

@@ -1,13 +1,13 @@
 import test_tabs { BoundingBox, BrowserTab, css, open_tab }
 import ./helpers {
-  blank_mat, drag_sheets, holding_landmark, landmarks_in, numbers_in, open_print, printed, stroke,
-  summary, tap, town_of,
+  blank_mat, drag_sheets, holding, landmarks_in, mm, numbers_in, one_lane, open_print, printed,
+  stroke, summary, tap, town_of,
 }
+import ./rules/helpers as towns { four_sheets_long }
 
 with test_tabs
 
 fn on(sheet: Str, part: Str) -> Text { "[data-sheet={sheet}] {part}" }
-fn mm(pixels: F64) -> F64 { (pixels / 96.0 * 254.0).round() / 10.0 }
 
 // The part of the mat that a sheet shows, and then how many millimeters that takes.
 fn picture(tab: BrowserTab, sheet: Str) -> List<F64> {
@@ -16,7 +16,7 @@ fn picture(tab: BrowserTab, sheet: Str) -> List<F64> {
 
 test "a lane prints on the sheets that it runs through" {
   tab = blank_mat()
-  stroke(tab, "Lane", [(2400, 4160), (5200, 4160)])
+  stroke(tab, "Lane", four_sheets_long)
   open_print(tab, "Toy cars")
   expect printed(tab) == "G3 G4 G5 G6" and summary(tab) == "Chosen: 4 sheets, 96 × 16 cm."
   expect tab.has_text(css("#printed-size"), "45 mm wide")
@@ -25,7 +25,7 @@ test "a lane prints on the sheets that it runs through" {
 }
 
 test "a page has its sheet at full size, with flaps, names and no cars" {
-  tab = town_of([(:lane, [(2400, 4160), (5200, 4160)])])
+  tab = one_lane()
   open_print(tab, "Toy cars")
   tab.set_printing(true)
   page = tab.bounding_box(css("[data-sheet=G4]"))
@@ -126,7 +126,7 @@ test "with too many sheets or none, printing is off and the only page says what 
 }
 
 test "the grass can be left white on these pages too" {
-  tab = town_of([(:lane, [(2400, 4160), (5200, 4160)])])
+  tab = one_lane()
   open_print(tab, "Toy cars")
   expect tab.count(css(".saves-ink .play-page .grass")) == 0
   tab.click("Leave the grass white, to save ink")
@@ -135,7 +135,7 @@ test "the grass can be left white on these pages too" {
 
 test "a hospital that stands alone is among the town's sheets, and is printed at every size" {
   set_time_limit(120s)
-  tab = holding_landmark()
+  tab = holding("Landmark")
   tap(tab, 8823, 8363, times: 3)
   stroke(tab, "Eraser", [(10_000, 6700)])
   hospital = landmarks_in(tab)

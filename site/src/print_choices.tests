@@ -1,11 +1,10 @@
 import test_tabs { BrowserTab, css, open_tab }
 import ./helpers {
-  blank_mat, drag_sheets, open_print, printed, road_count, stroke, summary, town_of,
+  blank_mat, drag_sheets, one_lane, open_print, printed, road_count, stroke, summary,
 }
+import ./rules/helpers as towns { four_sheets_long }
 
 with test_tabs
-
-fn one_lane() -> BrowserTab { town_of([(:lane, [(2400, 4160), (5200, 4160)])]) }
 
 fn size_shown(tab: BrowserTab) -> List<Text> {
   tab.texts(css("dialog .segmented [aria-pressed=true]"))
@@ -14,7 +13,7 @@ fn size_shown(tab: BrowserTab) -> List<Text> {
 test "a choice by hand outlasts new roads and a reload, and the town's sheets follow an Undo" {
   set_time_limit(120s)
   tab = blank_mat()
-  stroke(tab, "Lane", [(2400, 4160), (5200, 4160)])
+  stroke(tab, "Lane", four_sheets_long)
   open_print(tab, "Toy cars")
   tab.click("G6")
   tab.click("F3")
@@ -99,7 +98,7 @@ test "two tabs keep each other's choices, and follow each other's roads" {
 test "nothing in the dialog changes the town or its steps, not even Undo's keys" {
   set_time_limit(120s)
   tab = blank_mat()
-  stroke(tab, "Lane", [(2400, 4160), (5200, 4160)])
+  stroke(tab, "Lane", four_sheets_long)
   stroke(tab, "Lane", [(10_400, 1500), (11_100, 1500)])
   tab.click("Undo")
   before = ["town", "steps"].map(key => tab.stored(:local, key))

@@ -1,12 +1,10 @@
 import test_tabs { css }
-import ./helpers { numbers_in, open_print, printed, town_of }
+import ./helpers { mm, numbers_in, one_lane, open_print, printed, town_of }
 
 with test_tabs
 
-fn mm(pixels: F64) -> F64 { (pixels / 96.0 * 25.4).round() }
-
 test "the guide comes first, with a map of the chosen sheets and a 100 mm bar" {
-  tab = town_of([(:lane, [(2400, 4160), (5200, 4160)])])
+  tab = one_lane()
   open_print(tab, "Toy cars")
   tab.click("G6")
   tab.click("F3")
@@ -21,7 +19,7 @@ test "the guide comes first, with a map of the chosen sheets and a 100 mm bar" {
 }
 
 test "the guide can be switched off, and the whole mat never has one" {
-  tab = town_of([(:lane, [(2400, 4160), (5200, 4160)])])
+  tab = one_lane()
   open_print(tab, "Toy cars")
   expect tab.count(css(".guide")) == 1
   tab.click("4 sheets")

@@ -1,5 +1,8 @@
 import test_tabs { BrowserTab, css, open_blank_tab, open_tab }
-import ./helpers { blank_mat, drag_sheets, open_print, printed, stroke, summary, town_of }
+import ./helpers {
+  blank_mat, corners_of, drag_sheets, one_lane, open_print, press_all, printed, stroke, summary,
+}
+import ./rules/helpers as towns { circle }
 
 with test_tabs
 
@@ -7,14 +10,9 @@ const grid = css("#grid")
 
 fn lit_count(tab: BrowserTab) -> Int { tab.count(css("#grid [aria-pressed=true]")) }
 
-fn one_lane() -> BrowserTab {
-  tab = town_of([(:lane, [(2400, 4160), (5200, 4160)])])
-  open_print(tab, "Toy cars")
-  tab
-}
-
 test "a tap adds or drops a sheet, until Just the town" {
   tab = one_lane()
+  open_print(tab, "Toy cars")
   expect tab.count(css("#grid button")) == 225 and lit_count(tab) == 4
   tab.click("G6")
   tab.click("F3")
@@ -33,16 +31,8 @@ test "a tap adds or drops a sheet, until Just the town" {
 test "a drag round a ring chooses its park too" {
   set_time_limit(120s)
   tab = blank_mat()
-  circle = List.filled_by(61, n => {
-    angle = F64(6 * n).to_radians()
-    (
-      (7200.0 + 3600.0 * angle.cos()).to_int_clamped(0, 14_400),
-      (4800.0 + 3600.0 * angle.sin()).to_int_clamped(0, 9600),
-    )
-  })
-
   tab.click("Pause")
-  stroke(tab, "Lane", circle)
+  stroke(tab, "Lane", corners_of(circle(3600.0, 60)))
   open_print(tab, "Game pieces")
   expect summary(tab) == "Chosen: 36 sheets, 144 × 128 cm."
   for name in ["D5", "D6", "E5", "E6", "F5", "F6", "G5", "G6"] {
@@ -94,6 +84,7 @@ test "sheets of a blank mat print in reading order, and dropping them all turns 
 
 test "a drag shows its rectangle on the way, and can end outside the dialog" {
   tab = one_lane()
+  open_print(tab, "Toy cars")
   tab.hover("N14")
   tab.pointer_down()
   tab.hover("M12")
@@ -164,12 +155,9 @@ test "a second finger or a canceled touch chooses nothing" {
   expect lit_count(tab) == 1
 }
 
-fn press_all(tab: BrowserTab, keys: [Str]) {
-  for key in keys { tab.press(key) }
-}
-
 test "the keyboard does all that a pointer does, and the grid is one stop for Tab" {
   tab = one_lane()
+  open_print(tab, "Toy cars")
   expect not tab.is_visible(css("#grid-keys"))
   press_all(tab, ["tab", "tab"])
   expect tab.is_focused("G3") and tab.is_visible(css("#grid-keys"))
@@ -190,6 +178,7 @@ test "the keyboard does all that a pointer does, and the grid is one stop for Ta
 
 test "the arrows stop at the grid's edges, whichever size came before" {
   tab = one_lane()
+  open_print(tab, "Toy cars")
   tab.click("O15")
   press_all(tab, ["right", "down"])
   expect tab.is_focused("O15")

@@ -1,14 +1,14 @@
 import ./play_sizes { Line }
 
-fn at(row: Line, column: Line) -> Cell { Cell { row, column } }
+fn cell_at(row: Line, column: Line) -> Cell { Cell { row, column } }
 
-const lane: List<Cell> = [at(6, 2), at(6, 3), at(6, 4), at(6, 5)]
+const lane: List<Cell> = [cell_at(6, 2), cell_at(6, 3), cell_at(6, 4), cell_at(6, 5)]
 
 test "the summary has the count, the rectangle and what's left out" {
   expect Batch(:toy_cars, Set.of(lane), lane).summary() == "Chosen: 4 sheets, 96 × 16 cm."
-  expect Batch(:toy_cars, Set.of(lane[..3] + [at(5, 2)]), lane).summary()
+  expect Batch(:toy_cars, Set.of(lane[..3] + [cell_at(5, 2)]), lane).summary()
     == "Chosen: 4 sheets, 72 × 32 cm. 1 of the town's sheets is left out."
-  expect Batch(:wide_roads, Set.of([at(19, 19)]), lane).summary()
+  expect Batch(:wide_roads, Set.of([cell_at(19, 19)]), lane).summary()
     == "Chosen: 1 sheet, 24 × 16 cm. 4 of the town's sheets are left out."
   expect Batch(:toy_cars, Set<Cell>(), []).summary() == "No sheets are chosen."
 }

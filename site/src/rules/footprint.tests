@@ -1,4 +1,4 @@
-import ./helpers { Scribbles, road, scribbled, sketched }
+import ./helpers { Scribbles, circle, four_sheets_long, road, scribbled, sketched }
 import ./landmarks { Landmark }
 import ./pen
 import ./sample
@@ -10,7 +10,7 @@ fn names(all: List<Road>, size: PlaySize) -> Text {
 }
 
 test "a lane has the sheets that it runs through, and a blank mat has none" {
-  lane = sketched([(:lane, [(2400, 4160), (5200, 4160)])])
+  lane = sketched([(:lane, four_sheets_long)])
   expect names(lane, :toy_cars) == "G3 G4 G5 G6" and names(lane, :game_pieces) == "E2 E3 E4"
   expect names([], each(PlaySize.all)) == ""
 }
@@ -30,11 +30,7 @@ test "one unit of sidewalk is enough, and a flap doesn't count" {
 }
 
 test "the park in the middle of a ring isn't among the town's sheets" {
-  circle = List.filled_by(
-    121,
-    n => Vector(7200.0, 4800.0) + Vector.at_angle(F64(3 * n).to_radians()) * 3600.0,
-  )
-  found = sheets_of(Town(pen.draw([], circle, :lane).roads), :game_pieces)
+  found = sheets_of(Town(pen.draw([], circle(3600.0, 120), :lane).roads), :game_pieces)
   expect found.size == 36 and not found.any(it => 3 <= it.row <= 6 and 4 <= it.column <= 5)
 }
 

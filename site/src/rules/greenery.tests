@@ -14,23 +14,19 @@ test "trees and ponds keep off the roads and the houses" {
   }
 }
 
-fn square(left: Int, top: Int, side: Int) -> Road {
+fn ring(left: Int, top: Int, side: Int) -> Road {
   (right, bottom) = (left + side, top + side)
   road(:lane, [(left, top), (right, top), (right, bottom), (left, bottom), (left, top)])
 }
 
 test "a ring road round a village doesn't dig a second pond on top of the village's" {
-  expect plant(Town([square(3000, 3000, 3000), square(2000, 2000, 5000)])).ponds.size == 1
+  expect plant(Town([ring(3000, 3000, 3000), ring(2000, 2000, 5000)])).ponds.size == 1
 }
 
 type Shift = Int where -600 <= it <= 600
 
 test "however blocks lie inside each other, no two ponds overlap" (across: Shift, down: Shift) {
-  rings = [
-    square(5000 + across, 3000 + down, 3000),
-    square(4000, 2000, 5000),
-    square(1000, 500, 8600),
-  ]
+  rings = [ring(5000 + across, 3000 + down, 3000), ring(4000, 2000, 5000), ring(1000, 500, 8600)]
   ponds = plant(Town(rings)).ponds.map(pond => pond.vector())
   expect not ponds.is_empty()
   for i, pond in ponds {

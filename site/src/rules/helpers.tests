@@ -6,9 +6,11 @@ import ./roads { Road, RoadKind }
 import ./track { Track }
 import ./vector { Vector }
 
+pub fn at(x: Int, y: Int) -> Vector { Vector(F64(x), F64(y)) }
+
 // A stroke that goes straight from each corner to the next.
 pub fn through(corners: [(Int, Int)]) -> List<Vector> {
-  places = corners.map(((x, y)) => Vector(F64(x), F64(y)))
+  places = corners.map(((x, y)) => at(x, y))
   var line: List<Vector> = [places[0]]
   for i in 1..places.size {
     line.extend(Track([places[i - 1], places[i]]).spaced(100.0)[1..])
@@ -16,6 +18,22 @@ pub fn through(corners: [(Int, Int)]) -> List<Vector> {
 
   line
 }
+
+// A stroke that goes once round, from the east. `across` and `down` are its two radii.
+pub fn oval(middle: Vector, across: F64, down: F64, steps: Int) -> List<Vector> {
+  List.filled_by(steps + 1, i => {
+    turned = Vector.at_angle((F64(360 * i) / F64(steps)).to_radians())
+    middle + Vector(across * turned.x, down * turned.y)
+  })
+}
+
+// It's in the middle of the mat.
+pub fn circle(radius: F64, steps: Int) -> List<Vector> {
+  oval(at(7200, 4800), radius, radius, steps)
+}
+
+// A lane along this is on sheets G3 to G6 for toy cars, and on E2 to E4 for game pieces.
+pub const four_sheets_long = [(2400, 4160), (5200, 4160)]
 
 pub fn road(kind: RoadKind, corners: [(Int, Int)]) -> Road {
   Road.along(kind, through(corners)) else panic("the road goes nowhere")
@@ -29,6 +47,12 @@ pub fn crossroads(across: RoadKind, down: RoadKind) -> List<Road> {
     road(down, [(4000, 1000), (4000, 4000)]),
     road(down, [(4000, 7000), (4000, 4000)]),
   ]
+}
+
+// The roads are the top, the right, the bottom and the left, in that order.
+pub fn square(kind: RoadKind) -> List<Road> {
+  corners = [(2000, 2000), (4000, 2000), (4000, 4000), (2000, 4000), (2000, 2000)]
+  List.filled_by(4, i => road(kind, corners[i..i + 2]))
 }
 
 // The number of the stretch that a tap of the eraser would take.

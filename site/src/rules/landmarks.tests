@@ -1,10 +1,9 @@
-import ./helpers { Scribbles, scribbled }
+import ./helpers { Scribbles, at, scribbled }
 import ./sample
 import ./town { Town }
-import ./vector { Vector }
 
 fn lot_at(town: Town, x: Int, y: Int) -> Lot {
-  town.lots.first_where(lot => lot.has(Vector(F64(x), F64(y)))) else panic("there's no lot there")
+  town.lots.first_where(lot => lot.has(at(x, y))) else panic("there's no lot there")
 }
 
 fn tapped(town: Town, lot: Lot) -> Town {

@@ -1,5 +1,7 @@
 import ./greenery
-import ./helpers { Scribble, Scribbles, after_scribble, road, road_at, scribbled, through }
+import ./helpers {
+  Scribble, Scribbles, after_scribble, at, road, road_at, scribbled, square, through,
+}
 import ./landmarks
 import ./lots { Lot }
 import ./pen
@@ -7,8 +9,6 @@ import ./roads { Road, RoadKind }
 import ./sample
 import ./town { Town }
 import ./track { Track }
-
-fn at(x: Int, y: Int) -> Vector { Vector(F64(x), F64(y)) }
 
 fn schools_on(all: [Lot]) -> List<Landmark> {
   all.map(lot => Landmark { kind: :school, house: lot.house })
@@ -57,12 +57,6 @@ test "a landmark stands alone once its block is opened, until a fourth tap" {
   expect town.lots.size == 121 and town.landmarks() == wanted
   expect_sound(town)
   expect landmarks.after_tap(wanted, town.lots[120]).is_empty()
-}
-
-// The roads are the top, the right, the bottom and the left, in that order.
-fn square(kind: RoadKind) -> List<Road> {
-  corners = [(2000, 2000), (4000, 2000), (4000, 4000), (2000, 4000), (2000, 2000)]
-  List.filled_by(4, i => road(kind, corners[i..i + 2]))
 }
 
 // It's a lane's length from each corner, and faces up.
@@ -152,8 +146,8 @@ test "any house could stay as a landmark, with its streets repaved or its block 
   for it in wanted { expect town.landmarks().has(it) or has_no_room(it, town) }
 }
 
-// This is a tape measure, and shares nothing with the search for a plot. A landmark has room if no
-// asphalt is on it, and a path could run straight from its door to a curb.
+// This is a tape measure, and shares nothing with the search for a plot. A landmark has no room if
+// asphalt is on it, or if no path could run straight from its door to the curb of a street.
 fn has_no_room(landmark: Landmark, town: Town) -> Bool {
   (place, patches) = (landmark.house.place, asphalt.patches(town.network))
   if patches.any(patch => patch.gap_to(place) < 150.0) { return true }

@@ -1,6 +1,4 @@
-import ./helpers { crossroads, road, through }
-import ./pen
-import ./roads { Road, RoadKind }
+import ./helpers { crossroads, road, sketched }
 
 test "a car from the west goes south of a roundabout's island, and never over it" {
   router = Router(Network(crossroads(:avenue, :avenue)))
@@ -18,17 +16,15 @@ test "a right turn is shorter than going straight on, and ends on the right of t
 }
 
 test "no turn cuts across the grass, where curved roads meet at a sharp angle" {
-  tangle: List<(RoadKind, List<(Int, Int)>)> = [
+  tangle = sketched([
     (:highway, [(2200, 5500), (0, 2200)]),
     (:highway, [(5500, 3300), (2200, 1100)]),
     (:highway, [(5500, 2200), (0, 2200)]),
     (:avenue, [(4400, 5500), (3300, 5500), (1100, 2200), (1974, 4405)]),
     (:highway, [(0, 2200), (2200, 2200), (2200, 5500), (2200, 3300), (4400, 3300)]),
-  ]
+  ])
 
-  var drawn = List<Road>()
-  for (kind, corners) in tangle { drawn = pen.draw(drawn, through(corners), kind).roads }
-  router = Router(Network(drawn))
+  router = Router(Network(tangle))
   for _, path in Steering(router).turns {
     for place in path.points {
       expect router.network.ways.any(way => way.track.approach(place).gap < 340.0)

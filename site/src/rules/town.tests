@@ -1,14 +1,7 @@
-import ./helpers { Scribbles, crossroads, road, scribbled, through }
-import ./pen
-import ./roads { RoadKind }
+import ./helpers { Scribbles, crossroads, road, scribbled, sketched, square }
 import ./shapes
 import ./track { Track }
 import ./vector { Vector }
-
-fn square(kind: RoadKind) -> List<Road> {
-  corners = [(2000, 2000), (4000, 2000), (4000, 4000), (2000, 4000), (2000, 2000)]
-  List.filled_by(4, i => road(kind, corners[i..i + 2]))
-}
 
 fn outline(lot: Lot) -> List<Vector> { lot.corners.map(corner => corner.vector()) }
 
@@ -34,39 +27,37 @@ test "nobody lives on a highway, but a lane inside a ring of highways has houses
 }
 
 test "no house is put across the road at the sharp tip of a block" {
-  hairpin = through([(0, 1077), (2200, 2200), (1100, 0), (1100, 2200), (0, 1100)])
-  town = Town(pen.draw([], hairpin, :lane).roads)
+  hairpin = [(0, 1077), (2200, 2200), (1100, 0), (1100, 2200), (0, 1100)]
+  town = Town(sketched([(:lane, hairpin)]))
   expect town.lots.size == 1 and town.blocks.any(block => block.has(town.lots[0].house.place))
 }
 
 test "a lot whose back corner grazes a second road is still built" {
-  var roads = pen.draw([], through([(1100, 1115), (5501, 8)]), :avenue).roads
-  roads = pen.draw(roads, through([(1117, 1122), (3326, 3300)]), :lane).roads
-  zigzag = through([(7700, 937), (0, 2212), (2215, 1117), (3309, 1100), (2214, -294)])
-  roads = pen.draw(roads, zigzag, :avenue).roads
-  roads = pen.draw(roads, through([(0, 0), (4400, 1100)]), :lane).roads
-  roads = pen.draw(roads, through([(0, 1100), (1100, 3300), (2200, -2)]), :lane).roads
+  roads = sketched([
+    (:avenue, [(1100, 1115), (5501, 8)]),
+    (:lane, [(1117, 1122), (3326, 3300)]),
+    (:avenue, [(7700, 937), (0, 2212), (2215, 1117), (3309, 1100), (2214, -294)]),
+    (:lane, [(0, 0), (4400, 1100)]),
+    (:lane, [(0, 1100), (1100, 3300), (2200, -2)]),
+  ])
   expect Town(roads).lots.size == 3
 }
 
 test "no lot is proposed at the tip of a hairpin, where it would miss the street" {
-  var roads = pen.draw([], through([(0, 0), (5500, 3300), (6600, 0), (0, 0)]), :lane).roads
-  hairpin = through([(5500, 0), (0, 1100), (5500, 1100), (1100, 3300), (1100, 0)])
-  town = Town(pen.draw(roads, hairpin, :lane).roads)
+  town = Town(sketched([
+    (:lane, [(0, 0), (5500, 3300), (6600, 0), (0, 0)]),
+    (:lane, [(5500, 0), (0, 1100), (5500, 1100), (1100, 3300), (1100, 0)]),
+  ]))
   expect town.lots == lots.propose(town.network, town.blocks, Ground(town.network))
 }
 
 test "a road that squeezes in beside a street doesn't cut a lot off from it" {
-  var roads = List<Road>()
-  strokes: List<List<(Int, Int)>> = [
-    [(0, 0), (3300, 4400), (4130, 2200), (4400, 3300)],
-    [(0, 0), (4400, 4400), (4400, 2200)],
-    [(0, 0), (4400, 2200)],
-    [(0, 0), (5500, 1100), (3300, 4400)],
-  ]
-
-  for corners in strokes { roads = pen.draw(roads, through(corners), :lane).roads }
-  town = Town(roads)
+  town = Town(sketched([
+    (:lane, [(0, 0), (3300, 4400), (4130, 2200), (4400, 3300)]),
+    (:lane, [(0, 0), (4400, 4400), (4400, 2200)]),
+    (:lane, [(0, 0), (4400, 2200)]),
+    (:lane, [(0, 0), (5500, 1100), (3300, 4400)]),
+  ]))
   expect town.lots == lots.propose(town.network, town.blocks, Ground(town.network))
 }
 

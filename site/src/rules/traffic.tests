@@ -1,6 +1,6 @@
 import ./helpers {
-  Scribble, Scribbles, Strokes, after_scribble, crossroads, road, road_at, rubbed_by, scribbled,
-  sketched, through,
+  Scribble, Scribbles, Strokes, after_scribble, at, crossroads, oval, road, road_at, rubbed_by,
+  scribbled, sketched, through,
 }
 import ./landmarks { Landmark }
 import ./mat { Point }
@@ -461,12 +461,8 @@ test "in any town, a car stays on its own road when the roads change" (
 
 // A highway oval, with one short lane off it.
 fn racetrack() -> List<Road> {
-  oval = List.filled_by(101, i => {
-    turned = Vector.at_angle(F64(i) * 3.6.to_radians())
-    Vector(7200.0 + 5500.0 * turned.x, 5200.0 + 3300.0 * turned.y)
-  })
-
-  pen.draw(pen.draw([], oval, :highway).roads, through([(7200, 1900), (7200, 800)]), :lane).roads
+  ring = pen.draw([], oval(at(7200, 5200), 5500.0, 3300.0, 100), :highway).roads
+  pen.draw(ring, through([(7200, 1900), (7200, 800)]), :lane).roads
 }
 
 // The most cars that are within 60 of one spot. A circle that holds the most can be slid until two
