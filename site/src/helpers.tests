@@ -57,11 +57,12 @@ pub fn holding(tool: Str) -> BrowserTab {
   tab
 }
 
-// One attribute of each of these parts of the town on the screen.
+// One attribute of each of these parts of the town on the screen. `part` is named twice, since the
+// simulated browser would otherwise count the siblings of every element, which is slow.
 pub fn attributes(tab: BrowserTab, part: Str, name: Str) -> List<Text?> {
   List.filled_by(
     tab.count(css(".stage {part}")),
-    i => tab.attribute(css(".stage :nth-child({i + 1} of {part})"), name),
+    i => tab.attribute(css(".stage {part}:nth-child({i + 1} of {part})"), name),
   )
 }
 
@@ -72,7 +73,7 @@ pub fn landmarks_in(tab: BrowserTab, picture: Str = ".stage") -> List<Text> {
   for kind in ["school", "fire_station", "hospital"] {
     house = ".house:has([href='#landmark-{kind}'])"
     for nth in 1..=tab.count(css("{picture} {house}")) {
-      pose = tab.attribute(css("{picture} :nth-child({nth} of {house})"), "transform")
+      pose = tab.attribute(css("{picture} .house:nth-child({nth} of {house})"), "transform")
       found.push("{kind} {pose else "nowhere"}")
     }
   }
@@ -98,11 +99,19 @@ pub fn are_near(found: [F64], wanted: [Int]) -> Bool {
   found.size == wanted.size and every i in 0..found.size { found[i].is_near(F64(wanted[i]), 20.0) }
 }
 
-// Opens the page on a town of straight strokes, with no pointer's rounding in it.
-pub fn town_of(strokes: Strokes) -> BrowserTab {
+// Opens the page with this as its saved town.
+pub fn open_saved(town: Str) -> BrowserTab {
   tab = open_blank_tab()
-  tab.store(:local, "town", `{"roads":` + json.encode(sketched(strokes)) + "}")
+  tab.store(:local, "town", town)
   tab.visit("/")
+  tab
+}
+
+// What's saved for a town of straight strokes, with no pointer's rounding in it.
+pub fn as_saved(strokes: Strokes) -> Text { `{"roads":` + json.encode(sketched(strokes)) + "}" }
+
+pub fn town_of(strokes: Strokes) -> BrowserTab {
+  tab = open_saved(as_saved(strokes))
   tab.click("Pause")
   tab
 }
@@ -114,12 +123,7 @@ const lane_with_school =
   `{"roads":[{"kind":"lane","points":[{"x":4000,"y":4800},{"x":7400,"y":4800}]}],`
     + `"landmarks":[{"kind":"school","house":{"place":{"x":7000.25,"y":5115},"heading":{"x":-0.0,"y":-1}}}]}`
 
-pub fn school_mat() -> BrowserTab {
-  tab = open_blank_tab()
-  tab.store(:local, "town", lane_with_school)
-  tab.visit("/")
-  tab
-}
+pub fn school_mat() -> BrowserTab { open_saved(lane_with_school) }
 
 pub fn open_print(tab: BrowserTab, size: Str) {
   tab.click("Print")

@@ -1,9 +1,8 @@
 import test_tabs { BrowserTab, css, open_blank_tab, open_tab }
 import ./helpers {
-  attributes, blank_mat, census, landmarks_in, press_on_mat, road_count, school_mat, stroke,
-  town_of,
+  as_saved, attributes, blank_mat, census, landmarks_in, open_saved, press_on_mat, road_count,
+  school_mat, stroke,
 }
-import ./rules/roads { RoadKind }
 
 with test_tabs
 
@@ -43,12 +42,7 @@ fn roads_shown(tab: BrowserTab) -> List<Text?> {
 }
 
 // These tests use the keyboard and a town with no houses, which is far quicker.
-fn keyboard_mat() -> BrowserTab {
-  tab = open_blank_tab()
-  tab.store(:local, "town", `{"roads":[]}`)
-  tab.visit("/")
-  tab
-}
+fn keyboard_mat() -> BrowserTab { open_saved(`{"roads":[]}`) }
 
 // Draws a short lane that's 600 below the last one, or at the top of the mat if it's the first.
 fn draw_row(tab: BrowserTab) {
@@ -258,13 +252,20 @@ table keys_of(play: Play) -> Str {
   :reload            => ""
 }
 
+// It's a constant so that it's drawn once, and not for each of the test's runs.
+const one_block: Text = as_saved([
+  (:lane, [(6800, 4450), (8100, 4450)]),
+  (:lane, [(8100, 4450), (8100, 5600)]),
+  (:lane, [(8100, 5600), (6800, 5600)]),
+  (:lane, [(6800, 5600), (6800, 4450)]),
+])
+
 test "Undo, Redo and a reload each show the town exactly as it was, landmarks included" (
   plays: Plays,
 ) {
-  corners = [(6800, 4450), (8100, 4450), (8100, 5600), (6800, 5600), (6800, 4450)]
-  tab = town_of(List.filled_by(4, i => (RoadKind.lane, [corners[i], corners[i + 1]])))
+  tab = open_saved(one_block)
   var past: List<List<Text?>> = [town_shown(tab)], future = List<List<Text?>>()
-  press_on_mat(tab, ["l", "enter"])
+  press_on_mat(tab, ["p", "l", "enter"])
   expect landmarks_in(tab).size == 1
 
   var before = town_shown(tab)
