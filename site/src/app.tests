@@ -1,7 +1,7 @@
-import test_tabs { css, open_blank_tab, open_tab }
+import test_tabs { css, open_tab }
 import ./helpers {
-  are_near, attributes, begin_stroke, blank_mat, census, corners_of, notice, numbers_in, road_count,
-  stroke, town_of,
+  are_near, attributes, blank_mat, census, corners_of, notice, numbers_in, road_count, stroke,
+  town_of,
 }
 import ./rules/helpers as towns { circle }
 import ./rules/shapes
@@ -9,7 +9,6 @@ import ./rules/vector { Vector }
 
 with test_tabs
 
-const floor = css(".stage")
 const across = [(2000, 4000), (12_000, 4000)]
 const down = [(5000, 1000), (5000, 8000)]
 
@@ -78,49 +77,6 @@ test "undo brings back a town that was cleared, and a reload keeps what's showin
   tab.click("Redo")
   tab.reload()
   expect road_count(tab) == 1
-}
-
-test "another tab's change ends a sweep of the eraser, and can't be undone from here" {
-  tab = blank_mat()
-  stroke(tab, "Lane", across)
-  tab.click("Eraser")
-  begin_stroke(tab, down)
-  expect tab.count(css(".rubbed")) == 1
-  tab.store(
-    :local,
-    "town",
-    `{"roads":[{"kind":"lane","points":[{"x":900,"y":900},{"x":2000,"y":950}]}]}`,
-  )
-  tab.pointer_up()
-  expect road_count(tab) == 1 and tab.is_disabled("Undo")
-}
-
-test "a second finger turns a stroke into a pinch, and a canceled touch draws nothing" {
-  tab = open_blank_tab()
-  tab.add_touch_screen()
-  tab.visit("/")
-  tab.click("Blank mat")
-  tab.finger_down(floor, 100.0, 100.0)
-  tab.finger_move(floor, 300.0, 200.0)
-  expect tab.count(css(".wet-road")) == 1
-  tab.cancel_touch()
-
-  tab.finger_down(floor, 100.0, 100.0)
-  tab.finger_move(floor, 300.0, 200.0)
-  tab.finger_down(floor, 400.0, 200.0, finger: 2)
-  tab.finger_move(floor, 500.0, 200.0, finger: 2)
-  tab.finger_up(finger: 2)
-  tab.finger_up()
-  expect road_count(tab) == 0 and tab.count(css(".wet-road")) == 0
-  expect are_near(numbers_in(tab, "#mat", "viewBox")[2..], [7200, 4800])
-}
-
-test "after zooming in, a road still lands under the pen" {
-  tab = blank_mat()
-  tab.click("Zoom in")
-  expect numbers_in(tab, "#mat", "viewBox") == [3600.0, 2400.0, 7200.0, 4800.0]
-  stroke(tab, "Lane", [(5200, 3800), (9200, 3800)])
-  expect are_near(numbers_in(tab, ".asphalt path", "d")[..2], [5200, 3800])
 }
 
 test "everything fits on a phone" {

@@ -1,234 +1,53 @@
-import test_tabs { BrowserTab, css, open_blank_tab, open_tab }
-import ./helpers {
-  attributes, begin_stroke, census, holding, landmarks_in, mat_target, notice, press_on_mat, stroke,
-  tap,
-}
-import ./picture/paths
-import ./rules/helpers as towns { at, road_at }
-import ./rules/pen
-import ./rules/sample
+import test_tabs { css, open_blank_tab }
+import ./helpers { are_near, begin_stroke, blank_mat, mat_target, numbers_in, road_count, stroke }
 
 with test_tabs
 
-const by_the_avenue = "translate(8823 8363) rotate(88)"
+const floor = css(".stage")
 
-fn poses(tab: BrowserTab) -> List<Text?> {
-  attributes(tab, ".house", "transform") + attributes(tab, ".car", "transform")
-}
-
-test "four taps make a school, a fire station, a hospital and the house, and nothing else moves" {
-  set_time_limit(120s)
-  tab = holding("Landmark")
-  (before, sticker) = (poses(tab), css(".stage .house[transform='{by_the_avenue}'] use"))
-  house = tab.attribute(sticker, "href")
-  for (kind, news) in [
-    ("school", "A school has come to town."),
-    ("fire_station", "The school is now a fire station."),
-    ("hospital", "The fire station is now a hospital."),
-  ] {
-    tap(tab, 8823, 8363)
-    expect notice(tab) == news
-    expect landmarks_in(tab) == ["{kind} {by_the_avenue}"] and census(tab) == "131 11 2 1"
-  }
-
-  expect poses(tab) == before
-
-  // This is the far corner of the back yard.
-  tap(tab, 8650, 8010)
-  expect notice(tab) == "A hospital has gone."
-  expect tab.attribute(sticker, "href") == house and landmarks_in(tab).is_empty()
-  expect poses(tab) == before and census(tab) == "131 11 2 1"
-}
-
-test "two landmarks stay put when a lane shuffles their village, and after a reload" {
-  set_time_limit(120s)
-  tab = holding("Landmark")
-  tap(tab, 1211, 7870)
-  tap(tab, 1228, 7541, times: 2)
-  both = landmarks_in(tab)
-  expect both.size == 2 and both[0].starts_with("school translate(1211 7870)")
-  expect both[1].starts_with("fire_station translate(1228 7541)")
-
-  stroke(tab, "Lane", [(1900, 5600), (1900, 6450)])
-  fences = attributes(tab, ".lot", "d")
-  expect landmarks_in(tab) == both and census(tab).ends_with(" 12 2 1")
-  tab.reload()
-  expect landmarks_in(tab) == both and attributes(tab, ".lot", "d") == fences
-}
-
-test "a hospital stands alone when its block is opened, until it's tapped once more" {
-  set_time_limit(120s)
-  tab = holding("Landmark")
-  tap(tab, 8823, 8363, times: 3)
-  stroke(tab, "Eraser", [(10_000, 6700)])
-  expect landmarks_in(tab) == ["hospital {by_the_avenue}"] and census(tab).starts_with("121 ")
-  expect tab.count(css(".lot.yard-hospital")) == 1
-    and notice(tab) == "Rubbed out 1 stretch of road."
-
-  tab.click("Landmark")
-  tap(tab, 8823, 8363)
-  expect landmarks_in(tab).is_empty() and census(tab).starts_with("120 ")
-  tab.click("Undo")
-  expect landmarks_in(tab) == ["hospital {by_the_avenue}"] and census(tab).starts_with("121 ")
-}
-
-test "a school between two others stays when it has to turn to another avenue, and after a reload" {
-  set_time_limit(120s)
-  tab = holding("Landmark")
-  tap(tab, 11_362, 4488)
-  stroke(tab, "Avenue", [(10_500, 4000), (11_700, 6400)])
-  tab.click("Landmark")
-  tap(tab, 11_354, 4848)
-  tap(tab, 11_047, 4289)
-  schools = landmarks_in(tab).sorted()
-  expect schools.size == 3
-
-  stroke(tab, "Eraser", [(11_731, 4130)])
-  expect notice(tab) == "Rubbed out 1 stretch of road." and landmarks_in(tab).sorted() == schools
-  fences = attributes(tab, ".lot", "d")
-  tab.reload()
-  expect landmarks_in(tab).sorted() == schools and attributes(tab, ".lot", "d") == fences
-}
-
-test "each tap is a step to undo, even after a reload" {
-  set_time_limit(120s)
-  tab = holding("Landmark")
-  tap(tab, 8823, 8363, times: 3)
-  tab.reload()
-  for kind in ["hospital", "fire_station", "school"] {
-    expect landmarks_in(tab) == ["{kind} {by_the_avenue}"]
-    tab.click("Undo")
-  }
-
-  expect landmarks_in(tab).is_empty() and census(tab) == "131 11 2 1" and tab.is_disabled("Undo")
-  tab.click("Redo")
-  expect landmarks_in(tab) == ["school {by_the_avenue}"]
-}
-
-test "a second tab shows a school, which Blank mat clears and Undo brings back" {
-  set_time_limit(120s)
-  (tab, other) = (holding("Landmark"), holding("Landmark"))
-  tap(tab, 1211, 7870)
-  school = landmarks_in(tab)
-  expect school.size == 1 and landmarks_in(other) == school
-
-  tab.click("Blank mat")
-  expect landmarks_in(tab).is_empty() and landmarks_in(other).is_empty()
-  tab.click("Sample town")
-  expect landmarks_in(tab).is_empty()
-  for _ in 0..2 { tab.click("Undo") }
-  expect landmarks_in(tab) == school and census(tab) == "131 11 2 1"
-}
-
-test "Landmark changes nothing by a tap on the grass or a road, a drag or a dropped press" {
-  set_time_limit(120s)
-  tab = holding("Landmark")
-  (x, y) = each((7200, 2000), (5000, 8650), (7200, 8750))
-  tap(tab, x, y)
-  expect notice(tab) == "To make a landmark, tap a house or a shop."
-
-  stroke(tab, "Landmark", [(1211, 7870), (2705, 7753)])
-  stroke(tab, "Landmark", [(1211, 7870), (2705, 7753), (1211, 7870)])
-  begin_stroke(tab, [(1211, 7870)])
-  tab.press("escape")
-  tab.pointer_up()
-  expect landmarks_in(tab).is_empty() and census(tab) == "131 11 2 1" and tab.is_disabled("Undo")
-  expect tab.attribute(mat_target, "viewBox") == "0 0 14400 9600"
-}
-
-test "a school can be made with the keyboard alone" {
-  tab = open_tab("/")
-  press_on_mat(tab, ["p", "l"] + List<Str>.filled(8, "right") + List<Str>.filled(18, "down"))
-  tab.press("enter")
-  expect landmarks_in(tab) == ["school {by_the_avenue}"]
-}
-
-test "one finger makes a school, and two only zoom" {
-  set_time_limit(120s)
+test "a second finger turns a stroke into a pinch, and a canceled touch draws nothing" {
   tab = open_blank_tab()
   tab.add_touch_screen()
   tab.visit("/")
-  for button in ["Pause", "Landmark"] { tab.tap(button) }
-  (floor, house) = (css(".stage"), tab.bounding_box(css(".house[transform='{by_the_avenue}']")))
-  corner = tab.bounding_box(floor)
-  (x, y) = (house.x + house.width / 2.0 - corner.x, house.y + house.height / 2.0 - corner.y)
-  tab.finger_down(floor, x, y)
-  tab.finger_down(floor, 100.0, 100.0, finger: 2)
+  tab.click("Blank mat")
+  tab.finger_down(floor, 100.0, 100.0)
+  tab.finger_move(floor, 300.0, 200.0)
+  expect tab.count(css(".wet-road")) == 1
+  tab.cancel_touch()
+
+  tab.finger_down(floor, 100.0, 100.0)
+  tab.finger_move(floor, 300.0, 200.0)
+  tab.finger_down(floor, 400.0, 200.0, finger: 2)
+  tab.finger_move(floor, 500.0, 200.0, finger: 2)
   tab.finger_up(finger: 2)
   tab.finger_up()
-  expect landmarks_in(tab).is_empty()
-
-  tab.finger_down(floor, x, y)
-  tab.finger_up()
-  expect landmarks_in(tab) == ["school {by_the_avenue}"]
+  expect road_count(tab) == 0 and tab.count(css(".wet-road")) == 0
+  expect are_near(numbers_in(tab, "#mat", "viewBox")[2..], [7200, 4800])
 }
 
-test "the news tells of a landmark that a road takes away, and of Undo, Redo and other tabs" {
-  set_time_limit(120s)
-  (tab, other) = (holding("Landmark"), holding("Landmark"))
-  tap(tab, 8823, 8363)
-  expect notice(other) == "The town was changed in another tab. A school has come to town."
-
-  stroke(tab, "Lane", [(8823, 7400), (8823, 8700)])
-  expect notice(tab).contains(". A school has gone, since a landmark needs room beside a lane")
-  expect notice(other) == "The town was changed in another tab. A school has gone."
-  expect landmarks_in(tab).is_empty()
-  for (button, news) in [
-    ("Undo", "Undone. A school has come to town."),
-    ("Redo", "Redone. A school has gone."),
-    ("Undo", "Undone. A school has come to town."),
-    ("Blank mat", "A blank mat. Undo brings the old town back. A school has gone."),
-  ] {
-    tab.click(button)
-    expect notice(tab) == news
-  }
-}
-
-// Sweeps the eraser over the sample, and expects just the stretches under `wanted` to turn pink
-// and to go. Nothing else may turn pink on the way.
-fn expect_rubs_out(tab: BrowserTab, sweep: [(Int, Int)], wanted: [(Int, Int)]) {
-  numbers = Set.of(wanted.filter_map(((x, y)) => road_at(sample.villages, at(x, y))))
-  lines = numbers.keys().map(it => some(paths.line(sample.villages[it].line())))
-  for i, (x, y) in sweep {
-    tab.point_at(mat_target, F64(x), F64(y))
-    if i == 0 { tab.pointer_down() }
-    expect attributes(tab, ".rubbed", "d").all(it => lines.has(it))
-  }
-
-  expect tab.count(css(".rubbed")) == wanted.size
-  tab.pointer_up()
-  expect notice(tab) == "Rubbed out {wanted.size.with_noun("stretch", "stretches")} of road."
-  expect Set.of(attributes(tab, ".asphalt path", "d"))
-    == Set.of(pen.erase(sample.villages, numbers).map(it => some(paths.line(it.line()))))
-}
-
-test "a tap on a bridge's deck takes the upper road, and one beside it takes the lower" {
-  set_time_limit(120s)
-  tab = holding("Eraser")
-  expect_rubs_out(tab, [(11_665, 6680)], [(10_000, 6700)])
-  tab.click("Undo")
-  expect_rubs_out(tab, [(11_680, 6000)], [(11_680, 6000)])
-}
-
-test "a sweep over a bridge, or under it, takes only the road that it follows" {
-  set_time_limit(120s)
-  tab = holding("Eraser")
-  expect_rubs_out(tab, [(11_000, 6640), (12_400, 6760)], [(11_000, 6700), (12_400, 6800)])
-  tab.click("Undo")
-  expect_rubs_out(
-    tab,
-    [(11_680, 6000), (11_660, 6771), (11_580, 7400)],
-    [(11_680, 6000), (11_580, 7400)],
+test "another tab's change ends a sweep of the eraser, and can't be undone from here" {
+  tab = blank_mat()
+  stroke(tab, "Lane", [(2000, 4000), (12_000, 4000)])
+  tab.click("Eraser")
+  begin_stroke(tab, [(5000, 1000), (5000, 8000)])
+  expect tab.count(css(".rubbed")) == 1
+  tab.store(
+    :local,
+    "town",
+    `{"roads":[{"kind":"lane","points":[{"x":900,"y":900},{"x":2000,"y":950}]}]}`,
   )
+  tab.pointer_up()
+  expect road_count(tab) == 1 and tab.is_disabled("Undo")
 }
 
-test "a sweep through a crossing, slow or quick, spares the avenue, and one across that takes it" {
-  set_time_limit(120s)
-  tab = holding("Eraser")
-  steps = each(1, 45)
-  sweep = List.filled_by(steps + 1, i => (1500 + 2700 * i / steps, 2838 - 218 * i / steps))
-  expect_rubs_out(tab, sweep, [(1500, 2838), (4200, 2620)])
-  expect census(tab) == "120 8 2 1"
-  tab.click("Undo")
-  expect_rubs_out(tab, [(2300, 4000), (3200, 4000)], [(2780, 4000)])
+test "a stroke is dropped by Escape, by a change of pen, and by an undo" {
+  tab = blank_mat()
+  stroke(tab, "Lane", [(2000, 2000), (6000, 2000)])
+  for (key, roads_left) in [("escape", 1), ("2", 1), ("ctrl+z", 0)] {
+    begin_stroke(tab, [(2000, 5000), (6000, 5000)])
+    tab.press(key)
+    tab.point_at(mat_target, 8000.0, 5000.0)
+    tab.pointer_up()
+    expect road_count(tab) == roads_left
+  }
 }

@@ -1,8 +1,10 @@
-// Small towns for the tests to share.
+// Small towns for the tests to share, and questions about which of their roads connect.
 import ./eraser { Rub }
 import ./network { Network }
 import ./pen
 import ./roads { Road, RoadKind }
+import ./routes { Router }
+import ./strokes
 import ./track { Track }
 import ./vector { Vector }
 
@@ -129,4 +131,38 @@ pub fn scribbled(scribbles: Scribbles) -> List<Road> {
   var roads = List<Road>()
   for scribble in scribbles.strokes { roads = after_scribble(roads, scribble, scribbles.area) }
   roads
+}
+
+// The numbers of the roads that can be driven between. This asks the cars' own router, so as not to
+// share a mistake with linking.stet.
+pub fn drivable(network: Network) -> List<List<Size>> {
+  router = Router(network)
+  numbers = List.filled_by(network.roads.size, number => Size(number))
+  var groups = List<List<Size>>()
+  for first in numbers {
+    if groups.any(group => group.has(first)) { continue }
+    can_reach = router.reachable(2 * first)
+    groups.push(numbers.filter(number => can_reach[2 * number] or can_reach[2 * number + 1]))
+  }
+
+  groups
+}
+
+// The places are 100 apart. A trimmed overshoot leaves some of them up to 520 from the street, and
+// only a few may be further than that.
+pub fn serves(roads: [Road], group: [Size], places: [Vector]) -> Bool {
+  centers = group.map(number => Track(roads[number].line()))
+  missed = places.filter(place => centers.all(center => center.approach(place).gap > 600.0))
+  missed.size <= 8
+    and missed.all(place => centers.any(center => center.approach(place).gap < 1000.0))
+}
+
+pub fn is_one_street(roads: [Road], trail: [Vector], kind: RoadKind) -> Bool {
+  line = strokes.smoothed(trail, kind) else return true
+  drivable(Network(roads)).any(group => serves(roads, group, line.points))
+}
+
+pub fn last_is_one_street(all: Strokes) -> Bool {
+  (kind, corners) = all[all.size - 1]
+  is_one_street(sketched(all), through(corners), kind)
 }
