@@ -1,7 +1,19 @@
-import test_tabs
+import test_tabs { open_tab }
 import ./helpers { are_near, blank_mat, mat_target, numbers_in, stroke }
 
 with test_tabs
+
+test "the buttons zoom about the middle, from the whole mat to a sixth of its width" {
+  tab = open_tab("/")
+  expect tab.is_disabled("Zoom out")
+  for (across, down) in [(7200, 4800), (3600, 2400), (2400, 1600)] {
+    tab.click("Zoom in")
+    expect numbers_in(tab, "#mat", "viewBox").map(it => it.round())
+      == [7200 - across / 2, 4800 - down / 2, across, down].map(it => F64(it))
+  }
+
+  expect tab.is_disabled("Zoom in") and tab.is_enabled("Zoom out")
+}
 
 test "after zooming in, a road still lands under the pen" {
   tab = blank_mat()

@@ -1,5 +1,5 @@
 import test_tabs { BrowserTab, css, open_blank_tab, open_tab, wait }
-import ./helpers { blank_mat, census, numbers_in, press_on_mat, school_mat, stroke }
+import ./helpers { blank_mat, census, holding, numbers_in, press_on_mat, school_mat, stroke }
 
 with test_tabs
 
@@ -15,6 +15,20 @@ test "a road gets as many cars as the traffic level asks for, and they go when i
 
   tab.click("Undo")
   expect tab.count(css(".car")) == 0 and figures(tab) == ["0", "0"]
+}
+
+test "twelve long lanes get at most 180 cars, and thirteen Undos bring the sample back" {
+  set_time_limit(120s)
+  tab = holding("Lane")
+  tab.click("Blank mat")
+  for y in 700..=8400 by 700 { stroke(tab, "Lane", [(700, y), (13_700, y)]) }
+  for (level, count) in [("Rush hour", 180), ("Busy", 87), ("Quiet", 35)] {
+    tab.click(level)
+    expect tab.count(css(".car")) == count and figures(tab)[0] == "{count}"
+  }
+
+  for _ in 0..13 { tab.click("Undo") }
+  expect census(tab) == "131 11 2 1" and tab.is_disabled("Undo")
 }
 
 test "a lone car drives on the right, never queues, and stands still during a pause" {

@@ -1,6 +1,8 @@
 // The eraser on the page: what turns pink, and what goes.
 import test_tabs { BrowserTab, css }
-import ./helpers { attributes, census, holding, mat_target, notice }
+import ./helpers {
+  attributes, begin_stroke, blank_mat, census, holding, mat_target, notice, road_count, stroke,
+}
 import ./picture/paths
 import ./rules/helpers as towns { at, road_at }
 import ./rules/pen
@@ -55,4 +57,18 @@ test "a sweep through a crossing, slow or quick, spares the avenue, and one acro
   expect census(tab) == "120 8 2 1"
   tab.click("Undo")
   expect_rubs_out(tab, [(2300, 4000), (3200, 4000)], [(2780, 4000)])
+}
+
+test "a press on a crossing that's dragged off onto the grass takes nothing" {
+  tab = blank_mat()
+  stroke(tab, "Lane", [(2000, 4000), (8000, 4000)])
+  stroke(tab, "Lane", [(5000, 1000), (5000, 7000)])
+  news = notice(tab)
+  tab.click("Eraser")
+  begin_stroke(tab, [(5000, 4000)])
+  expect tab.count(css(".rubbed")) == 1
+  tab.point_at(mat_target, 6000.0, 5000.0)
+  expect tab.count(css(".rubbed")) == 0
+  tab.pointer_up()
+  expect road_count(tab) == 4 and notice(tab) == news
 }

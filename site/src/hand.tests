@@ -1,9 +1,37 @@
 import test_tabs { css, open_blank_tab }
-import ./helpers { are_near, begin_stroke, blank_mat, mat_target, numbers_in, road_count, stroke }
+import ./helpers {
+  are_near, as_saved, begin_stroke, blank_mat, holding, mat_target, notice, numbers_in, open_saved,
+  press_on_mat, road_count, stroke, tap,
+}
 
 with test_tabs
 
 const floor = css(".stage")
+
+test "a tap with a pen explains the junction that's there, and changes nothing" {
+  set_time_limit(120s)
+  tab = holding("Lane")
+  for (x, y, news) in [
+    (11_660, 6771, "A bridge, because a road goes right across a highway. Cars can't turn here."),
+    (7200, 8700, "A roundabout, because a road joins a highway here."),
+    (2740, 2728, "A crossing, because these roads are quiet and meet at wide angles."),
+    (14_000, 7000, "A dead end, with room to turn round."),
+    (7200, 2000, "Drag a pen to draw a road, or tap a junction to learn why it's there."),
+  ] {
+    tap(tab, x, y)
+    expect notice(tab) == news and tab.is_disabled("Undo")
+  }
+}
+
+test "Enter twice in one place is a tap, and the eraser's tap takes a road if there's one" {
+  tab = open_saved(as_saved([(:lane, [(4000, 4800), (7200, 4800)])]))
+  press_on_mat(tab, [each("1", "m"), "enter", "enter"])
+  expect notice(tab) == "A dead end, with room to turn round."
+  press_on_mat(tab, ["e", "up", "up", "enter", "enter"])
+  expect notice(tab).starts_with("Drag a pen") and road_count(tab) == 1
+  press_on_mat(tab, ["down", "down", "enter", "enter"])
+  expect notice(tab) == "Rubbed out 1 stretch of road." and road_count(tab) == 0
+}
 
 test "a second finger turns a stroke into a pinch, and a canceled touch draws nothing" {
   tab = open_blank_tab()

@@ -1,8 +1,8 @@
 // Landmarks on the page: making them, keeping them, and what the news says of them.
 import test_tabs { BrowserTab, css, open_blank_tab, open_tab }
 import ./helpers {
-  attributes, begin_stroke, census, holding, landmarks_in, mat_target, notice, press_on_mat, stroke,
-  tap,
+  attributes, begin_stroke, census, holding, landmarks_in, mat_target, notice, open_saved,
+  press_on_mat, stroke, tap,
 }
 
 with test_tabs
@@ -179,4 +179,17 @@ test "the news tells of a landmark that a road takes away, and of Undo, Redo and
     tab.click(button)
     expect notice(tab) == news
   }
+}
+
+test "a saved landmark with no lot goes quietly with a stroke, but is told of by Blank mat" {
+  tab = open_saved(
+    `{"roads":[{"kind":"lane","points":[{"x":900,"y":900},{"x":2000,"y":950}]}],`
+      + `"landmarks":[{"kind":"school","house":{"place":{"x":9000,"y":9000},"heading":{"x":0,"y":-1}}}]}`
+  )
+  press_on_mat(tab, ["1", "enter", "right", "right", "right", "enter"])
+  expect notice(tab) == "New lane. Close a loop of lanes or avenues, and houses move in."
+  tab.click("Undo")
+  expect notice(tab) == "Undone. A school has come to town." and census(tab) == "0 0 0 0"
+  tab.click("Blank mat")
+  expect notice(tab) == "A blank mat. Undo brings the old town back. A school has gone."
 }

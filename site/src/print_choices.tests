@@ -47,6 +47,19 @@ test "a size for the whole mat outlasts a reload too, and so does a choice of no
   expect summary(tab) == "No sheets are chosen. 3 of the town's sheets are left out."
 }
 
+test "a reload keeps the size, but switches the guide on again and the white grass off" {
+  set_time_limit(120s)
+  (guide, white_grass) = ("Print the guide", "Leave the grass white, to save ink")
+  tab = open_tab("/")
+  open_print(tab, "Game pieces")
+  for box in [guide, white_grass] { tab.click(box) }
+  expect not tab.is_checked(guide) and tab.is_checked(white_grass)
+  tab.reload()
+  tab.click("Print")
+  expect size_shown(tab) == ["Game pieces"] and summary(tab) == "Chosen: 78 sheets, 240 × 160 cm."
+  expect tab.is_checked(guide) and not tab.is_checked(white_grass)
+}
+
 test "damaged choices start afresh, and the town still opens" {
   tab = one_lane()
   open_print(tab, "Toy cars")

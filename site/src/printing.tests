@@ -35,6 +35,23 @@ test "on paper, a sheet has the size that was promised, and names its neighbors"
   expect not tab.is_visible("Print these") and not tab.is_visible(css(".stage"))
 }
 
+test "the biggest mat is taped together from 36 sheets, and the smallest is just A1" {
+  tab = preview()
+  tab.click("36 sheets")
+  expect tab.texts(css("#printed-size")) == [
+    "The mat will be 153 × 102 cm, with avenues 29 mm wide. Trim the margins, and tape the sheets edge to edge.",
+  ]
+  tab.set_printing(true)
+  expect tab.texts(css(".paper:last-child figcaption > *")) == ["F6", "← F5 · ↑ E6"]
+  tab.set_printing(false)
+
+  tab.click("1 sheet")
+  expect tab.texts(css("#printed-size"))
+    == ["The mat will be 25.5 × 17 cm, with avenues 5 mm wide."]
+  tab.set_printing(true)
+  expect tab.texts(css(".paper figcaption")) == ["A1"]
+}
+
 test "the grass is green until ink is to be saved" {
   tab = preview()
   expect tab.count(css(".saves-ink .grass")) == 0
