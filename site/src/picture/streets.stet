@@ -1,6 +1,6 @@
 // Draws roads a layer at a time, so that their asphalt runs together where they meet.
 import ../rules/mat { Bounds }
-import ../rules/network { Junction, Network, way_back }
+import ../rules/network { Junction, Network, way_back, way_forward }
 import ../rules/roads { RoadKind, sidewalk }
 import ../rules/track { Track }
 import ./paths
@@ -14,7 +14,7 @@ pub view Streets(network: Network, area: Bounds) {
   <g class="sidewalks"><Surface network={network} shown={@shown} margin={sidewalk}/></g>
   <g class="asphalt"><Surface network={network} shown={@shown} margin={0}/></g>
   for number in @shown.roads {
-    if marked_part(network, 2 * number) is some(part) {
+    if marked_part(network, way_forward(number)) is some(part) {
       <Markings line={part} kind={network.roads[number].kind}/>
     }
   }

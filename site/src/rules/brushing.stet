@@ -6,7 +6,6 @@ import ./network { Network }
 import ./roads { Road, sidewalk }
 import ./splicing
 import ./tidying
-import ./track { Track }
 
 // Places that are less than this far apart by road already meet nearby. It allows for the overlap
 // of two highways that cross at the merging angle.
@@ -63,7 +62,7 @@ fn brushes(roads: [Road], before: [Road], steps: Steps) -> List<Road> {
     }
   }
 
-  links.sorted_by(link => Track(link.line()).length())
+  links.sorted_by(link => link.center().length())
 }
 
 fn steps_of(roads: [Road]) -> Steps {
@@ -98,8 +97,8 @@ fn near(start: Point, steps: Steps) -> Map<Point, F64> {
 fn joined_by(roads: [Road], link: Road) -> List<Road>? {
   linked = try linking.with_link(roads, link)
   var fused = copy linked
-  tidying.trim_overshoots(edit fused, Track(link.line()))
-  tidying.fuse_junctions(edit fused, Track(link.line()))
+  tidying.trim_overshoots(edit fused, link.center())
+  tidying.fuse_junctions(edit fused, link.center())
   tidying.drop_twins(edit fused)
   splicing.merge_all(edit fused)
 

@@ -1,8 +1,7 @@
 // One toy car, and how it moves along its route.
 import ./giving_way
 import ./junctions
-import ./lots { Address }
-import ./network { Network, road_of, way_back }
+import ./network { Address, Network, road_of, way_back }
 import ./routes { Cost, is_route }
 import ./steering { Steering }
 import ./track { Pose }

@@ -1,5 +1,5 @@
 // Which stretches a rub of the eraser takes.
-import ./network { Junction, Network, road_of, way_back }
+import ./network { Junction, Network, road_of, way_back, way_forward }
 import ./roads
 import ./track { Approach, Track }
 import ./vector { Vector }
@@ -69,7 +69,8 @@ fn spot_off_the_roads(place: Vector, network: Network) -> Spot {
 
 fn touches_at(place: Vector, network: Network) -> List<Touch> {
   var touches = List<Touch>()
-  for number in 0..network.ways.size by 2 {
+  for road in 0..network.roads.size {
+    number = way_forward(road)
     way = network.ways[number]
     Approach { along, gap } = way.track.approach(place)
     touch = Touch { way: number, along, to_center: gap, to_edge: gap - F64(way.kind.half_width) }

@@ -1,6 +1,5 @@
 // Finds where an address has got to, once the roads have changed and been numbered afresh.
-import ./lots { Address }
-import ./network { Network, road_of }
+import ./network { Address, Network, renumbered, road_of, way_back, way_forward }
 import ./vector { Vector }
 
 // Returns none if the road has gone.
@@ -14,7 +13,7 @@ pub fn forwarded(address: Address, before: Network, after: Network) -> Address? 
   }
 
   if after.roads.find(before.roads[road_of(address.way)]) is some(number) {
-    return Address { ..address, way: 2 * number + address.way % 2 }
+    return Address { ..address, way: renumbered(address.way, number) }
   }
 
   spot = spot_by(address, before)
@@ -49,7 +48,8 @@ fn spot_by(address: Address, network: Network) -> Spot {
 fn nearest_to(spot: Spot, network: Network) -> Address? {
   wanted = (spot.to - spot.from).unit()
   var best: Address? = none, least_misfit = 60.0
-  for way in 0..network.ways.size by 2 {
+  for road in 0..network.roads.size {
+    way = way_forward(road)
     center = network.ways[way].track
     for end in 1..center.points.size {
       (from, to) = (center.points[end - 1], center.points[end])
@@ -68,7 +68,7 @@ fn nearest_to(spot: Spot, network: Network) -> Address? {
       best = if heading.dot(wanted) > 0.0 {
         Address { way, along }
       } else {
-        Address { way: way + 1, along: center.length() - along }
+        Address { way: way_back(way), along: center.length() - along }
       }
     }
   }

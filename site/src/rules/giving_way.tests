@@ -1,5 +1,5 @@
 import ./helpers { crossroads, road }
-import ./lots { Address }
+import ./network { Address }
 import ./roads { RoadKind }
 import ./routes { Router }
 

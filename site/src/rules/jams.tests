@@ -5,7 +5,6 @@ import ./pen
 import ./roads { Road, RoadKind }
 import ./sample
 import ./town { Town }
-import ./track { Track }
 import ./traffic { Traffic, filled, places, run, with_one_stop }
 import ./vector { Vector }
 
@@ -60,7 +59,7 @@ test "wherever it joins, a side road that few cars use doesn't jam the sample at
   kind: RoadKind,
 ) {
   set_time_limit(120s)
-  center = Track(sample.villages[Int(street) % sample.villages.size].line())
+  center = sample.villages[Int(street) % sample.villages.size].center()
   mouth = center.place_at(center.length() * F64(along) / 100.0)
   tip = mouth + Vector.at_angle(F64(bearing).to_radians()) * F64(length)
   roads = pen.draw(sample.villages, [tip, mouth], kind).roads catch _ { return }

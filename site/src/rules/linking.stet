@@ -1,7 +1,7 @@
 // Sees that a line can be driven from end to end. Merging and dropping pieces can leave a gap in
 // it, and a join can turn out to be a bridge. A short link road mends either.
 import ./mat { Bounds, Point }
-import ./network { Network, road_of }
+import ./network { Network, road_of, ways_of }
 import ./roads { Road }
 import ./splicing
 import ./survey
@@ -51,14 +51,14 @@ fn districts(roads: [Road]) -> List<District> {
       if is_seen[number] { continue }
       is_seen[number] = true
       found.push(roads[number])
-      for way in [2 * number, 2 * number + 1] {
+      for way in ways_of(number) {
         exits = network.junctions[network.ways[way].to].exits
         waiting.append(exits.filter(exit => network.allows(way, exit)).map(road_of))
       }
     }
 
     if found.is_empty() { continue }
-    centers = found.map(road => Track(road.line()))
+    centers = found.map(road => road.center())
     all.push(District {
       centers,
       boxes: found.map(road => Bounds.around(road.points)),
@@ -111,7 +111,7 @@ fn stray_from(gaps: [List<F64>], main: Size) -> Size? {
 
 // The roads with the tidiest link that leaves fewer than `count` districts.
 fn linked(roads: [Road], one: District, other: District, line: Road, count: Size) -> List<Road>? {
-  path = Track(line.line())
+  path = line.center()
   (starts, ends) = (footholds(roads, one, path), footholds(roads, other, path))
   var choices = List<(F64, Point, Point)>()
   for from in starts {

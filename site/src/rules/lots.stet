@@ -13,15 +13,12 @@ import ./fences { Site }
 import ./ground { Ground }
 import ./landmarks { Landmark, LandmarkKind }
 import ./mat { Point }
-import ./network { Network, Way }
+import ./network { Address, Network, Way }
 import ./plots { Plot }
 import ./roads
 import ./shapes
 import ./track { Pose }
 import ./vector { Vector }
-
-// A place at the right-hand curb of a way.
-pub data Address { way: Size, along: F64 }
 
 // The house's heading is the way that its front door faces.
 pub data Lot { address: Address, house: Pose, corners: List<Point>, landmark: LandmarkKind? }

@@ -4,14 +4,26 @@ import ./mat { Point }
 import ./roads { Road, RoadKind }
 import ./track { Track }
 
-// One direction of one road, from a junction to a junction. Road n has ways 2n and 2n + 1.
+// One direction of one road, from a junction to a junction.
 pub data Way { kind: RoadKind, track: Track, from: Size, to: Size, first_arm: Arm, last_arm: Arm }
+
+// A place at the right-hand curb of a way.
+pub data Address { way: Size, along: F64 }
+
+// Road n has ways 2n and 2n + 1. Outside this file, only claims and tests rely on that.
+pub fn road_of(way: Size) -> Size { way / 2 }
+
+// The way that follows a road's points in their own order.
+pub fn way_forward(road: Size) -> Size { 2 * road }
 
 pub fn way_back(way: Size) -> Size {
   if way % 2 == 0 { way + 1 } else { way - 1 }
 }
 
-pub fn road_of(way: Size) -> Size { way / 2 }
+pub fn ways_of(road: Size) -> [Size; 2] { [way_forward(road), way_back(way_forward(road))] }
+
+// The way that runs in the same direction, once its road has been given another number.
+pub fn renumbered(way: Size, road: Size) -> Size { way_forward(road) + way % 2 }
 
 // `exits` has the way that leaves by each arm. Both lists go clockwise.
 pub type Junction {
@@ -177,7 +189,7 @@ fn way_along(road: Road, edit numbers: Map<Point, Size>) -> Way {
 
   Way {
     kind: road.kind,
-    track: Track(road.line()),
+    track: road.center(),
     from: number_of(road.start(), edit numbers),
     to: number_of(road.end(), edit numbers),
     first_arm: junctions.arm_of(road),
@@ -203,8 +215,8 @@ pub fn Network.count(self, kind: JunctionKind) -> Int {
 // A lane or an avenue closes a loop if others already connect its two ends.
 pub fn Network.has_a_loop_of_streets(self) -> Bool {
   var groups = List<Size>.filled_by(@junctions.size, number => number)
-  for number in 0..@ways.size by 2 {
-    way = @ways[number]
+  for road in 0..@roads.size {
+    way = @ways[way_forward(road)]
     if way.kind == :highway { continue }
     (one, other) = (groups[way.from], groups[way.to])
     if one == other { return true }

@@ -74,9 +74,9 @@ fn tidy(edit roads: List<Road>, line: Track, before: [Road]) -> (Int, Int) {
 
 // Cutting a road rounds the point of the cut, which moves it by a unit or so.
 fn covers_new_ground(roads: [Road], before: [Road]) -> Bool {
-  centers = before.map(road => Track(road.line()))
+  centers = before.map(road => road.center())
   changed = roads.filter(road => not before.has(road))
-  places = changed.flat_map(road => Track(road.line()).spaced(strokes.spacing / 2.0))
+  places = changed.flat_map(road => road.center().spaced(strokes.spacing / 2.0))
   places.any(place => centers.all(center => center.approach(place).gap > 5.0))
 }
 

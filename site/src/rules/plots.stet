@@ -4,9 +4,9 @@ import ./asphalt { Patch }
 import ./fences { Site }
 import ./ground { Ground }
 import ./landmarks { Landmark }
-import ./lots { Address, back_yard, curb_gap, house_radius }
+import ./lots { back_yard, curb_gap, house_radius }
 import ./mat { Point }
-import ./network { Network }
+import ./network { Address, Network }
 import ./roads
 import ./shapes
 import ./track { Pose }

@@ -1,6 +1,7 @@
 // A town saves only its roads and landmarks. Its junctions, lots and traffic are worked out.
 import json { Json }
 import ./mat { Point }
+import ./track { Track }
 import ./vector { Vector }
 
 pub type HalfWidth = Int where 1 <= it <= 200
@@ -36,6 +37,7 @@ pub fn Road.along(kind: RoadKind, line: [Vector]) -> Road? {
 pub fn Road.start(self) -> Point { @points[0] }
 pub fn Road.end(self) -> Point { @points[@points.size - 1] }
 pub fn Road.line(self) -> List<Vector> { @points.map(point => point.vector()) }
+pub fn Road.center(self) -> Track { Track(@line()) }
 pub fn Road.reversed(self) -> Road { Road { kind: @kind, points: @points.reversed() } }
 pub fn Road.ends(self) -> List<Point> { [@start(), @end()] }
 pub fn Road.ends_at(self, point: Point) -> Bool { @start() == point or @end() == point }

@@ -3,7 +3,6 @@ import ./junctions
 import ./mat { Point }
 import ./roads { Road }
 import ./survey
-import ./track { Track }
 import ./vector { Vector }
 
 // A road that comes this close to a junction is led into it, and doesn't get one of its own.
@@ -27,7 +26,7 @@ pub fn meeting_point(roads: [Road], ends: [Point], place: Vector) -> Point {
 pub fn split(edit roads: List<Road>, number: Size, point: Point) {
   if roads[number].start() == point or roads[number].end() == point { return }
   road = roads.remove(number)
-  center = Track(road.line())
+  center = road.center()
   along = center.approach(point.vector()).along
   for part in [center.between(0.0, along), center.between(along, center.length())] {
     // The cut lands within a unit of the point, and both halves have to end exactly on it.

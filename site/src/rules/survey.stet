@@ -76,7 +76,7 @@ pub fn alongside(roads: [Road], line: Track, kind: RoadKind) -> List<Bool> {
   spots = line.points.map(place => Bounds.around([Point.near(place)]))
   for road in roads {
     reach = road.kind.half_width + kind.half_width + 60
-    (box, center) = (Bounds.around(road.points), Track(road.line()))
+    (box, center) = (Bounds.around(road.points), road.center())
     for i, pose in poses {
       if marks[i] or box.is_apart_from(spots[i], reach) { continue }
       marks[i] = follows(center, pose, F64(reach))
@@ -96,7 +96,7 @@ fn follows(road: Track, pose: Pose, reach: F64) -> Bool {
 
 // The share of a piece, from 0 to 1, that lies along these roads. Its two ends are left out.
 pub fn share_alongside(roads: [Road], piece: Road) -> F64 {
-  line = Track(piece.line())
+  line = piece.center()
   marks = alongside(roads, line.between(20.0, line.length() - 20.0), piece.kind)
   F64(marks.count(mark => mark)) / F64(marks.size)
 }

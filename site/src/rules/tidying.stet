@@ -65,8 +65,8 @@ pub fn trim_loose_overshoots(edit roads: List<Road>, before: [Road], stroke: Tra
 // it crossed.
 fn is_overshoot(roads: [Road], stub: Road) -> Bool {
   arms = roads.filter(road => road.ends_at(stub.start()) and not road.ends_at(stub.end()))
-  Track(stub.line()).length() < overshoot or arms.any(arm => {
-    (center, touching) = (Track(arm.line()), F64(arm.kind.half_width + stub.kind.half_width))
+  stub.center().length() < overshoot or arms.any(arm => {
+    (center, touching) = (arm.center(), F64(arm.kind.half_width + stub.kind.half_width))
     stub.line().all(place => center.approach(place).gap < touching)
   })
 }
@@ -85,7 +85,7 @@ pub fn join_near_misses(edit roads: List<Road>, stroke: Track) -> Int {
 pub fn fuse_junctions(edit roads: List<Road>, stroke: Track) {
   links = roads.filter(road => {
     road.start() != road.end()
-      and Track(road.line()).length() < shortest_link
+      and road.center().length() < shortest_link
       and stroke.approach(road.start().vector()).gap < reach
   })
 
@@ -155,12 +155,12 @@ fn join(edit roads: List<Road>, end: Point) -> Bool {
 // Changes nothing, and returns false, if the connection would cut across a road.
 fn connect(edit roads: List<Road>, number: Size, loose: Road, other: Size, target: Point) -> Bool {
   // A stub that was joined back to its own start would be two roads on top of each other.
-  if target == loose.start() and Track(loose.line()).length() < overshoot { return false }
+  if target == loose.start() and loose.center().length() < overshoot { return false }
   (head, tail) = rerouted(loose, target.vector()) else return false
 
   var mended = copy roads
   mended[number] = head
-  if Track(mended[other].line()).approach(target.vector()).gap > 1.0 { return false }
+  if mended[other].center().approach(target.vector()).gap > 1.0 { return false }
   splicing.split(edit mended, other, target)
   if survey.first_hit(mended, tail) is not none or survey.crosses_itself(tail) { return false }
 
@@ -172,17 +172,13 @@ fn connect(edit roads: List<Road>, number: Size, loose: Road, other: Size, targe
 
 // The roads that a loose end just missed, each with the place on it, nearest first.
 fn near_misses(roads: [Road], own: Size, loose: Road) -> List<(Size, Vector)> {
-  center = Track(loose.line())
+  center = loose.center()
   tip = center.end()
   aim = tip.place + tip.heading * look_ahead
   var misses = List<(Size, Vector)>()
   for number, road in roads {
     // A road can close a loop with itself, but not with the part just behind its tip.
-    line = if number == own {
-      center.between(0.0, center.length() - 1200.0)
-    } else {
-      Track(road.line())
-    }
+    line = if number == own { center.between(0.0, center.length() - 1200.0) } else { road.center() }
 
     nearest = line.approach(aim)
     gap = nearest.gap - F64(road.kind.half_width + loose.kind.half_width)
@@ -200,7 +196,7 @@ fn near_misses(roads: [Road], own: Size, loose: Road) -> List<(Size, Vector)> {
 // Replaces the end of a road with a curve to the target. The further that is to one side, the
 // earlier the curve begins.
 fn rerouted(road: Road, target: Vector) -> (Road, Road)? {
-  center = Track(road.line())
+  center = road.center()
   tip = center.end()
   miss = target - tip.place
   run_up = 150.0 + 1.2 * tip.heading.cross(miss).abs() + max(-tip.heading.dot(miss), 0.0)

@@ -6,8 +6,7 @@ import ./cars {
 }
 import ./forwarding
 import ./giving_way
-import ./lots { Address }
-import ./network { Network }
+import ./network { Address, Network }
 import ./routes { Cost, Router, is_route }
 import ./steering { Steering }
 import ./town { Town }

@@ -2,8 +2,7 @@
 import random { Rng }
 import ./cars { Car }
 import ./junctions { JunctionKind }
-import ./lots { Address }
-import ./network { Network }
+import ./network { Address, Network }
 import ./routes { Cost, Router }
 import ./steering { Steering }
 import ./town { Town }
