@@ -3,7 +3,7 @@
 import ./picture/paths
 import ./picture/scenery { StillTown }
 import ./plan
-import ./rules/play_sizes { Cell, PlaySize, height_mm, width_mm }
+import ./rules/play_sizes { Cell, PlaySize, own_height_mm, own_width_mm }
 
 // The marks keep this far from the picture, and end this far from it.
 const gap = 1.0
@@ -24,14 +24,14 @@ pub view PlayPage(size: PlaySize, cell: Cell) {
       "Cut between the short lines. The next sheets' edges go between the arrows."
     </text>
     <text class="name" x="4" y="178">{cell.name()}</text>
-    <text class="size" x="22" y="178">"{size.label}, {width_mm} × {height_mm} mm"</text>
+    <text class="size" x="22" y="178">"{size.label}, {own_width_mm} × {own_height_mm} mm"</text>
     <text class="neighbors" x="236" y="178">{size.neighbors_of(cell)}</text>
   </svg>
 }
 
 // A side that has no flap is the mat's edge, so it's cut too.
 view Marks(width: F64, height: F64) {
-  (right, bottom) = (F64(width_mm), F64(height_mm))
+  (right, bottom) = (F64(own_width_mm), F64(own_height_mm))
 
   <path class="guideline" d="M-0.3 {height}V-0.3H{width}"/>
   <path class="cut left" d={lines_at_x(0.0, height)}/>

@@ -12,7 +12,7 @@ import ./rules/choices
 import ./rules/mat
 import ./rules/play_sizes { PlaySize }
 import ./rules/roads { RoadKind }
-import ./rules/sheets { PerSide, Sheet }
+import ./rules/whole_mat { PerSide, Sheet }
 import ./sheet_picker { SheetPicker }
 
 var saves_ink = false
@@ -75,7 +75,7 @@ view Sizes() {
 view WholeMat(per_side: PerSide) {
   <p class="settings" id="printed-size">{size_of(per_side)}</p>
   <div class="sheets" style.--per-side={per_side}>
-    for sheet in sheets.cut(per_side) { <Paper sheet={sheet}/> }
+    for sheet in whole_mat.cut(per_side) { <Paper sheet={sheet}/> }
   </div>
 }
 
@@ -95,7 +95,7 @@ view ForPlay(chosen: Batch) {
 }
 
 fn size_of(count: PerSide) -> Text {
-  (width, height) = (count * sheets.width_mm, count * sheets.height_mm)
+  (width, height) = (count * whole_mat.picture_width_mm, count * whole_mat.picture_height_mm)
   avenue = F64(2 * RoadKind.avenue.half_width * width) / F64(mat.width)
   size =
     "The mat will be {F64(width) / 10.0} × {height / 10} cm, with avenues {avenue.round()} mm wide."

@@ -8,7 +8,7 @@ import ./rules/batch { Batch }
 import ./rules/choices
 import ./rules/mat
 import ./rules/play_sizes { Cell, Line, PlaySize }
-import ./rules/sheets
+import ./rules/sheet_names
 
 // `to` is none until the pointer has gone to another sheet.
 data Drag { from: Cell, to: Cell? = none }
@@ -88,7 +88,7 @@ pub view SheetPicker(chosen: Batch) {
       for column in 1..=@size.per_side { <span>"{column}"</span> }
     </div>
     <div class="letters" aria-hidden="true">
-      for row in 0..@size.per_side { <span>{sheets.letter_of(row)}</span> }
+      for row in 0..@size.per_side { <span>{sheet_names.letter_of(row)}</span> }
     </div>
     <div class="map">
       <svg viewBox={paths.view_box(mat.whole)} aria-hidden="true">

@@ -1,7 +1,7 @@
 // The size to print at, and which sheets are chosen at each play size.
 import json { Json }
 import ./play_sizes { Cell, PlaySize }
-import ./sheets { PerSide }
+import ./whole_mat { PerSide }
 
 // The whole mat can be printed with this many sheets along each side.
 pub const whole_mat_sides: List<PerSide> = [1, 2, 3, 4, 6]

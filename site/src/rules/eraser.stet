@@ -16,20 +16,20 @@ pub type Rub { outside: Set<Size> = Set<Size>(), tapped: Size? }
 
 // The eraser has just been put down.
 pub fn Rub.at(place: Vector, network: Network) -> Rub {
-  spot = spot_at(place, network)
-  var rub = Rub { tapped: spot.stretch }
-  rub.pass(spot)
+  target = target_at(place, network)
+  var rub = Rub { tapped: target.stretch }
+  rub.pass(target)
   rub
 }
 
 pub fn Rub.sweep(edit self, from: Vector, to: Vector, network: Network) {
-  for place in Track([from, to]).spaced(step)[1..] { @pass(spot_at(place, network)) }
+  for place in Track([from, to]).spaced(step)[1..] { @pass(target_at(place, network)) }
 }
 
-fn Rub.pass(edit self, spot: Spot) {
-  if spot.is_in_junction { return }
+fn Rub.pass(edit self, target: Target) {
+  if target.is_in_junction { return }
   @tapped = none
-  if spot.stretch is some(number) { @outside.add(number) }
+  if target.stretch is some(number) { @outside.add(number) }
 }
 
 // The numbers of the roads that go if the eraser is lifted now.
@@ -38,33 +38,33 @@ pub fn Rub.stretches(self) -> Set<Size> {
 }
 
 // The stretch that's under the eraser, and whether that's in a junction's reach.
-data Spot { stretch: Size?, is_in_junction: Bool }
+data Target { stretch: Size?, is_in_junction: Bool }
 
 // How the eraser lies beside a way that it touches.
 data Touch { way: Size, along: F64, to_center: F64, to_edge: F64 }
 
-fn spot_at(place: Vector, network: Network) -> Spot {
+fn target_at(place: Vector, network: Network) -> Target {
   touches = touches_at(place, network)
-  nearest = touches.min_by(it => it.to_edge) else return spot_off_the_roads(place, network)
+  nearest = touches.min_by(it => it.to_edge) else return target_off_the_roads(place, network)
   decks = touches.filter(it => is_on_deck(place, it.way, network))
   if decks.is_empty() and not touches.any(it => is_in_reach(it, touches, network)) {
-    return Spot { stretch: road_of(nearest.way), is_in_junction: false }
+    return Target { stretch: road_of(nearest.way), is_in_junction: false }
   }
 
   // Here a wide road can cover all of a narrow one, so it's their center lines that count.
   top = decks.min_by(it => it.to_center) else touches.min_by(it => it.to_center) else nearest
-  Spot { stretch: road_of(top.way), is_in_junction: not is_middle_of_a_link(top, network) }
+  Target { stretch: road_of(top.way), is_in_junction: not is_middle_of_a_link(top, network) }
 }
 
 // Part of a roundabout's ring is far from all its roads.
-fn spot_off_the_roads(place: Vector, network: Network) -> Spot {
+fn target_off_the_roads(place: Vector, network: Network) -> Target {
   for junction in network.junctions {
     if junction.point.vector().distance_to(place) > F64(junction.radius) { continue }
     exit = junction.exits.min_by(it => network.ways[it].track.approach(place).gap)
-    return Spot { stretch: exit.map(road_of), is_in_junction: true }
+    return Target { stretch: exit.map(road_of), is_in_junction: true }
   }
 
-  Spot { stretch: none, is_in_junction: false }
+  Target { stretch: none, is_in_junction: false }
 }
 
 fn touches_at(place: Vector, network: Network) -> List<Touch> {

@@ -61,7 +61,7 @@ fn patches_of(town: Town) -> List<Patch> {
   claim has_all_of(result, town)
 
   avenues = town.network.roads.filter(road => road.kind == :avenue)
-  town.network.junctions.map(disc_of)
+  town.network.junctions.map(drawn_disc_of)
     + pieces_of(town.network.roads)
     + fences_of(town.lots)
     + avenues.flat_map(square_ends)
@@ -94,7 +94,8 @@ fn fences_of(all: [Lot]) -> List<Patch> {
   sides
 }
 
-fn disc_of(junction: Junction) -> Patch {
+// A junction as it's drawn, sidewalk and all.
+fn drawn_disc_of(junction: Junction) -> Patch {
   Patch { from: junction.point, to: junction.point, radius: junction.paved_radius() + sidewalk }
 }
 

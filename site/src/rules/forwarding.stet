@@ -16,27 +16,27 @@ pub fn forwarded(address: Address, before: Network, after: Network) -> Address? 
     return Address { ..address, way: renumbered(address.way, number) }
   }
 
-  spot = spot_by(address, before)
-  found = try nearest_to(spot, after)
+  anchor = anchor_by(address, before)
+  found = try nearest_to(anchor, after)
 
   // At a sharp bridge, the other level is close by and runs nearly the same way. So the place that
   // was found has to lead back to the same road.
-  origin = try nearest_to(spot_by(found, after), before)
+  origin = try nearest_to(anchor_by(found, after), before)
   if road_of(origin.way) != road_of(address.way) { return none }
-  Address { ..found, along: found.along + address.along - spot.along }
+  Address { ..found, along: found.along + address.along - anchor.along }
 }
 
 // A place on a way, and the segment that it's in.
-data Spot { along: F64, place: Vector, from: Vector, to: Vector }
+data Anchor { along: F64, place: Vector, from: Vector, to: Vector }
 
 // This keeps well inside the segment, since a way's very end is on the other roads there too.
-fn spot_by(address: Address, network: Network) -> Spot {
+fn anchor_by(address: Address, network: Network) -> Anchor {
   center = network.ways[address.way].track
   next = center.point_after(address.along)
   (start, end) = (center.distances[next - 1], center.distances[next])
   margin = (end - start) / 4.0
   along = address.along.clamp(start + margin, end - margin)
-  Spot {
+  Anchor {
     along,
     place: center.place_at(along),
     from: center.points[next - 1],
@@ -44,21 +44,21 @@ fn spot_by(address: Address, network: Network) -> Spot {
   }
 }
 
-// The address that best matches a spot, if any is close to it in both place and heading.
-fn nearest_to(spot: Spot, network: Network) -> Address? {
-  wanted = (spot.to - spot.from).unit()
+// The address that best matches an anchor, if any is close to it in both place and heading.
+fn nearest_to(anchor: Anchor, network: Network) -> Address? {
+  wanted = (anchor.to - anchor.from).unit()
   var best: Address? = none, least_misfit = 60.0
   for road in 0..network.roads.size {
     way = way_forward(road)
     center = network.ways[way].track
     for end in 1..center.points.size {
       (from, to) = (center.points[end - 1], center.points[end])
-      nearest = spot.place.nearest_on_segment(from, to)
-      gap = nearest.distance_to(spot.place)
+      nearest = anchor.place.nearest_on_segment(from, to)
+      gap = nearest.distance_to(anchor.place)
       if gap >= least_misfit { continue }
 
       // If two roads lie exactly on each other, only their points tell them apart.
-      strangers = [from, to].count(point => point != spot.from and point != spot.to)
+      strangers = [from, to].count(point => point != anchor.from and point != anchor.to)
       heading = (to - from).unit()
       misfit = gap + 30.0 * heading.cross(wanted).abs() + F64(strangers)
       if heading.dot(wanted).abs() < 0.95 or misfit >= least_misfit { continue }

@@ -2,11 +2,11 @@
 import json { Json }
 import ./mat { Bounds, Point }
 import ./roads { RoadKind }
-import ./sheets
+import ./sheet_names
 
 // A sheet's own part, and the glue flap that carries its picture on to the right and below.
-pub const width_mm = 240
-pub const height_mm = 160
+pub const own_width_mm = 240
+pub const own_height_mm = 160
 pub const flap_mm = 10
 
 pub table PlaySize | label: Str    | per_side: Int | units_per_mm: Int {
@@ -22,7 +22,7 @@ pub data Cell { row: Line, column: Line }
 pub Cell is Json
 pub type Line = Int where 0 <= it < 20
 
-pub fn Cell.name(self) -> Text { sheets.name_of(@row, @column) }
+pub fn Cell.name(self) -> Text { sheet_names.name_of(@row, @column) }
 
 pub fn PlaySize.lane_mm(self) -> Int { 2 * RoadKind.lane.half_width / @units_per_mm }
 pub fn PlaySize.has(self, cell: Cell) -> Bool { cell.row < @per_side and cell.column < @per_side }
@@ -44,7 +44,7 @@ pub fn PlaySize.cells(self) -> List<Cell> {
 }
 
 pub fn PlaySize.neighbors_of(self, cell: Cell) -> Text {
-  sheets.neighbors_of(cell.row, cell.column, @per_side)
+  sheet_names.neighbors_of(cell.row, cell.column, @per_side)
 }
 
 pub fn PlaySize.own_part(self, cell: Cell) -> Bounds {
@@ -52,7 +52,7 @@ pub fn PlaySize.own_part(self, cell: Cell) -> Bounds {
 
   claim result.width() == 240 * @units_per_mm and result.height() == 160 * @units_per_mm
 
-  (width, height) = (width_mm * @units_per_mm, height_mm * @units_per_mm)
+  (width, height) = (own_width_mm * @units_per_mm, own_height_mm * @units_per_mm)
   Bounds {
     left: width * cell.column,
     top: height * cell.row,
@@ -93,8 +93,8 @@ pub proof fn sheets_tile_the_mat(size: PlaySize, corner: Point) {
   prove owns(
     size,
     Cell {
-      row: corner.y / (height_mm * size.units_per_mm),
-      column: corner.x / (width_mm * size.units_per_mm),
+      row: corner.y / (own_height_mm * size.units_per_mm),
+      column: corner.x / (own_width_mm * size.units_per_mm),
     },
     corner,
   )

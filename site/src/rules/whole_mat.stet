@@ -1,24 +1,26 @@
-// Cuts the mat into sheets of paper.
+// Cuts the whole mat into a few sheets that are taped edge to edge. play_sizes.stet has bigger
+// grids.
 import ./mat { Bounds, Point }
+import ./sheet_names
 
 // The picture on each sheet, which fits on both A4 and Letter.
-pub const width_mm = 255
-pub const height_mm = 170
+pub const picture_width_mm = 255
+pub const picture_height_mm = 170
 
 // How many sheets there are along each side of the mat.
 pub type PerSide = Int where 1 <= it <= 6
 
 pub data Sheet { key name: Text, area: Bounds, neighbors: Text }
 
-// The sheets in reading order. Rows have letters, and columns have numbers.
+// The sheets in reading order.
 pub fn cut(count: PerSide) -> List<Sheet> {
   var all = List<Sheet>()
   for row in 0..count {
     for column in 0..count {
       all.push(Sheet {
-        name: name_of(row, column),
+        name: sheet_names.name_of(row, column),
         area: area_of(row, column, count),
-        neighbors: neighbors_of(row, column, count),
+        neighbors: sheet_names.neighbors_of(row, column, count),
       })
     }
   }
@@ -33,18 +35,6 @@ fn area_of(row: Int, column: Int, count: PerSide) -> Bounds {
     right: mat.width * (column + 1) / count,
     bottom: mat.height * (row + 1) / count,
   }
-}
-
-pub fn letter_of(row: Int) -> Str { "ABCDEFGHIJKLMNOPQRST"[row..row + 1] }
-pub fn name_of(row: Int, column: Int) -> Text { "{letter_of(row)}{column + 1}" }
-
-pub fn neighbors_of(row: Int, column: Int, count: Int) -> Text {
-  var sides = List<Text>()
-  if column > 0 { sides.push("← {name_of(row, column - 1)}") }
-  if row > 0 { sides.push("↑ {name_of(row - 1, column)}") }
-  if row + 1 < count { sides.push("↓ {name_of(row + 1, column)}") }
-  if column + 1 < count { sides.push("→ {name_of(row, column + 1)}") }
-  sides.join(" · ")
 }
 
 test "the sheets cover the mat, with no gap and no overlap" (count: PerSide, point: Point) {
