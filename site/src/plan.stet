@@ -9,6 +9,7 @@ import ./rules/news
 import ./rules/pen
 import ./rules/roads { Road, RoadKind }
 import ./rules/sample
+import ./rules/tapping
 import ./rules/town { Town }
 import ./rules/vector { Vector }
 
@@ -114,7 +115,7 @@ pub fn erase(numbers: Set<Size>) {
 
 pub fn tap_lot(place: Vector) {
   lot = @built.lots.first_where(it => it.has(place)) else return announce(no_lot_hint)
-  tapped = landmarks.after_tap(@built.landmarks(), lot)
+  tapped = tapping.after_tap(@built.landmarks(), lot)
   change_to(Plan { ..@saved.value, landmarks: tapped })
   report("")
 }

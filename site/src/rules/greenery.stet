@@ -3,7 +3,7 @@
 import random
 import ./blocks { Block }
 import ./ground { Ground }
-import ./lots
+import ./lot_sizes { house_radius }
 import ./mat { Point }
 import ./town { Town }
 import ./vector { Vector }
@@ -25,7 +25,7 @@ pub fn plant(town: Town) -> Greenery {
   )
   growing = open.filter(seed => {
     seed.luck < density(town, seed.place)
-      and gap_to_houses(town, seed.place) > lots.house_radius + tree_radius
+      and gap_to_houses(town, seed.place) > house_radius + tree_radius
       and ponds.all(pond => pond.vector().distance_to(seed.place) > pond_radius + tree_radius)
   })
 

@@ -53,7 +53,7 @@ pub fn Town.new(take roads: List<Road>, wanted: [Landmark] = []) -> Town {
   claim result.network.roads == old roads
 
   // Whatever the roads are, no landmark is moved, turned, changed or made up.
-  claim every lot in result.lots { landmarks.is_as_wanted(lot, wanted) }
+  claim every lot in result.lots { lots.is_as_wanted(lot, wanted) }
 
   network = Network(roads)
   enclosed = blocks.enclosed_by(network)

@@ -1,4 +1,5 @@
 import ./helpers { Scribbles, crossroads, road, scribbled, sketched, square }
+import ./lot_sizes
 import ./shapes
 import ./track { Track }
 import ./vector { Vector }
@@ -86,7 +87,7 @@ test "each house faces its street, and stands on its own lot alone" (scribbles: 
 
     walls = List.filled_by(
       12,
-      n => lot.house.place + Vector.at_angle(F64(n) * 0.524) * (lots.house_radius - 1.0),
+      n => lot.house.place + Vector.at_angle(F64(n) * 0.524) * (lot_sizes.house_radius - 1.0),
     )
     for place in walls + outlines[i].map(corner => corner.toward(lot.house.place, 0.02)) {
       expect shapes.contains(outlines[i], place)

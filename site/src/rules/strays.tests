@@ -1,12 +1,13 @@
+import ./asphalt
 import ./greenery
 import ./helpers {
   Scribble, Scribbles, after_scribble, at, road, road_at, scribbled, square, through,
 }
-import ./landmarks
 import ./lots { Lot }
 import ./pen
 import ./roads { Road, RoadKind }
 import ./sample
+import ./tapping
 import ./town { Town }
 import ./track { Track }
 
@@ -56,7 +57,7 @@ test "a landmark stands alone once its block is opened, until a fourth tap" {
   town = Town(rubbed_at(sample.villages, at(10_000, 6700)), wanted)
   expect town.lots.size == 121 and town.landmarks() == wanted
   expect_sound(town)
-  expect landmarks.after_tap(wanted, town.lots[120]).is_empty()
+  expect tapping.after_tap(wanted, town.lots[120]).is_empty()
 }
 
 // It's a lane's length from each corner, and faces up.
@@ -134,7 +135,8 @@ test "any house could stay as a landmark, with its streets repaved or its block 
   roads = scribbled(scribbles)
   first = Town(roads)
   wanted = schools_on(first.lots)
-  (ground, sites) = (Ground(first.network), wanted.map(it => lots.site_of(it.house)))
+  ground = Ground(first.network)
+  sites = first.lots.map(lot => plots.for_house(lot.house, lot.address).site())
   for it in wanted {
     expect find(it, sites.filter(site => site.place != it.house.place), first.network, ground)
       is not none
@@ -232,7 +234,7 @@ test "through any strokes and taps, a landmark stays put for as long as it has r
     lot = copy (town.lots.get(Int(pick) % max(town.lots.size, 1)) else continue)
     if lot.landmark == :hospital { continue }
     others = town.lots.map(it => if it == lot { Lot { ..it, landmark: none } } else { it })
-    town = Town(town.network.roads, landmarks.after_tap(town.landmarks(), lot))
+    town = Town(town.network.roads, tapping.after_tap(town.landmarks(), lot))
     expect town.lots.map(it => if it.house == lot.house {
       Lot { ..it, landmark: none }
     } else {
