@@ -97,9 +97,7 @@ fn near(start: Point, steps: Steps) -> Map<Point, F64> {
 fn joined_by(roads: [Road], link: Road) -> List<Road>? {
   linked = try linking.with_link(roads, link)
   var fused = copy linked
-  tidying.trim_overshoots(edit fused, link.center())
-  tidying.fuse_junctions(edit fused, link.center())
-  tidying.drop_twins(edit fused)
+  tidying.settle_joins(edit fused, link.center())
   splicing.merge_all(edit fused)
 
   bridges = Network(roads).count(:bridge)

@@ -21,28 +21,42 @@ const reach = 750.0
 const look_ahead = 150.0
 const near_miss = 230.0
 
+// The roads after tidying, with how many overshoots were trimmed and near misses joined.
+pub data Tidied { roads: List<Road>, trimmed: Int, joined: Int }
+
+// `before` has the roads as they were before the stroke.
+pub fn tidy(take roads: List<Road>, before: [Road], stroke: Track) -> Tidied {
+  trimmed = trim_overshoots(edit roads, before, stroke)
+  joined = join_near_misses(edit roads, stroke)
+  drop_doubles(edit roads, before)
+  settle_joins(edit roads, stroke)
+  Tidied { roads, trimmed, joined }
+}
+
+// Clears up after joins. One that's close to a road's end leaves a stub of that road, which nobody
+// drew as an overshoot, so it isn't counted. One that's close to a junction becomes part of it.
+pub fn settle_joins(edit roads: List<Road>, stroke: Track) {
+  _ = trim_stubs(edit roads, stroke)
+  fuse_junctions(edit roads, stroke)
+  drop_twins(edit roads)
+}
+
 fn loose_ends(roads: [Road], stroke: Track) -> List<Point> {
   ends = roads.flat_map(road => road.ends())
   ends.filter(end => survey.ends_at(roads, end) == 1 and stroke.approach(end.vector()).gap < reach)
 }
 
-// Returns how many it trimmed.
-pub fn trim_overshoots(edit roads: List<Road>, stroke: Track) -> ignorable Int {
-  var trimmed = 0
-  for end in loose_ends(roads, stroke) {
-    (number, stub) = road_to(roads, end) else continue
-    if survey.ends_at(roads, stub.start()) >= 3 and is_overshoot(roads, stub) {
-      _ = roads.remove(number)
-      trimmed += 1
-    }
-  }
-
-  trimmed
+// An overshoot is a scrap or a stub. Returns how many it trimmed.
+fn trim_overshoots(edit roads: List<Road>, before: [Road], stroke: Track) -> Int {
+  scraps = trim_scraps(edit roads, before, stroke)
+  stubs = trim_stubs(edit roads, stroke)
+  splicing.merge_all(edit roads)
+  scraps + stubs
 }
 
-// A stroke that traces a road and overshoots its junction leaves a piece that isn't joined to it.
+// A stroke that traces a road and overshoots its junction leaves a scrap that isn't joined to it.
 // That has to go before its ends are taken for near misses. Returns how many it trimmed.
-pub fn trim_loose_overshoots(edit roads: List<Road>, before: [Road], stroke: Track) -> Int {
+fn trim_scraps(edit roads: List<Road>, before: [Road], stroke: Track) -> Int {
   tips = [stroke.start(), stroke.end()].map(pose => Point.near(pose.place))
   var trimmed = 0
   for tip in tips {
@@ -53,6 +67,20 @@ pub fn trim_loose_overshoots(edit roads: List<Road>, before: [Road], stroke: Tra
     passed = ends.min_by(end => end.vector().distance_to(root.vector())) else continue
     is_short = piece.line().all(place => place.distance_to(passed.vector()) < overshoot)
     if is_short and survey.ends_at(before, passed) >= 2 {
+      _ = roads.remove(number)
+      trimmed += 1
+    }
+  }
+
+  trimmed
+}
+
+// A stub is a short dead end that sticks out of a junction. Returns how many it trimmed.
+fn trim_stubs(edit roads: List<Road>, stroke: Track) -> Int {
+  var trimmed = 0
+  for end in loose_ends(roads, stroke) {
+    (number, stub) = road_to(roads, end) else continue
+    if survey.ends_at(roads, stub.start()) >= 3 and is_overshoot(roads, stub) {
       _ = roads.remove(number)
       trimmed += 1
     }
@@ -72,7 +100,7 @@ fn is_overshoot(roads: [Road], stub: Road) -> Bool {
 }
 
 // Returns how many it joined. The newest roads go first, so that they're the ones that bend.
-pub fn join_near_misses(edit roads: List<Road>, stroke: Track) -> Int {
+fn join_near_misses(edit roads: List<Road>, stroke: Track) -> Int {
   var joined = 0
   for end in loose_ends(roads, stroke).sorted_by(end => stroke.approach(end.vector()).gap > 1.0) {
     if join(edit roads, end) { joined += 1 }
@@ -82,7 +110,7 @@ pub fn join_near_misses(edit roads: List<Road>, stroke: Track) -> Int {
 }
 
 // Makes one junction of any two that are too close together to fit.
-pub fn fuse_junctions(edit roads: List<Road>, stroke: Track) {
+fn fuse_junctions(edit roads: List<Road>, stroke: Track) {
   links = roads.filter(road => {
     road.start() != road.end()
       and road.center().length() < shortest_link
@@ -112,7 +140,7 @@ fn fused(roads: [Road], from: Point, to: Point) -> List<Road>? {
 
 // Cutting a road rounds the point of the cut. If a second road lies almost exactly on the first,
 // that can leave them crossed, and then the shorter one goes.
-pub fn drop_doubles(edit roads: List<Road>, before: [Road]) {
+fn drop_doubles(edit roads: List<Road>, before: [Road]) {
   for road in roads.filter(it => not before.has(it)).sorted_by(it => it.points.size) {
     number = roads.find(road) else continue
     _ = roads.remove(number)
@@ -121,7 +149,7 @@ pub fn drop_doubles(edit roads: List<Road>, before: [Road]) {
 }
 
 // Two short roads that are led between the same junctions can come out with the very same points.
-pub fn drop_twins(edit roads: List<Road>) {
+fn drop_twins(edit roads: List<Road>) {
   var seen = Set<List<Point>>(), kept = List<Road>()
   for road in roads {
     if seen.has(road.points) or seen.has(road.points.reversed()) { continue }
