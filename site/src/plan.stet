@@ -5,7 +5,7 @@ import extra/undo
 import ./kept_steps
 import ./rules/greenery
 import ./rules/landmarks { Landmark }
-import ./rules/news
+import ./rules/news { Change }
 import ./rules/pen
 import ./rules/roads { Road, RoadKind }
 import ./rules/sample
@@ -20,126 +20,129 @@ const sample_hint = "It's a long way round between these villages. Draw them a s
 const blank_hint = "Pick a pen, and drag across the mat to draw a road."
 const no_lot_hint = "To make a landmark, tap a house or a shop."
 
-// The towns are frozen so that the history is cheap to copy.
+// A plan, and the town that's built from it.
+data Scene { plan: Plan, town: Town }
+
+fn Scene.new(take plan: Plan) -> Scene { Scene { town: Town(plan.roads, plan.landmarks), plan } }
+
+// The plans are frozen so that the history is cheap to copy.
 type History = undo.History<Frozen<Plan>>
 
 live saved =
-  storage.slot("town", Plan { roads: sample.villages }, on.outside_change: forget_history())
+  storage.slot("town", Plan { roads: sample.villages }, on.outside_change: follow_another_tab())
+
+// This follows what's saved, but isn't a live value. A change needs the old scene and the new one
+// side by side, to tell of it, and each town should only be built once.
+var shown = Scene(@saved.value)
 
 var history = history_before(@saved.value)
 var latest_news: Text? = none
 
-// The landmarks that the news has told of. Another tab's change doesn't say what was there before.
-var known_landmarks = copy @saved.value.landmarks
-
 // The numbers of the roads that the last change added, if it was a stroke.
 pub var newest = Set<Size>()
 
-pub live built = Town(@saved.value.roads, @saved.value.landmarks)
+pub live built = @shown.town
 pub live plants = greenery.plant(@built)
-pub live is_blank = @saved.value.roads.is_empty()
+pub live is_blank = @shown.plan.roads.is_empty()
 pub live can_undo = @history.can_undo()
 pub live can_redo = @history.can_redo()
 
 pub live notice = @latest_news
-  else if @saved.value.roads == sample.villages { sample_hint } else { blank_hint }
+  else if @shown.plan.roads == sample.villages { sample_hint } else { blank_hint }
 
 fn history_before(latest: Plan) -> History {
   var restored = History.new(max_steps: 200)
-  for town in kept_steps.before(latest).reversed() { restored.record(Frozen.of(town)) }
+  for plan in kept_steps.before(latest).reversed() { restored.record(Frozen.of(plan)) }
   restored
 }
 
 // What Undo would bring back, newest first, for as many steps as are kept.
-fn earlier_towns() -> List<Plan> {
-  var rest = copy @history, town = Frozen.of(@saved.value), towns = List<Plan>()
-  while towns.size < kept_steps.most and rest.undo(edit town) { towns.push(town.value) }
-  towns
-}
-
-// Otherwise Undo would wipe out what was drawn in the other tab.
-fn forget_history() {
-  @history.clear()
-  kept_steps.leave_to_another_tab()
-  @newest.clear()
-  report("The town was changed in another tab.")
+fn earlier_plans() -> List<Plan> {
+  var rest = copy @history, plan = Frozen.of(@shown.plan), plans = List<Plan>()
+  while plans.size < kept_steps.most and rest.undo(edit plan) { plans.push(plan.value) }
+  plans
 }
 
 pub fn announce(text: Str) { @latest_news = text }
 
-// Announces a change, along with any landmarks that came or went in it.
-fn report(text: Str) {
-  announce((text + news.of_landmarks(@known_landmarks, @saved.value.landmarks)).trim())
-  @known_landmarks = @saved.value.landmarks
-}
-
-// The town has first claim on the browser's room, and the steps get what's left.
-fn save(town: Plan) {
-  kept_steps.remove()
-  @saved.set(town)
-  kept_steps.keep(town, earlier_towns())
-  @newest.clear()
-}
-
-fn change_to(town: Plan) {
-  if town == @saved.value { return }
-  @history.record(Frozen.of(@saved.value))
-  save(town)
+// Tells of a change that's about to be shown, and returns its scene.
+fn announced(change: Change, take next: Plan) -> Scene {
+  announce(news.of_change(change, @shown.plan.landmarks, next.landmarks))
+  Scene(next)
 }
 
 // A landmark that's left with no lot is dropped in the same step, so that only Undo brings it back.
-fn change_roads(roads: List<Road>) {
-  change_to(Plan { ..@saved.value, roads })
-  left = @built.landmarks()
-  if left.size < @saved.value.landmarks.size { save(Plan { roads, landmarks: left }) }
-  @known_landmarks = left
+fn with_roads(roads: List<Road>) -> Scene {
+  next = Scene(Plan { roads, landmarks: @shown.plan.landmarks })
+  left = next.town.landmarks()
+  if left.size < next.plan.landmarks.size { Scene(Plan { roads, landmarks: left }) } else { next }
+}
+
+fn show(take next: Scene) {
+  @shown = next
+  @newest.clear()
+}
+
+// The town has first claim on the browser's room, and the steps get what's left.
+fn show_and_save(take next: Scene) {
+  show(next)
+  kept_steps.remove()
+  @saved.set(@shown.plan)
+  kept_steps.keep(@shown.plan, earlier_plans())
+}
+
+// Makes a change that can be undone.
+fn change_to(take next: Scene) {
+  if next.plan == @shown.plan { return }
+  @history.record(Frozen.of(@shown.plan))
+  show_and_save(next)
+}
+
+// The history goes, since Undo would wipe out what was drawn in the other tab.
+fn follow_another_tab() {
+  @history.clear()
+  kept_steps.leave_to_another_tab()
+  show(announced(:other_tab, @saved.value))
 }
 
 pub fn draw(stroke: [Vector], kind: RoadKind) {
-  drawn = pen.draw(@saved.value.roads, stroke, kind) catch refusal {
+  drawn = pen.draw(@shown.plan.roads, stroke, kind) catch refusal {
     announce(news.of_refusal(refusal))
     return
   }
 
-  before = copy @built
-  change_roads(drawn.roads)
-  @newest = pen.added(before.network.roads, drawn.roads)
-  announce(news.of_stroke(kind, drawn, before, @built))
+  added = pen.added(@shown.plan.roads, drawn.roads)
+  next = with_roads(drawn.roads)
+  announce(news.of_stroke(kind, drawn, @shown.town, next.town))
+  change_to(next)
+  @newest = added
 }
 
 pub fn erase(numbers: Set<Size>) {
-  before = copy @built
-  change_roads(pen.erase(@saved.value.roads, numbers))
-  announce(news.of_rubbing(numbers.size, before, @built))
+  next = with_roads(pen.erase(@shown.plan.roads, numbers))
+  announce(news.of_rubbing(numbers.size, @shown.town, next.town))
+  change_to(next)
 }
 
 pub fn tap_lot(place: Vector) {
-  lot = @built.lots.first_where(it => it.has(place)) else return announce(no_lot_hint)
-  tapped = tapping.after_tap(@built.landmarks(), lot)
-  change_to(Plan { ..@saved.value, landmarks: tapped })
-  report("")
+  lot = @shown.town.lots.first_where(it => it.has(place)) else return announce(no_lot_hint)
+  landmarks = tapping.after_tap(@shown.town.landmarks(), lot)
+  change_to(announced(:tap, Plan { ..@shown.plan, landmarks }))
 }
 
-pub fn clear() {
-  change_to(Plan { roads: [] })
-  report("A blank mat. Undo brings the old town back.")
-}
+pub fn clear() { change_to(announced(:blank_mat, Plan { roads: [] })) }
 
 pub fn show_sample() {
-  change_to(Plan { roads: sample.villages })
   @latest_news = none
+  change_to(Scene(Plan { roads: sample.villages }))
 }
 
 pub fn step_back() {
-  var town = Frozen.of(@saved.value)
-  if not @history.undo(edit town) { return }
-  save(town.value)
-  report("Undone.")
+  var plan = Frozen.of(@shown.plan)
+  if @history.undo(edit plan) { show_and_save(announced(:undo, plan.value)) }
 }
 
 pub fn step_forward() {
-  var town = Frozen.of(@saved.value)
-  if not @history.redo(edit town) { return }
-  save(town.value)
-  report("Redone.")
+  var plan = Frozen.of(@shown.plan)
+  if @history.redo(edit plan) { show_and_save(announced(:redo, plan.value)) }
 }

@@ -1,4 +1,4 @@
-// The sentences that tell someone what their stroke did, and why a junction is what it is.
+// The sentences that tell someone what a change did to the town, and why a junction is what it is.
 import ./junctions { JunctionKind }
 import ./landmarks { Landmark, LandmarkKind }
 import ./network { Junction, Network }
@@ -34,68 +34,80 @@ pub fn of_stroke(kind: RoadKind, drawn: Drawn, before: Town, after: Town) -> Tex
     (drawn.linked, "link road added", "link roads added"),
   ])
 
-  var sentences = if gained.is_empty() {
-    "New {kind.name}."
-  } else {
-    "New {kind.name}, adding {gained}."
-  }
-
-  sentences += of_lost_landmarks(before, after) + of_lost_turns(before.network, after.network)
-  if not mended.is_empty() { sentences += " {mended}." }
-  if after.lots.is_empty() { sentences += of_no_houses(after.network) }
-  sentences
+  var sentences: List<Text> = [
+    if gained.is_empty() { "New {kind.name}." } else { "New {kind.name}, adding {gained}." },
+  ]
+  sentences += of_losses(before, after)
+  if not mended.is_empty() { sentences.push("{mended}.") }
+  if after.lots.is_empty() { sentences.push(of_no_houses(after.network)) }
+  sentences.join(" ")
 }
 
-// A sentence to add, about what houses need.
 fn of_no_houses(network: Network) -> Str {
   if network.has_a_loop_of_streets() {
-    " Houses need a bigger loop of lanes or avenues."
+    "Houses need a bigger loop of lanes or avenues."
   } else {
-    " Close a loop of lanes or avenues, and houses move in."
+    "Close a loop of lanes or avenues, and houses move in."
   }
 }
 
 pub fn of_rubbing(stretches: Int, before: Town, after: Town) -> Text {
-  "Rubbed out {stretches.with_noun("stretch", "stretches")} of road."
-    + of_lost_landmarks(before, after)
+  rubbed = "Rubbed out {stretches.with_noun("stretch", "stretches")} of road."
+  ([rubbed] + of_losses(before, after)).join(" ")
+}
+
+// What a stroke or a rub has cost the town. It can take landmarks away, and never adds one.
+fn of_losses(before: Town, after: Town) -> List<Text> {
+  gone = missing(before.landmarks(), after.landmarks())
+  told(gone, "gone, since a landmark needs room beside a lane or an avenue")
     + of_lost_turns(before.network, after.network)
 }
 
-// Sentences to add, about the landmarks that have come or gone, if any have.
-pub fn of_landmarks(before: [Landmark], after: [Landmark]) -> Text {
-  (gone, come) = (before.filter(it => not after.has(it)), after.filter(it => not before.has(it)))
+// Any change to the town but a stroke or a rub. A tap's only news is of its landmark.
+pub table Change | headline: Str? {
+  tap            | none
+  blank_mat      | "A blank mat. Undo brings the old town back."
+  undo           | "Undone."
+  redo           | "Redone."
+  other_tab      | "The town was changed in another tab."
+}
+
+pub fn of_change(change: Change, before: [Landmark], after: [Landmark]) -> Text {
+  var sentences = of_landmarks(before, after)
+  if change.headline is some(headline) { sentences.insert(0, headline) }
+  sentences.join(" ")
+}
+
+fn of_landmarks(before: [Landmark], after: [Landmark]) -> List<Text> {
+  (gone, come) = (missing(before, after), missing(after, before))
   if gone is [was] and come is [now] and was.house == now.house {
-    return " The {was.kind.noun} is now a {now.kind.noun}."
+    return ["The {was.kind.noun} is now a {now.kind.noun}."]
   }
 
   told(gone, "gone") + told(come, "come to town")
 }
 
-// A change to the roads can take landmarks away, and never adds one.
-fn of_lost_landmarks(before: Town, after: Town) -> Text {
-  left = after.landmarks()
-  told(
-    before.landmarks().filter(it => not left.has(it)),
-    "gone, since a landmark needs room beside a lane or an avenue",
-  )
+fn missing(all: [Landmark], from: [Landmark]) -> List<Landmark> {
+  all.filter(it => not from.has(it))
 }
 
-fn told(all: [Landmark], what: Str) -> Text {
-  if all.is_empty() { return "" }
-  if all is [one] { return " A {one.kind.noun} has {what}." }
+// A sentence about what some landmarks have done, unless there are none.
+fn told(all: [Landmark], what: Str) -> List<Text> {
+  if all.is_empty() { return [] }
+  if all is [one] { return ["A {one.kind.noun} has {what}."] }
   listed = counted(
     LandmarkKind.all.map(kind => (all.count(it => it.kind == kind), kind.noun, kind.plural))
   )
-  " {listed} have {what}."
+  ["{listed} have {what}."]
 }
 
-// A sentence to add, about the crossings and roundabouts that have become bridges, if any have.
-fn of_lost_turns(before: Network, after: Network) -> Text {
+// A sentence about the crossings and roundabouts that have become bridges, if any have.
+fn of_lost_turns(before: Network, after: Network) -> List<Text> {
   bridges = after.junctions.filter(it => it.kind == :bridge)
   lost = bridges.filter_map(it => kind_before(it, before, after)).filter(kind => kind != :bridge)
-  if lost.is_empty() { return "" }
+  if lost.is_empty() { return [] }
   if lost is [kind] {
-    return " A {kind.name} became a bridge, where cars can't turn any more."
+    return ["A {kind.name} became a bridge, where cars can't turn any more."]
   }
 
   listed = counted([
@@ -103,7 +115,7 @@ fn of_lost_turns(before: Network, after: Network) -> Text {
     (lost.count(kind => kind == :roundabout), "roundabout", "roundabouts"),
   ])
 
-  " {listed} became bridges, where cars can't turn any more."
+  ["{listed} became bridges, where cars can't turn any more."]
 }
 
 // What a junction used to be, if three or more roads met there. Tidying may have moved it a little.

@@ -122,7 +122,7 @@ test "a junction that's moved as it becomes a bridge is told of, but not one tha
   ]
   joined = Network(highway + [road(:lane, [(3700, 1000), (3700, 4000)])])
   bridged = Network(crossroads(:highway, :lane))
-  expect of_lost_turns(joined, bridged).starts_with(" A roundabout became a bridge")
+  expect of_lost_turns(joined, bridged) is [it] and it.starts_with("A roundabout became a bridge")
 
   beside = crossroads(:highway, :lane)[1..] + [
     road(:highway, [(1000, 4000), (3700, 4000)]),
@@ -130,7 +130,7 @@ test "a junction that's moved as it becomes a bridge is told of, but not one tha
     road(:lane, [(3700, 1000), (3700, 4000)]),
   ]
 
-  expect of_lost_turns(Network(beside), bridged) == ""
+  expect of_lost_turns(Network(beside), bridged).is_empty()
 }
 
 test "tracing any small part of a stretch says how to change it, unless the pen is its own" {
@@ -156,6 +156,7 @@ test "the eraser's news counts the landmarks that it leaves with no street" {
     == "Rubbed out 1 stretch of road. 2 schools and 1 hospital have gone, since a landmark needs room beside a lane or an avenue."
 
   (all, none_at_all) = (before.landmarks(), List<Landmark>())
-  expect of_landmarks(all, all.reversed()) == "" and of_landmarks(none_at_all, none_at_all) == ""
-  expect of_landmarks(all[..1], all[1..2]) == " A hospital has gone. A school has come to town."
+  expect of_change(:tap, all, all.reversed()) == ""
+    and of_change(:tap, none_at_all, none_at_all) == ""
+  expect of_change(:tap, all[..1], all[1..2]) == "A hospital has gone. A school has come to town."
 }
