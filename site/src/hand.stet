@@ -60,14 +60,26 @@ fn reach(place: Vector) {
   @trail.push(place)
 }
 
-fn finish() {
-  if @tool.paves is some(kind) { plan.draw(@trail, kind) }
-  if not @rubbed.is_empty() { plan.erase(@rubbed) }
+// What a gesture does, whether it's by pointer or by keyboard. `path` is empty if the tool was
+// never put down, or has been dropped. `tap` is where the gesture ended, if it went nowhere.
+fn use_tool(path: [Vector], tap: Vector?) {
+  if tap is not none and @tool == :landmark and path.first() is some(place) {
+    plan.tap_lot(place)
+  } else if not @rubbed.is_empty() {
+    plan.erase(@rubbed)
+  } else if tap is some(place) {
+    explain(place)
+  } else if @tool.paves is some(kind) and not path.is_empty() {
+    plan.draw(path, kind)
+  }
+}
+
+fn finish(tap: Vector?) {
+  use_tool(@trail, tap)
   abandon()
 }
 
 fn explain(place: Vector) {
-  abandon()
   nearby =
     plan.built.network.junctions.filter(it => it.point.vector().distance_to(place) < it.reach())
   match nearby.min_by(it => it.point.vector().distance_to(place)) {
@@ -98,14 +110,7 @@ pub fn move(event: PointerEvent) {
 
 pub fn lift(event: PointerEvent) {
   is_tap = @pointers.lift(event)
-  if is_tap and @tool == :landmark and not @trail.is_empty() {
-    plan.tap_lot(@trail[0])
-    abandon()
-  } else if is_tap and @rubbed.is_empty() {
-    explain(camera.place_under(event))
-  } else if not @trail.is_empty() {
-    finish()
-  }
+  finish(if is_tap { camera.place_under(event) } else { none })
 }
 
 pub fn cancel(event: PointerEvent) {
@@ -140,15 +145,14 @@ fn show_nib(place: Vector) {
   camera.bring_into_view(place)
 }
 
+// Landmark has nothing to drag, so one press both lowers and lifts it.
 fn lower_or_lift(place: Vector) {
   show_nib(place)
   if @tool == :landmark {
-    plan.tap_lot(place)
+    use_tool([place], place)
   } else if @trail.is_empty() {
     reach(place)
-  } else if @trail.size == 1 and @rubbed.is_empty() {
-    explain(place)
   } else {
-    finish()
+    finish(if @trail.size == 1 { place } else { none })
   }
 }
