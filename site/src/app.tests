@@ -222,3 +222,21 @@ test "the news says that houses need a bigger loop, when the one that's closed i
   expect notice(tab).replace(" 1 near miss joined.", "") == news
   expect census(tab) == if radius == 300.0 { "0 0 0 0" } else { "1 0 0 0" }
 }
+
+test "README.md's example goes from a first visit, through a shortcut, to four printed sheets" {
+  set_time_limit(120s)
+  tab = open_tab("/")
+  expect notice(tab) == "It's a long way round between these villages. Draw them a shortcut!"
+  test_tabs.wait(1s)
+  stroke(tab, "Avenue", [(5300, 2600), (9200, 3100)])
+  expect notice(tab) == "New avenue, adding 43 houses. 2 near misses joined."
+  expect tab.texts(css(".takers dt")) == ["Heading for your newest road"]
+  expect not tab.texts(css(".takers dd"))[0].starts_with("0 ")
+
+  tab.click("Print")
+  expect tab.texts(css("#printed-size"))[0]
+    .starts_with("The mat will be 51 × 34 cm, with avenues 10 mm wide.")
+  expect tab.is_enabled("Print these")
+  tab.set_printing(true)
+  expect tab.texts(css(".paper b")) == ["A1", "A2", "B1", "B2"]
+}
